@@ -1,0 +1,40 @@
+// The weather through the night, and what the heat pump can do in it.
+import ./scenario { Cop, Outdoor, Output, Scenario }
+import ./scenario { cold_rating_point, mild_rating_point, morning_minutes }
+
+pub data Conditions { outdoor: Outdoor, pump_output: Output, cop: Cop }
+
+// The weather changes evenly from bedtime to wake-up, and again from there to the end.
+pub fn outdoor_at(scenario: Scenario, minute: Int) -> Outdoor {
+  require 0 <= minute <= scenario.end_minute()
+
+  wake = scenario.wake_minute()
+  if minute <= wake {
+    along(scenario.outdoor_at_bedtime, scenario.outdoor_at_wake_up, minute, wake)
+  } else {
+    along(scenario.outdoor_at_wake_up, scenario.outdoor_later, minute - wake, morning_minutes)
+  }
+}
+
+pub fn conditions_in(scenario: Scenario, outdoor: Outdoor) -> Conditions {
+  claim result.outdoor == outdoor
+  claim if outdoor < scenario.pump_cutoff { result.pump_output == 0 }
+
+  output = max(rating_in(outdoor, scenario.mild_output, scenario.cold_output), 0)
+  Conditions {
+    outdoor,
+    pump_output: if outdoor < scenario.pump_cutoff { 0 } else { output },
+    // At its worst, a heat pump is taken to be as good as a plain heater.
+    cop: max(rating_in(outdoor, scenario.mild_cop, scenario.cold_cop), 100),
+  }
+}
+
+// A rating follows the straight line through its two measured points. Beyond them it's never taken
+// to be better than the nearer one.
+fn rating_in(outdoor: Outdoor, mild: Int, cold: Int) -> Int {
+  if outdoor >= mild_rating_point { return mild }
+  on_line = along(cold, mild, outdoor - cold_rating_point, mild_rating_point - cold_rating_point)
+  if outdoor < cold_rating_point { min(on_line, cold) } else { on_line }
+}
+
+fn along(from: Int, to: Int, part: Int, whole: Int) -> Int { from + (to - from) * part / whole }

@@ -1,0 +1,64 @@
+// Everything that someone enters about a house and a night.
+//
+// The rules work in whole numbers, so that "the same temperature" means exactly that. Temperatures
+// are counted in ticks of 1/90 °C from freezing, which holds a tenth of a degree on either scale.
+
+pub const ticks_per_celsius = 90
+pub const ticks_per_fahrenheit = 50
+
+// Makers rate a heat pump at 47 °F (8.3 °C) and at 17 °F (-8.3 °C).
+pub const mild_rating_point = (47 - 32) * ticks_per_fahrenheit
+pub const cold_rating_point = (17 - 32) * ticks_per_fahrenheit
+
+// A night is followed for three hours after wake-up, so that a late plan can pay for catching up.
+pub const morning_minutes = 180
+
+// Outdoors is always cooler than the wake-up temperature, since the page is only about heating.
+pub type Outdoor = Int where -40 * ticks_per_celsius <= it <= 15 * ticks_per_celsius
+pub type Comfort = Int where 16 * ticks_per_celsius <= it <= 26 * ticks_per_celsius
+pub type Setback = Int where ticks_per_fahrenheit <= it <= 10 * ticks_per_celsius
+pub type BackupGap = Int where 0 <= it <= 5 * ticks_per_celsius
+
+// Times are in minutes after the noon before the night, so they don't wrap at midnight.
+pub type Bedtime = Int where 7 * 60 <= it <= 13 * 60
+pub type WakeUp = Int where 16 * 60 <= it <= 22 * 60
+
+pub type HeatLoss = Int where 200 <= it <= 20_000  // Tenths of a watt for each °C.
+pub type HeatStorage = Int where 1000 <= it <= 100_000  // Watt-hours for each °C.
+pub type Output = Int where 0 <= it <= 40_000  // Watts of heat.
+pub type Cop = Int where 100 <= it <= 700  // Units of heat from 100 units of electricity.
+pub type Price = Int where 10 <= it <= 2000  // Tenths of a cent for each kWh.
+
+// What the thermostat does about the backup heater when the room is well below its setting.
+pub type Recovery = rush | pump_first
+
+pub data Scenario {
+  heat_loss: HeatLoss = 2500,
+  heat_storage: HeatStorage = 6000,
+  outdoor_at_bedtime: Outdoor = 5 * ticks_per_celsius,
+  outdoor_at_wake_up: Outdoor = 0,
+  outdoor_later: Outdoor = 3 * ticks_per_celsius,
+  mild_output: Output = 12_000,
+  mild_cop: Cop = 380,
+  cold_output: Output = 8000,
+  cold_cop: Cop = 250,
+  pump_cutoff: Outdoor = -20 * ticks_per_celsius,
+  backup_output: Output = 10_000,
+  backup_gap: BackupGap = ticks_per_celsius,
+  recovery: Recovery = :rush,
+  comfort: Comfort = 20 * ticks_per_celsius,
+  deepest_setback: Setback = 6 * ticks_per_celsius,
+  bedtime: Bedtime = 10 * 60,
+  wake_up: WakeUp = 18 * 60 + 30,
+  price: Price = 250,
+}
+
+// The rules count minutes from bedtime.
+pub fn Scenario.wake_minute(self) -> Int { @wake_up - @bedtime }
+
+pub fn Scenario.end_minute(self) -> Int { @wake_minute() + morning_minutes }
+
+pub fn Scenario.joules_per_tick(self) -> Int { @heat_storage * (3600 / ticks_per_celsius) }
+
+// The heat that the house holds at a temperature, in joules, counted from freezing.
+pub fn Scenario.warmth_at(self, temperature: Int) -> Int { temperature * @joules_per_tick() }
