@@ -13,6 +13,12 @@ pub const cold_rating_point = (17 - 32) * ticks_per_fahrenheit
 // A night is followed for three hours after wake-up, so that a late plan can pay for catching up.
 pub const morning_minutes = 180
 
+pub type Temperature = Int where -40 * ticks_per_celsius <= it <= 40 * ticks_per_celsius
+
+// The heat that a house holds, in joules, counted from freezing. The heaviest holds 14.4 GJ at 40
+// °C.
+pub type Warmth = Int where -14_400_000_000 <= it <= 14_400_000_000
+
 // Outdoors is always cooler than the wake-up temperature, since the page is only about heating.
 pub type Outdoor = Int where -40 * ticks_per_celsius <= it <= 15 * ticks_per_celsius
 pub type Comfort = Int where 16 * ticks_per_celsius <= it <= 26 * ticks_per_celsius
@@ -60,5 +66,6 @@ pub fn Scenario.end_minute(self) -> Int { @wake_minute() + morning_minutes }
 
 pub fn Scenario.joules_per_tick(self) -> Int { @heat_storage * (3600 / ticks_per_celsius) }
 
-// The heat that the house holds at a temperature, in joules, counted from freezing.
-pub fn Scenario.warmth_at(self, temperature: Int) -> Int { temperature * @joules_per_tick() }
+pub fn Scenario.warmth_at(self, temperature: Temperature) -> Warmth {
+  temperature * @joules_per_tick()
+}

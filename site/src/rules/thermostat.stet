@@ -1,12 +1,12 @@
 // One minute in the house: what leaks out, and what the thermostat puts back.
 // All the amounts here are in joules.
 import ./conditions { Conditions }
-import ./scenario { Scenario }
+import ./scenario { Outdoor, Scenario, Temperature, Warmth }
 
 pub type Mode = off | pump | pump_and_backup | backup
 
 // What one minute hands on to the next.
-pub data Room { warmth: Int, is_backup_on: Bool = false }
+pub data Room { warmth: Warmth, is_backup_on: Bool = false }
 
 pub type Minute {
   pub readonly mode: Mode,
@@ -15,7 +15,7 @@ pub type Minute {
   pub readonly pump_electricity: Int,
   // The backup heater turns each joule of electricity into one of heat.
   pub readonly backup_heat: Int,
-  pub readonly warmth_after: Int,
+  pub readonly warmth_after: Warmth,
 }
   // A minute has exactly one mode, and it names just the heaters that ran.
   claim match @mode {
@@ -37,7 +37,14 @@ pub fn Minute.room_after(self) -> Room {
 
 // The heaters give just what brings the room to its setting, as far as they can. The pump goes
 // first.
-pub fn heat_for_a_minute(scenario: Scenario, now: Conditions, room: Room, setting: Int) -> Minute {
+pub fn heat_for_a_minute(
+  scenario: Scenario,
+  now: Conditions,
+  room: Room,
+  setting: Temperature,
+) -> Minute {
+  claim never panics
+
   // No heat appears or vanishes.
   claim result.warmth_after == room.warmth + result.heat() - result.leak
 
@@ -80,7 +87,11 @@ pub fn heat_for_a_minute(scenario: Scenario, now: Conditions, room: Room, settin
 
 // The heat loss times the gap to outdoors, for 60 seconds. In these units that's
 // (heat_loss / 10) * 60 * (extra_warmth / (heat_storage * 3600)).
-fn leak_in_a_minute(scenario: Scenario, warmth: Int, outdoor: Int) -> Int {
+fn leak_in_a_minute(scenario: Scenario, warmth: Warmth, outdoor: Outdoor) -> Int {
+  // Leaking moves the room toward the outdoor temperature, and never past it.
+  claim min(warmth - scenario.warmth_at(outdoor), 0) <= result
+  claim result <= max(warmth - scenario.warmth_at(outdoor), 0)
+
   extra_warmth = warmth - scenario.warmth_at(outdoor)
   scenario.heat_loss * extra_warmth / (600 * scenario.heat_storage)
 }
