@@ -53,33 +53,62 @@ pub spec fn is_warm_at_wake_up(night: Night, plan: Plan) -> Bool {
   room_under(night, plan, night.wake_minute()).warmth >= night.comfortable_warmth()
 }
 
+pub spec fn ends_as_it_began(night: Night, plan: Plan) -> Bool {
+  room_under(night, plan, night.conditions.size).warmth == night.comfortable_warmth()
+}
+
+// The electricity that a plan uses in its first `end` minutes.
+pub spec fn electricity_under(night: Night, plan: Plan, end: Int) -> Int {
+  if end <= 0 or end > night.conditions.size { return 0 }
+  before = room_under(night, plan, end - 1)
+  last = night.live_through(end - 1, before, night.setting_at(plan, end - 1))
+  electricity_under(night, plan, end - 1) + last.pump_electricity + last.backup_heat
+}
+
 // A plan, and all that happened under it.
 pub type Run {
   pub readonly plan: Plan,
   pub readonly warmth_at_bedtime: Warmth,
   pub readonly minutes: List<Minute>,
   pub readonly warmth_at_end: Warmth,
+  pub readonly electricity: Int,
 }
   // The house ends with what it began with, plus what the heaters gave, less what leaked.
-  claim @warmth_at_end == @warmth_at_bedtime + @minutes.sum(m => m.heat() - m.leak)
+  claim @warmth_at_end == @warmth_at_bedtime + heat_in(@minutes) - leak_in(@minutes)
+  claim @electricity == @minutes.sum(it => it.pump_electricity + it.backup_heat)
+
+pub spec fn heat_in(minutes: [Minute]) -> Int { minutes.sum(it => it.pump_heat + it.backup_heat) }
+
+pub spec fn leak_in(minutes: [Minute]) -> Int { minutes.sum(it => it.leak) }
 
 pub fn Night.run(self, plan: Plan) -> Run {
   claim result.plan == plan and result.minutes.size == @conditions.size
   claim result.warmth_at_bedtime == @comfortable_warmth()
   claim every i, minute in result.minutes { minute.room_after() == room_under(self, plan, i + 1) }
   claim result.warmth_at_end == room_under(self, plan, @conditions.size).warmth
+  claim result.electricity == electricity_under(self, plan, @conditions.size)
 
-  var room = @room_at_bedtime(), minutes = List<Minute>()
+  var room = @room_at_bedtime(), minutes = List<Minute>(), electricity = 0
   for index in 0..@conditions.size {
     invariant minutes.size == index and room == room_under(self, plan, index)
+    invariant room.warmth == @comfortable_warmth() + heat_in(minutes) - leak_in(minutes)
+    invariant electricity == minutes.sum(it => it.pump_electricity + it.backup_heat)
+    invariant electricity == electricity_under(self, plan, index)
     invariant every i, minute in minutes { minute.room_after() == room_under(self, plan, i + 1) }
 
     minute = @live_through(index, room, @setting_at(plan, index))
     room = minute.room_after()
+    electricity += minute.electricity()
     minutes.push(minute)
   }
 
-  Run { plan, warmth_at_bedtime: @comfortable_warmth(), minutes, warmth_at_end: room.warmth }
+  Run {
+    plan,
+    warmth_at_bedtime: @comfortable_warmth(),
+    minutes,
+    warmth_at_end: room.warmth,
+    electricity,
+  }
 }
 
 // The room as a minute begins, or at the very end.
@@ -87,7 +116,15 @@ pub fn Run.room_at(self, minute: Int) -> Room {
   if minute == 0 { Room { warmth: @warmth_at_bedtime } } else { @minutes[minute - 1].room_after() }
 }
 
-pub fn Run.electricity(self) -> Int { @minutes.sum(minute => minute.electricity()) }
+pub fn Run.electricity_before(self, end: Int) -> Int {
+  @minutes[..end].sum(minute => minute.electricity())
+}
+
+pub fn Run.backup_from(self, start: Int) -> Int {
+  @minutes[start..].sum(minute => minute.backup_heat)
+}
+
+pub fn Run.leak(self) -> Int { @minutes.sum(minute => minute.leak) }
 
 pub fn Run.minutes_in(self, mode: Mode) -> Int { @minutes.count(minute => minute.mode == mode) }
 

@@ -1,0 +1,101 @@
+// Finds the cheapest night setting.
+import ./comparison { Comparison, compare }
+import ./night { Night, Plan, electricity_under, ends_as_it_began, is_warm_at_wake_up }
+import ./scenario { Scenario, Temperature }
+import ./warm_up { is_latest_start, latest_start }
+
+// The thermostat's clicks, which are `step` ticks apart, from the wake-up temperature down.
+pub fn night_settings(scenario: Scenario, step: Int) -> List<Temperature> {
+  require step > 0
+
+  var settings: List<Temperature> = [scenario.comfort]
+  var setting = (scenario.comfort - 1) / step * step
+  while setting >= scenario.comfort - scenario.deepest_setback {
+    settings.push(setting)
+    setting -= step
+  }
+
+  settings
+}
+
+// A plan is in the running if it warms up as late as it can, and can be compared fairly.
+pub spec fn is_candidate(night: Night, plan: Plan) -> Bool {
+  is_latest_start(night, plan)
+    and ends_as_it_began(night, plan)
+    and ends_as_it_began(night, night.steady_plan())
+}
+
+spec fn full_use(night: Night, plan: Plan) -> Int {
+  electricity_under(night, plan, night.conditions.size)
+}
+
+spec fn is_true_to(night: Night, pair: Comparison) -> Bool {
+  is_candidate(night, pair.trial.plan)
+    and pair.trial.electricity == full_use(night, pair.trial.plan)
+    and pair.steady.electricity == full_use(night, night.steady_plan())
+}
+
+// How a setting does with its latest start, if it has one.
+pub fn try_setting(night: Night, setting: Temperature) -> Comparison? {
+  claim if result is some(pair) {
+    pair.trial.plan.setting == setting and is_true_to(night, pair)
+  }
+
+  claim every start in 0..=night.wake_minute() {
+    if is_candidate(night, Plan { setting, start }) {
+      result is some(pair) and pair.trial.plan.start == start
+    }
+  }
+
+  start = try latest_start(night, setting)
+  compare(night.run(night.steady_plan()), night.run(Plan { setting, start }), night.scenario.price)
+}
+
+pub type Advice {
+  // One for each setting that's in the running, in the order of the settings.
+  pub readonly candidates: List<Comparison>,
+  pub readonly cheapest: Comparison?,
+}
+
+// Of settings that tie, the first wins, so pass the warmest first.
+pub fn advise(night: Night, settings: [Temperature]) -> Advice {
+  // A plan that misses the wake-up temperature is never recommended.
+  claim if result.cheapest is some(best) { is_warm_at_wake_up(night, best.trial.plan) }
+  claim if result.cheapest is some(best) {
+    settings.has(best.trial.plan.setting) and is_true_to(night, best)
+  }
+
+  // If any plan is in the running, there's a recommendation, and it uses no more than that plan.
+  claim every setting in settings {
+    every start in 0..=night.wake_minute() {
+      if is_candidate(night, Plan { setting, start }) {
+        result.cheapest is some(best)
+          and best.trial.electricity <= full_use(night, Plan { setting, start })
+      }
+    }
+  }
+
+  // If leaving the thermostat alone would do, following the advice never uses more.
+  claim if settings.has(night.scenario.comfort) and is_warm_at_wake_up(night, night.steady_plan()) {
+    if result.cheapest is some(best) { best.trial.electricity <= best.steady.electricity }
+  }
+
+  var candidates = List<Comparison>()
+  for at, setting in settings {
+    invariant every pair in candidates {
+      settings.has(pair.trial.plan.setting) and is_true_to(night, pair)
+    }
+
+    invariant every tried in settings[..at] {
+      every start in 0..=night.wake_minute() {
+        if is_candidate(night, Plan { setting: tried, start }) {
+          any pair in candidates { pair.trial.plan == Plan { setting: tried, start } }
+        }
+      }
+    }
+
+    if try_setting(night, setting) is some(pair) { candidates.push(pair) }
+  }
+
+  Advice { cheapest: candidates.min_by(pair => pair.trial.electricity), candidates }
+}
