@@ -12,9 +12,9 @@ pub table Field      | label: Str             | measure: Measure | low: Int | us
   outdoor_at_wake_up | "At wake-up"           | :temperature     | -3600    | 1350            | 1350
   outdoor_later      | "Three hours later"    | :temperature     | -3600    | 1350            | 1350
   mild_output        | "Output when mild"     | :pump_heat       | 0        | 24_000          | 40_000
-  mild_cop           | "Efficiency when mild" | :cop             | 100      | 600             | 700
+  mild_cop           | "Efficiency when mild" | :cop             | 10_000   | 60_000          | 70_000
   cold_output        | "Output when cold"     | :pump_heat       | 0        | 24_000          | 40_000
-  cold_cop           | "Efficiency when cold" | :cop             | 100      | 600             | 700
+  cold_cop           | "Efficiency when cold" | :cop             | 10_000   | 60_000          | 70_000
   pump_cutoff        | "Shuts off below"      | :temperature     | -3600    | 1350            | 1350
   backup_output      | "Backup output"        | :power           | 0        | 24_000          | 40_000
   backup_gap         | "Joins when short by"  | :degrees         | 0        | 450             | 450

@@ -1,5 +1,5 @@
 // Turns the rules' whole numbers into what people read and type.
-import ./rules/scenario { ticks_per_celsius, ticks_per_fahrenheit }
+import ./rules/scenario { cop_of_one, ticks_per_celsius, ticks_per_fahrenheit }
 
 // `click` is how far apart a thermostat's settings are, in ticks.
 pub table Units | label: Str | click: Int {
@@ -41,7 +41,7 @@ pub fn Units.scale(self, measure: Measure) -> Scale {
     (:heat_storage, :us) => Scale { unit: "kBtu/°F", size: 1000.0 * btu_per_fahrenheit, step: 1.0 }
     (:pump_heat, :us) => Scale { unit: "kBtu/h", size: 1000.0 * watt_hours_per_btu, step: 1.0 }
     (:pump_heat, :metric) | (:power, _) => Scale { unit: "kW", size: 1000.0, step: 0.5 }
-    (:cop, _) => Scale { unit: "COP", size: 100.0, places: 2, step: 0.1 }
+    (:cop, _) => Scale { unit: "COP", size: F64(cop_of_one), places: 2, step: 0.1 }
     (:price, _) => Scale { unit: "$/kWh", size: 1000.0, places: 3, step: 0.01 }
   }
 }

@@ -1,6 +1,6 @@
 // The weather through the night, and what the heat pump can do in it.
 import ./scenario { Cop, Outdoor, Output, Scenario }
-import ./scenario { cold_rating_point, mild_rating_point, morning_minutes }
+import ./scenario { cold_rating_point, cop_of_one, mild_rating_point, morning_minutes }
 
 pub data Conditions { outdoor: Outdoor, pump_output: Output, cop: Cop }
 
@@ -25,7 +25,7 @@ pub fn conditions_in(scenario: Scenario, outdoor: Outdoor) -> Conditions {
     outdoor,
     pump_output: if outdoor < scenario.pump_cutoff { 0 } else { output },
     // At its worst, a heat pump is taken to be as good as a plain heater.
-    cop: max(rating_in(outdoor, scenario.mild_cop, scenario.cold_cop), 100),
+    cop: max(rating_in(outdoor, scenario.mild_cop, scenario.cold_cop), cop_of_one),
   }
 }
 

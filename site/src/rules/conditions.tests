@@ -10,12 +10,12 @@ fn pump_in(scenario: Scenario, outdoor: Outdoor) -> (Int, Int) {
 }
 
 test "the pump follows the line through its ratings, and is no better in milder weather" {
-  scenario = Scenario { mild_output: 12_000, mild_cop: 380, cold_output: 8000, cold_cop: 250 }
-  expect pump_in(scenario, 750) == (12_000, 380)
-  expect pump_in(scenario, -750) == (8000, 250)
-  expect pump_in(scenario, 0) == (10_000, 315)
-  expect pump_in(scenario, -1500) == (6000, 185)
-  expect pump_in(scenario, 1350) == (12_000, 380)
+  scenario = Scenario { mild_output: 12_000, mild_cop: 38_000, cold_output: 8000, cold_cop: 25_000 }
+  expect pump_in(scenario, 750) == (12_000, 38_000)
+  expect pump_in(scenario, -750) == (8000, 25_000)
+  expect pump_in(scenario, 0) == (10_000, 31_500)
+  expect pump_in(scenario, -1500) == (6000, 18_500)
+  expect pump_in(scenario, 1350) == (12_000, 38_000)
 }
 
 test "the pump runs at its cutoff, and stops below it" {
@@ -25,7 +25,7 @@ test "the pump runs at its cutoff, and stops below it" {
 }
 
 test "deep cold leaves no output and a COP of 1, even if the ratings rise toward it" {
-  expect pump_in(Scenario { pump_cutoff: -3600, cold_output: 2000 }, -3600) == (0, 100)
-  odd = Scenario { pump_cutoff: -3600, cold_output: 13_000, cold_cop: 400 }
-  expect pump_in(odd, -3600) == (13_000, 400)
+  expect pump_in(Scenario { pump_cutoff: -3600, cold_output: 2000 }, -3600) == (0, 10_000)
+  odd = Scenario { pump_cutoff: -3600, cold_output: 13_000, cold_cop: 40_000 }
+  expect pump_in(odd, -3600) == (13_000, 40_000)
 }

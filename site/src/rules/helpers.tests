@@ -10,9 +10,9 @@ pub const paper_night = Scenario {
   outdoor_at_wake_up: 0,
   outdoor_later: 0,
   mild_output: 10_000,
-  mild_cop: 250,
+  mild_cop: 25_000,
   cold_output: 10_000,
-  cold_cop: 250,
+  cold_cop: 25_000,
   backup_output: 10_000,
   backup_gap: 90,
   recovery: :rush,

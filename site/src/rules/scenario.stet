@@ -6,6 +6,9 @@
 pub const ticks_per_celsius = 90
 pub const ticks_per_fahrenheit = 50
 
+// A COP is the heat that a pump gives for each unit of electricity, counted in ten-thousandths.
+pub const cop_of_one = 10_000
+
 // Makers rate a heat pump at 47 °F (8.3 °C) and at 17 °F (-8.3 °C).
 pub const mild_rating_point = (47 - 32) * ticks_per_fahrenheit
 pub const cold_rating_point = (17 - 32) * ticks_per_fahrenheit
@@ -29,10 +32,10 @@ pub type BackupGap = Int where 0 <= it <= 5 * ticks_per_celsius
 pub type Bedtime = Int where 7 * 60 <= it <= 13 * 60
 pub type WakeUp = Int where 16 * 60 <= it <= 22 * 60
 
-pub type HeatLoss = Int where 200 <= it <= 20_000  // Tenths of a watt for each °C.
+pub type HeatLoss = Int where 200 <= it <= 20_000       // Tenths of a watt for each °C.
 pub type HeatStorage = Int where 1000 <= it <= 100_000  // Watt-hours for each °C.
-pub type Output = Int where 0 <= it <= 40_000  // Watts of heat.
-pub type Cop = Int where 100 <= it <= 700  // Units of heat from 100 units of electricity.
+pub type Output = Int where 0 <= it <= 40_000           // Watts of heat.
+pub type Cop = Int where cop_of_one <= it <= 7 * cop_of_one
 pub type Price = Int where 10 <= it <= 2000  // Tenths of a cent for each kWh.
 
 // What the thermostat does about the backup heater when the room is well below its setting.
@@ -45,9 +48,9 @@ pub data Scenario {
   outdoor_at_wake_up: Outdoor = 0,
   outdoor_later: Outdoor = 3 * ticks_per_celsius,
   mild_output: Output = 12_000,
-  mild_cop: Cop = 380,
+  mild_cop: Cop = 38_000,
   cold_output: Output = 8000,
-  cold_cop: Cop = 250,
+  cold_cop: Cop = 25_000,
   pump_cutoff: Outdoor = -20 * ticks_per_celsius,
   backup_output: Output = 10_000,
   backup_gap: BackupGap = ticks_per_celsius,
@@ -69,3 +72,6 @@ pub fn Scenario.joules_per_tick(self) -> Int { @heat_storage * (3600 / ticks_per
 pub fn Scenario.warmth_at(self, temperature: Temperature) -> Warmth {
   temperature * @joules_per_tick()
 }
+
+// This rounds down, so a house that's a joule short of a temperature hasn't reached it.
+pub fn Scenario.temperature_of(self, warmth: Warmth) -> Int { warmth.floor_div(@joules_per_tick()) }

@@ -1,7 +1,7 @@
 // One minute in the house: what leaks out, and what the thermostat puts back.
 // All the amounts here are in joules.
 import ./conditions { Conditions }
-import ./scenario { Outdoor, Scenario, Temperature, Warmth }
+import ./scenario { Outdoor, Scenario, Temperature, Warmth, cop_of_one }
 
 pub type Mode = off | pump | pump_and_backup | backup
 
@@ -79,7 +79,7 @@ pub fn heat_for_a_minute(
     mode: mode_of(pump_heat > 0, backup_heat > 0),
     leak,
     pump_heat,
-    pump_electricity: (pump_heat * 100).ceil_div(now.cop),
+    pump_electricity: (pump_heat * cop_of_one).ceil_div(now.cop),
     backup_heat,
     warmth_after: room.warmth + pump_heat + backup_heat - leak,
   }

@@ -1,7 +1,7 @@
 // This house loses 250 W for each °C, which is 5 kW at 20 °C when it's freezing outdoors.
 const house = Scenario { heat_loss: 2500, backup_output: 10_000, backup_gap: 90, recovery: :rush }
 const patient_house = Scenario { ..house, recovery: :pump_first }
-const strong_pump = Conditions { outdoor: 0, pump_output: 8000, cop: 250 }
+const strong_pump = Conditions { outdoor: 0, pump_output: 8000, cop: 25_000 }
 
 fn room_at(ticks: Int) -> Room { Room { warmth: house.warmth_at(ticks) } }
 

@@ -1,0 +1,26 @@
+// The page's one var, and what follows from it.
+import ./rules/night { Night }
+import ./rules/outcome { outcome_of }
+import ./rules/scenario { Temperature }
+import ./setup { Setup }
+import ./units { Units }
+
+pub var setup = Setup {}
+
+pub live scenario = @setup.scenario
+pub live units = @setup.units
+pub live settings = @setup.settings()
+pub live night = Night(@scenario)
+pub live plan = @setup.plan(@night)
+pub live outcome = outcome_of(@night, @plan)
+
+// The time of day at a minute of the night.
+pub fn clock(minute: Int) -> Text { @units.clock(@scenario.bedtime + minute) }
+
+pub fn choose_units(chosen: Units) { @setup.units = chosen }
+
+pub fn choose_setting(setting: Temperature) { @setup.setting = setting }
+
+pub fn choose_start(minute: Int) { @setup.start_time = @scenario.bedtime + minute }
+
+pub fn start_as_late_as_possible() { @setup.start_time = none }

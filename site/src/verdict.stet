@@ -1,0 +1,108 @@
+// Says in words how a plan turned out.
+import ./rules/comparison { Comparison }
+import ./rules/outcome { Outcome }
+import ./units { Units, money }
+
+pub type Tone = saving | loss | neutral
+
+pub data Verdict { tone: Tone, headline: Text, reason: Text }
+
+pub fn verdict_on(outcome: Outcome, units: Units) -> Verdict {
+  // Only a plan that's fairly compared, cheaper and warm in time is shown as a success.
+  claim if result.tone == :saving {
+    outcome.is_on_time
+      and outcome.comparison is some(pair)
+      and pair.trial.electricity < pair.steady.electricity
+  }
+
+  pair = outcome.comparison else return unfair(outcome, units)
+  if outcome.is_steady() {
+    comfort = units.temperature(outcome.scenario.comfort)
+    return Verdict {
+      tone: :neutral,
+      headline: "Keeping the thermostat at {comfort} costs {money(pair.steady_cents())}",
+      reason: "This plan never turns down. It's the bill that the others are compared with.",
+    }
+  }
+
+  extra = pair.extra_cents()
+  (tone, effect) = if extra > 0 {
+    (Tone.loss, "costs {money(extra)} more")
+  } else if extra == 0 {
+    (Tone.neutral, "makes no difference to the bill")
+  } else if outcome.is_on_time {
+    (Tone.saving, "saves {money(extra)}")
+  } else {
+    (Tone.neutral, "saves {money(extra)}, but you wake up cold")
+  }
+
+  headline = "Turning down to {units.temperature(pair.trial.plan.setting)} {effect}"
+  Verdict { tone, headline, reason: explain(pair, time_of(outcome, pair.trial.plan.start, units)) }
+}
+
+fn explain(pair: Comparison, start_time: Str) -> Text {
+  ledger = pair.ledger()
+  morning = ledger.morning_pump + ledger.morning_backup
+  backup = if ledger.morning_backup > 0 {
+    "The backup heater adds {money(ledger.morning_backup)} to the morning."
+  } else {
+    "The warm-up adds nothing for the backup heater."
+  }
+
+  "Up to {start_time} the plan spends {more_or_less(ledger.overnight)} holding steady. "
+    + "From then on it spends {more_or_less(morning)} holding steady. {backup}"
+}
+
+fn more_or_less(cents: Int) -> Text {
+  if cents == 0 { return "the same as" }
+  "{money(cents)} {if cents > 0 { "more" } else { "less" }} than"
+}
+
+fn unfair(outcome: Outcome, units: Units) -> Verdict {
+  end = outcome.scenario.end_minute()
+  end_time = time_of(outcome, end, units)
+  steady_gap = outcome.shortfall(outcome.steady, end)
+  if steady_gap > 0 {
+    return Verdict {
+      tone: :neutral,
+      headline: "The heaters can't hold {units.temperature(outcome.scenario.comfort)} on this night",
+      reason: "Even without turning down, the house is {gap_text(steady_gap, units)} short at "
+        + "{end_time}, so there's no fair bill to compare with. Try larger heaters or a tighter house.",
+    }
+  }
+
+  Verdict {
+    tone: :neutral,
+    headline: "This plan ends on borrowed warmth",
+    reason: "At {end_time} the house is still {gap_text(outcome.shortfall(outcome.trial, end), units)} "
+      + "cooler than it began. That heat has yet to be bought back, so no saving is counted.",
+  }
+}
+
+pub fn wake_up_report(outcome: Outcome, units: Units) -> Text {
+  wake = outcome.scenario.wake_minute()
+  (comfort, wake_time) =
+    (units.temperature(outcome.scenario.comfort), time_of(outcome, wake, units))
+  if outcome.is_on_time {
+    return "The house is at {comfort} when you wake at {wake_time}."
+  }
+
+  gap = gap_text(outcome.shortfall(outcome.trial, wake), units)
+  missed = "The house is {gap} short of {comfort} at {wake_time}"
+  warm = outcome.warm_from() else return "{missed}."
+  "{missed}, and isn't warm until {time_of(outcome, warm, units)}."
+}
+
+// A gap that would round to nothing is still a miss.
+fn gap_text(ticks: Int, units: Units) -> Text {
+  scale = units.scale(:degrees)
+  if scale.rounded(ticks) == 0.0 {
+    "less than 0.1 {scale.unit}"
+  } else {
+    units.text(:degrees, ticks)
+  }
+}
+
+fn time_of(outcome: Outcome, minute: Int, units: Units) -> Text {
+  units.clock(outcome.scenario.bedtime + minute)
+}

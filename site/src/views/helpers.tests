@@ -1,0 +1,15 @@
+// The figures in the page tests were worked out apart from this program: from the exponential
+// curves where the night is simple, and otherwise by a separate model in floating point.
+import test_tabs { BrowserTab, css }
+
+pub fn text_of(tab: BrowserTab, selector: Str) -> Text { tab.texts(css(selector)).join(" | ") }
+
+pub fn headline(tab: BrowserTab) -> Text { text_of(tab, ".verdict h2") }
+
+// The night setting and the time to start warming up.
+pub fn shown_plan(tab: BrowserTab) -> Text { text_of(tab, ".plan-control strong") }
+
+// The slider counts half degrees from 14 °C, unless the limits have been changed.
+pub fn turn_down_to(tab: BrowserTab, celsius: Int) {
+  tab.type("Night setting", "{(celsius - 14) * 2}")
+}

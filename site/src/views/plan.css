@@ -1,0 +1,19 @@
+.verdict { display: grid; gap: 0.5rem; align-content: start; }
+h2 { font-size: clamp(1.45rem, 2.5vw, 2.1rem); line-height: 1.15; }
+.tone-saving { color: var(--saving); }
+.tone-loss { color: var(--backup); }
+.reason { color: var(--muted-foreground); max-width: 44rem; }
+.wake-up { display: flex; gap: 0.5rem; align-items: center; }
+.wake-up :global(svg) { flex: none; color: var(--indoor); }
+.late, .late :global(svg) { color: var(--cold); font-weight: 600; }
+
+.plan-controls { display: grid; grid-template-columns: 2fr 3fr; gap: 0.75rem 2.5rem; }
+.plan-control { display: flex; flex-wrap: wrap; gap: 0.25rem 0.6rem; align-items: center; align-content: start; }
+.plan-control label { color: var(--muted-foreground); }
+.plan-control strong { font-size: 1.15rem; font-variant-numeric: tabular-nums; }
+.plan-control [type="range"] { order: 1; width: 100%; accent-color: var(--indoor); }
+.automatic { margin-inline-start: auto; }
+
+@media (width < 46rem) {
+  .plan-controls { grid-template-columns: 1fr; }
+}

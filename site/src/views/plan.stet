@@ -1,0 +1,77 @@
+// The verdict on the plan that's shown, and the controls that change it.
+import icons { Icon }
+import ../state
+import ../verdict { verdict_on, wake_up_report }
+
+pub view Verdict() {
+  live verdict = verdict_on(state.outcome, state.units)
+
+  <div class="verdict" role="status">
+    <h2 class="tone-{@verdict.tone.name}">{@verdict.headline}</h2>
+    <p class="reason">{@verdict.reason}</p>
+    <p class="wake-up" class.late={not state.outcome.is_on_time}>
+      <Icon name={if state.outcome.is_on_time { icons.sunrise } else { icons.snowflake }}/>
+      {wake_up_report(state.outcome, state.units)}
+    </p>
+  </div>
+}
+
+pub view PlanControls() {
+  <div class="plan-controls">
+    <SettingSlider/>
+    <StartSlider/>
+  </div>
+}
+
+view SettingSlider() {
+  // The slider runs over positions in this list, so that it stops only at the thermostat's clicks.
+  live coolest_first = state.settings.reversed()
+  live position: Int = @coolest_first.find(state.plan.setting) else 0
+  live shown = state.units.temperature(state.plan.setting)
+
+  <div class="plan-control">
+    <label for="setting">"Night setting"</label>
+    <strong id="shown-setting">{@shown}</strong>
+    <input
+      id="setting"
+      type="range"
+      min="0"
+      max={@coolest_first.size - 1}
+      aria-valuetext={@shown}
+      value={@position}
+      on.input={state.choose_setting(@coolest_first[value])}
+    />
+  </div>
+}
+
+view StartSlider() {
+  live shown = state.clock(state.plan.start)
+
+  <div class="plan-control">
+    <label for="start">"Start warming up"</label>
+    <strong id="shown-start">{@shown}</strong>
+    <input
+      id="start"
+      type="range"
+      min="0"
+      max={state.night.wake_minute()}
+      aria-valuetext={@shown}
+      value={state.plan.start}
+      on.input={state.choose_start(value)}
+    />
+    <label class="automatic">
+      <input
+        type="checkbox"
+        checked={state.setup.start_time is none}
+        on.change={
+          if checked {
+            state.start_as_late_as_possible()
+          } else {
+            state.choose_start(state.plan.start)
+          }
+        }
+      />
+      "As late as possible"
+    </label>
+  </div>
+}

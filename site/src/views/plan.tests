@@ -1,0 +1,59 @@
+import test_tabs { open_tab }
+import ./helpers { headline, shown_plan, text_of, turn_down_to }
+
+with test_tabs
+
+test "the page opens on a setback that costs more than it saves" {
+  tab = open_tab("/")
+  expect headline(tab) == "Turning down to 16 °C costs $2.39 more"
+  expect text_of(tab, ".reason")
+    == "Up to 04:58 the plan spends $2.05 less than holding steady. "
+      + "From then on it spends $4.44 more than holding steady. "
+      + "The backup heater adds $3.81 to the morning."
+  expect text_of(tab, ".wake-up") == "The house is at 20 °C when you wake at 06:30."
+}
+
+test "the start follows the setting, and a small setback saves" {
+  tab = open_tab("/")
+  turn_down_to(tab, 19)
+  expect shown_plan(tab) == "19 °C | 05:21"
+  expect headline(tab) == "Turning down to 19 °C saves $0.09"
+  expect text_of(tab, ".tone-saving") == headline(tab)
+  turn_down_to(tab, 20)
+  expect headline(tab) == "Keeping the thermostat at 20 °C costs $3.85"
+}
+
+test "one minute after the latest start is too late" {
+  tab = open_tab("/")
+  tab.type("Start warming up", "419")
+  expect not tab.is_checked("As late as possible")
+  expect text_of(tab, ".late")
+    == "The house is less than 0.1 °C short of 20 °C at 06:30, and isn't warm until 06:31."
+  tab.click("As late as possible")
+  expect shown_plan(tab) == "16 °C | 04:58"
+}
+
+test "a saving that leaves you cold says so, and isn't colored as a success" {
+  tab = open_tab("/")
+  turn_down_to(tab, 19)
+  tab.type("Start warming up", "510")
+  expect headline(tab) == "Turning down to 19 °C saves $0.11, but you wake up cold"
+  expect text_of(tab, ".tone-saving") == ""
+  expect text_of(tab, ".late")
+    == "The house is 1 °C short of 20 °C at 06:30, and isn't warm until 07:37."
+}
+
+test "a start that's been pinned stays put when the setting changes" {
+  tab = open_tab("/")
+  tab.click("As late as possible")
+  turn_down_to(tab, 19)
+  expect shown_plan(tab) == "19 °C | 04:58"
+}
+
+test "Fahrenheit offers whole degrees, and switching back loses nothing" {
+  tab = open_tab("/")
+  tab.click("°F")
+  expect shown_plan(tab) == "61 °F | 5:00 am"
+  tab.click("°C")
+  expect shown_plan(tab) == "16 °C | 04:58"
+}
