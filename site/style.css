@@ -26,7 +26,12 @@ body { background: light-dark(#fff, #0b1020); }
 .masthead hgroup { flex: 1; }
 .masthead h1 { font-size: 1.35rem; }
 
-main { margin-top: 1.25rem; }
+main { display: grid; grid-template-columns: minmax(0, 1fr); gap: 1.25rem 2rem; margin-top: 1.25rem; }
+
+@media (width >= 64rem) {
+  main { grid-template-columns: 19.5rem minmax(0, 1fr); }
+}
+
 .results { display: grid; grid-template-columns: minmax(0, 1fr); gap: 1.25rem; align-content: start; }
 
 .panel {

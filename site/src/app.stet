@@ -1,12 +1,14 @@
 import icons { Icon }
 import ./state
 import ./units { Units }
+import ./views/inputs { Inputs }
 import ./views/plan { PlanControls, Verdict }
 
 view Page() {
   <div class="page dark">
     <Masthead/>
     <main>
+      <Inputs/>
       <div class="results">
         <Verdict/>
         <section class="panel night" aria-label="Your plan through the night">

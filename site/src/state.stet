@@ -1,7 +1,8 @@
 // The page's one var, and what follows from it.
+import ./fields { Field }
 import ./rules/night { Night }
 import ./rules/outcome { outcome_of }
-import ./rules/scenario { Temperature }
+import ./rules/scenario { Bedtime, Recovery, Temperature, WakeUp }
 import ./setup { Setup }
 import ./units { Units }
 
@@ -24,3 +25,16 @@ pub fn choose_setting(setting: Temperature) { @setup.setting = setting }
 pub fn choose_start(minute: Int) { @setup.start_time = @scenario.bedtime + minute }
 
 pub fn start_as_late_as_possible() { @setup.start_time = none }
+
+// Returns false, and changes nothing, if the number is out of the field's range.
+pub fn enter(field: Field, typed: F64) -> Bool {
+  stored = @units.scale(field.measure).stored(typed) else return false
+  @setup.scenario = field.set_in(@scenario, stored) else return false
+  true
+}
+
+pub fn choose_bedtime(time: Bedtime) { @setup.scenario.bedtime = time }
+
+pub fn choose_wake_up(time: WakeUp) { @setup.scenario.wake_up = time }
+
+pub fn choose_recovery(recovery: Recovery) { @setup.scenario.recovery = recovery }

@@ -55,6 +55,15 @@ pub fn Scale.stored(self, typed: F64) -> Int? {
   ((typed.round_to(@places) - @zero) * @size).round().to_int()
 }
 
+// The least and the most that can be typed, given the limits on what's stored.
+pub fn Scale.typed_limits(self, low: Int, high: Int) -> (F64, F64) {
+  shift = 10.0.powi(@places)
+  (
+    (@shown(F64(low)) * shift - 0.001).ceil() / shift,
+    (@shown(F64(high)) * shift + 0.001).floor() / shift,
+  )
+}
+
 // A stored amount with its unit, such as "19.5 °C".
 pub fn Units.text(self, measure: Measure, stored: Int) -> Text {
   scale = @scale(measure)

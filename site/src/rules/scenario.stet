@@ -29,8 +29,13 @@ pub type Setback = Int where ticks_per_fahrenheit <= it <= 10 * ticks_per_celsiu
 pub type BackupGap = Int where 0 <= it <= 5 * ticks_per_celsius
 
 // Times are in minutes after the noon before the night, so they don't wrap at midnight.
-pub type Bedtime = Int where 7 * 60 <= it <= 13 * 60
-pub type WakeUp = Int where 16 * 60 <= it <= 22 * 60
+pub const first_bedtime = 7 * 60
+pub const last_bedtime = 13 * 60
+pub const first_wake_up = 16 * 60
+pub const last_wake_up = 22 * 60
+
+pub type Bedtime = Int where first_bedtime <= it <= last_bedtime
+pub type WakeUp = Int where first_wake_up <= it <= last_wake_up
 
 pub type HeatLoss = Int where 200 <= it <= 20_000       // Tenths of a watt for each °C.
 pub type HeatStorage = Int where 1000 <= it <= 100_000  // Watt-hours for each °C.
