@@ -1,15 +1,16 @@
 @import "stet/look";
 
-@palette { color: #5b7fe0 }
+@palette { color: #5b7fe0; gray: cool }
 
 /* Each color means one thing, wherever it's used. The first of each pair is for paper. */
 :root {
   --indoor: light-dark(#a86a00, #ffd37a);
-  --pump: light-dark(#16799c, #4fc3e8);
+  --pump: light-dark(#16799c, #35a3d4);
   --backup: light-dark(#c93c17, #ff8160);
-  --steady: light-dark(#555f75, #c3cbe0);
+  --steady: light-dark(#555f75, #e3e8f5);
   --saving: light-dark(#17794a, #6fe0a5);
   --cold: light-dark(#3d55c4, #a9bcff);
+  --setting: light-dark(#7a45c9, #b28cf5);
   --idle: light-dark(#d8dce6, #39425e);
   --rule: light-dark(#0000001f, #ffffff17);
   --panel: light-dark(#fff, #141b31);
@@ -20,6 +21,9 @@
 body { background: light-dark(#fff, #0b1020); }
 
 .page { max-width: 92rem; margin-inline: auto; padding: 1.1rem clamp(0.75rem, 2vw, 2rem) 3rem; background: none; }
+
+h1, h2 { margin: 0; font-family: var(--font-heading); }
+.input, select, .segmented { background-color: var(--panel); }
 
 .masthead { display: flex; gap: 0.9rem; align-items: center; padding-bottom: 1rem; border-bottom: 1px solid var(--rule); }
 .masthead > svg { flex: none; width: 2.1rem; height: 2.1rem; color: var(--indoor); }
@@ -44,3 +48,16 @@ main { display: grid; grid-template-columns: minmax(0, 1fr); gap: 1.25rem 2rem; 
   border-radius: 1rem;
   background: var(--panel);
 }
+
+/* A chart's shape and its key in the legend take their color from the same class. */
+.indoor { --paint: var(--indoor); }
+.steady { --paint: var(--steady); }
+.thermostat { --paint: var(--setting); }
+.mode-off { --paint: var(--idle); }
+.mode-pump { --paint: var(--pump); }
+.mode-backup { --paint: var(--backup); }
+.mode-pump_and_backup { --paint: repeating-linear-gradient(135deg, var(--backup) 0 5px, var(--pump) 5px 7px); }
+
+path.line { fill: none; stroke: var(--paint); stroke-width: 2.5; }
+path.dashed { fill: none; stroke: var(--paint); stroke-width: 1.5; stroke-dasharray: 5 4; }
+path.area { fill: var(--paint); }

@@ -2,6 +2,7 @@ import icons { Icon }
 import ./state
 import ./units { Units }
 import ./views/inputs { Inputs }
+import ./views/night_chart { NightChart }
 import ./views/plan { PlanControls, Verdict }
 
 view Page() {
@@ -13,6 +14,7 @@ view Page() {
         <Verdict/>
         <section class="panel night" aria-label="Your plan through the night">
           <PlanControls/>
+          <NightChart/>
         </section>
       </div>
     </main>

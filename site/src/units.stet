@@ -96,6 +96,9 @@ pub fn Units.clock(self, since_noon: Int) -> Text {
   }
 }
 
+// A whole hour, as short as it can be.
+pub fn Units.hour(self, since_noon: Int) -> Text { @clock(since_noon * 60).replace(":00 ", " ") }
+
 pub fn duration(minutes: Int) -> Text {
   match (minutes / 60, minutes % 60) {
     (0, rest) => "{rest} min"

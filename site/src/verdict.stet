@@ -1,6 +1,7 @@
 // Says in words how a plan turned out.
 import ./rules/comparison { Comparison }
 import ./rules/outcome { Outcome }
+import ./rules/thermostat { Mode }
 import ./units { Units, money }
 
 pub type Tone = saving | loss | neutral
@@ -105,4 +106,11 @@ fn gap_text(ticks: Int, units: Units) -> Text {
 
 fn time_of(outcome: Outcome, minute: Int, units: Units) -> Text {
   units.clock(outcome.scenario.bedtime + minute)
+}
+
+pub table mode_name(mode: Mode) -> Str {
+  :off             => "Off"
+  :pump            => "Heat pump"
+  :pump_and_backup => "Pump and backup"
+  :backup          => "Backup only"
 }

@@ -27,3 +27,27 @@ pub fn open_paper_night() -> BrowserTab {
   for label in ["Efficiency when mild", "Efficiency when cold"] { enter(tab, label, "2.5") }
   tab
 }
+
+// A percentage in an element's style, such as its "left".
+pub fn percent(tab: BrowserTab, selector: Str, property: Str) -> F64 {
+  style = tab.attribute(css(selector), "style") else panic("it has no style")
+  after = style.cut_text("{property}:").1 else panic("it has no {property}")
+  after.cut('%').0.trim().to_float() else panic("that isn't a percentage")
+}
+
+// Reads a curve as a person would, against the labels of its plot's first two gridlines.
+pub fn read_curve(tab: BrowserTab, plot: Str, curve: Str, x: Int) -> F64 {
+  path = tab.attribute(css("{plot} {curve}"), "d") else panic("the curve isn't drawn")
+  point = path.words().list().filter(word => word[1..].starts_with("{x},"))
+
+  // Where a curve steps, the second point at this x has the value that follows.
+  y = point[min(1, point.size - 1)].cut(',').1?.to_float() else panic("that isn't a point")
+  values = tab.texts(css("{plot} .gridline")).map(label => leading_number(label))
+  tops = [1, 2].map(nth => percent(tab, "{plot} .gridline:nth-child({nth})", "top"))
+  values[0] + (y - tops[0]) / (tops[1] - tops[0]) * (values[1] - values[0])
+}
+
+fn leading_number(label: Str) -> F64 {
+  digits = label.replace("−", "-").replace("$", "").replace("°", "").cut(' ').0.to_float()
+  digits else panic("{label} isn't a number")
+}

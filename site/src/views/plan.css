@@ -1,4 +1,5 @@
-.verdict { display: grid; gap: 0.5rem; align-content: start; }
+/* It keeps its height as its words change, so the sliders below don't move under the pointer. */
+.verdict { min-height: 8.5rem; display: grid; gap: 0.5rem; align-content: start; }
 h2 { font-size: clamp(1.45rem, 2.5vw, 2.1rem); line-height: 1.15; }
 .tone-saving { color: var(--saving); }
 .tone-loss { color: var(--backup); }

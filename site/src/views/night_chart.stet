@@ -1,0 +1,135 @@
+// The night from bedtime on: the temperature, the power and the heating mode, on one time axis.
+import ../axis { axis_over }
+import ../rules/conditions { outdoor_at }
+import ../rules/spells { Spell, backup_spells, spells_in }
+import ../rules/thermostat { Mode }
+import ../series { highest, lowest }
+import ../state
+import ../units { duration, number }
+import ../verdict { mode_name }
+import ./plot { Caption, Drawing, Key, Plot }
+
+live end = state.scenario.end_minute()
+live wake = state.scenario.wake_minute()
+live trial = state.outcome.trial
+live backup = backup_spells(@trial)
+
+fn across(minute: Int) -> F64 { F64(minute) * 100.0 / F64(@end) }
+
+pub view NightChart() {
+  <div class="chart">
+    <Temperature/>
+    <Power/>
+    <Hours/>
+    <Modes/>
+  </div>
+}
+
+view Temperature() {
+  live indoor = series.temperatures(@trial, state.scenario, state.units)
+  live steady = series.temperatures(state.outcome.steady, state.scenario, state.units)
+  live settings = series.thermostat_settings(state.night, state.plan, state.units)
+  live axis = axis_over(min(lowest(@indoor), lowest(@settings)), highest(@steady), 5, 0.5)
+
+  <Caption title="Indoor temperature">
+    <Key class="line indoor">"Your plan"</Key>
+    <Key class="dashed thermostat">"Its setting"</Key>
+    <Key class="dashed steady">"Holding steady"</Key>
+  </Caption>
+  <Plot id="temperature" axis={@axis} after="°">
+    <Drawing
+      width={@end}
+      label="Indoor temperature, which is at its lowest at {number(lowest(@indoor).round_to(1))} degrees"
+    >
+      <Backdrop/>
+      <path class="dashed thermostat" d={@axis.steps(@settings)}/>
+      <path class="dashed steady" d={@axis.line(@steady)}/>
+      <path class="line indoor" d={@axis.line(@indoor)}/>
+    </Drawing>
+    <span class="flag wake" style.left="{across(@wake)}%">
+      "Wake-up " <b>{state.clock(@wake)}</b>
+    </span>
+  </Plot>
+}
+
+view Power() {
+  live total = series.total_power(@trial)
+  live steady = series.total_power(state.outcome.steady)
+  live axis = axis_over(0.0, max(highest(@total), highest(@steady)), 4, 0.1)
+
+  <Caption title="Electric power">
+    <Key class="mode-pump">"Heat pump"</Key>
+    <Key class="mode-backup">"Backup heater"</Key>
+    <Key class="dashed steady">"Holding steady"</Key>
+  </Caption>
+  <Plot id="power" axis={@axis} after=" kW">
+    <Drawing width={@end} label="Electric power, which peaks at {highest(@total).to_fixed(1)} kW">
+      <Backdrop/>
+      // The pump is drawn over the total, so what's left showing is the backup.
+      if not @backup.is_empty() {
+        <path class="area mode-backup" d={@axis.area(@axis.steps(@total), @end)}/>
+      }
+      <path class="area mode-pump" d={@axis.area(@axis.steps(series.pump_power(@trial)), @end)}/>
+      <path class="dashed steady" d={@axis.steps(@steady)}/>
+    </Drawing>
+    if @backup.first() is some(first) { <BackupFlag spell={first}/> }
+  </Plot>
+}
+
+view BackupFlag(spell: Spell) {
+  <span
+    class="flag joins"
+    class.leftward={across(spell.from) > 45.0}
+    style.left="{across(spell.from)}%"
+  >
+    "Backup joins at " <b>{state.clock(spell.from)}</b>
+  </span>
+}
+
+// What's behind each plot: the daylight after wake-up, and a glow wherever the backup runs.
+view Backdrop() {
+  <rect class="morning" x={@wake} width={@end - @wake} height="100"/>
+  for spell in @backup {
+    <rect class="backup-on" x={spell.from} width={spell.to - spell.from} height="100"/>
+  }
+  <line class="wake-line" x1={@wake} x2={@wake} y1="0" y2="100"/>
+}
+
+view Hours() {
+  live bedtime = state.scenario.bedtime
+  live scale = state.units.scale(:temperature)
+
+  <div class="hours">
+    <span class="row-name">"Outside"</span>
+    for hour in @bedtime.ceil_div(60)..=(@bedtime + @end) / 60 {
+      minute = hour * 60 - @bedtime
+      outdoor = @scale.shown(F64(outdoor_at(state.scenario, minute)))
+      <div class="hour" class.minor={hour % 3 != 0} style.left="{across(minute)}%">
+        <b>{state.units.hour(hour)}</b>
+        <span>"{number(outdoor.round())}°"</span>
+      </div>
+    }
+  </div>
+}
+
+view Modes() {
+  <Caption title="Heating mode">
+    for mode in Mode.all {
+      minutes = @trial.minutes_in(mode)
+      if minutes > 0 {
+        <Key class="mode-total mode-{mode.name}">"{mode_name(mode)}, {duration(minutes)}"</Key>
+      }
+    }
+  </Caption>
+  <div class="modes" aria-hidden="true">
+    for mode in Mode.all {
+      for spell in spells_in(@trial, mode) {
+        <div
+          class="mode-{mode.name}"
+          style.left="{across(spell.from)}%"
+          style.width="{across(spell.to - spell.from)}%"
+        ></div>
+      }
+    }
+  </div>
+}
