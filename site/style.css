@@ -38,6 +38,12 @@ main { display: grid; grid-template-columns: minmax(0, 1fr); gap: 1.25rem 2rem; 
 
 .results { display: grid; grid-template-columns: minmax(0, 1fr); gap: 1.25rem; align-content: start; }
 
+.answers { display: grid; grid-template-columns: minmax(0, 1fr); gap: 1rem 2rem; }
+
+@media (width >= 78rem) {
+  .answers { grid-template-columns: minmax(0, 1fr) 26rem; }
+}
+
 .panel {
   display: grid;
   grid-template-columns: minmax(0, 1fr);

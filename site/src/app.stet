@@ -1,6 +1,7 @@
 import icons { Icon }
 import ./state
 import ./units { Units }
+import ./views/advice { Recommendation }
 import ./views/inputs { Inputs }
 import ./views/night_chart { NightChart }
 import ./views/plan { PlanControls, Verdict }
@@ -11,7 +12,10 @@ view Page() {
     <main>
       <Inputs/>
       <div class="results">
-        <Verdict/>
+        <div class="answers">
+          <Verdict/>
+          <Recommendation/>
+        </div>
         <section class="panel night" aria-label="Your plan through the night">
           <PlanControls/>
           <NightChart/>

@@ -1,8 +1,9 @@
 // The page's one var, and what follows from it.
 import ./fields { Field }
+import ./rules/advice { advise }
 import ./rules/night { Night }
 import ./rules/outcome { outcome_of }
-import ./rules/scenario { Bedtime, Recovery, Temperature, WakeUp }
+import ./rules/scenario { Bedtime, Recovery, Scenario, Temperature, WakeUp }
 import ./setup { Setup }
 import ./units { Units }
 
@@ -14,6 +15,13 @@ pub live settings = @setup.settings()
 pub live night = Night(@scenario)
 pub live plan = @setup.plan(@night)
 pub live outcome = outcome_of(@night, @plan)
+pub live advice = advise(@night, @settings)
+
+// The same night with the other kind of thermostat.
+pub live other_recovery: Recovery = if @scenario.recovery == :rush { :pump_first } else { :rush }
+
+pub live other_advice =
+  advise(Night(Scenario { ..@scenario, recovery: @other_recovery }), @settings)
 
 // The time of day at a minute of the night.
 pub fn clock(minute: Int) -> Text { @units.clock(@scenario.bedtime + minute) }
@@ -25,6 +33,16 @@ pub fn choose_setting(setting: Temperature) { @setup.setting = setting }
 pub fn choose_start(minute: Int) { @setup.start_time = @scenario.bedtime + minute }
 
 pub fn start_as_late_as_possible() { @setup.start_time = none }
+
+pub fn show_latest_plan(setting: Temperature) {
+  choose_setting(setting)
+  start_as_late_as_possible()
+}
+
+pub fn try_other_recovery(setting: Temperature) {
+  choose_recovery(@other_recovery)
+  show_latest_plan(setting)
+}
 
 // Returns false, and changes nothing, if the number is out of the field's range.
 pub fn enter(field: Field, typed: F64) -> Bool {

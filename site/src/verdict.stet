@@ -1,6 +1,7 @@
 // Says in words how a plan turned out.
 import ./rules/comparison { Comparison }
 import ./rules/outcome { Outcome }
+import ./rules/scenario { Recovery }
 import ./rules/thermostat { Mode }
 import ./units { Units, money }
 
@@ -106,6 +107,11 @@ fn gap_text(ticks: Int, units: Units) -> Text {
 
 fn time_of(outcome: Outcome, minute: Int, units: Units) -> Text {
   units.clock(outcome.scenario.bedtime + minute)
+}
+
+pub table recovery_name(recovery: Recovery) -> Str {
+  :rush       => "Rush the warm-up"
+  :pump_first => "Heat pump first"
 }
 
 pub table mode_name(mode: Mode) -> Str {

@@ -3,6 +3,7 @@ import icons { Drawing, Icon }
 import ../rules/scenario { Recovery, cold_rating_point, mild_rating_point }
 import ../rules/scenario { first_bedtime, first_wake_up, last_bedtime, last_wake_up }
 import ../state
+import ../verdict { recovery_name }
 import ./number_field { NumberField }
 
 pub view Inputs() {
@@ -55,10 +56,10 @@ view HeatPump() {
 view BackupHeater() {
   <Group title="Backup heater" icon={icons.heater}>
     <NumberField field={:backup_output} hint="An electric element, with a COP of 1."/>
-    <RecoveryChoice recovery={:rush} label="Rush the warm-up">
+    <RecoveryChoice recovery={:rush}>
       "The backup joins when the room is well below its setting."
     </RecoveryChoice>
-    <RecoveryChoice recovery={:pump_first} label="Heat pump first">
+    <RecoveryChoice recovery={:pump_first}>
       "It joins only when the pump can't keep up with the cold."
     </RecoveryChoice>
     if state.scenario.recovery == :rush {
@@ -70,7 +71,7 @@ view BackupHeater() {
   </Group>
 }
 
-view RecoveryChoice(recovery: Recovery, label: Str, children: view()) {
+view RecoveryChoice(recovery: Recovery, children: view()) {
   <div class="choice">
     <label>
       <input
@@ -80,7 +81,7 @@ view RecoveryChoice(recovery: Recovery, label: Str, children: view()) {
         checked={state.scenario.recovery == recovery}
         on.change={state.choose_recovery(recovery)}
       />
-      {label}
+      {recovery_name(recovery)}
     </label>
     <small id="about-{recovery.name}" class="muted">children()</small>
   </div>

@@ -1,0 +1,56 @@
+import test_tabs { open_tab }
+import ./helpers { enter, headline, open_paper_night, shown_plan, text_of, turn_down_to }
+
+with test_tabs
+
+test "the cheapest plan is given, and one press shows it, even over a pinned start" {
+  tab = open_paper_night()
+  expect text_of(tab, ".advice dd") == "19 °C | 05:19 | $0.18"
+  tab.type("Start warming up", "100")
+  tab.click("Show it")
+  expect (shown_plan(tab), headline(tab)) == ("19 °C | 05:19", "Turning down to 19 °C saves $0.18")
+  expect tab.is_disabled("Shown") and tab.is_checked("As late as possible")
+}
+
+test "a late plan is cheaper, and still isn't recommended" {
+  tab = open_paper_night()
+  tab.click("Heat pump first")
+  turn_down_to(tab, 18)
+  tab.type("Start warming up", "510")
+  expect headline(tab) == "Turning down to 18 °C saves $0.42, but you wake up cold"
+  expect text_of(tab, ".advice dd") == "16 °C | 02:37 | $0.37"
+  expect text_of(tab, ".idea") == ""
+}
+
+test "the other thermostat is suggested when it would do better" {
+  tab = open_paper_night()
+  expect text_of(tab, ".idea") == "With “Heat pump first”, 16 °C would save $0.37. Try that"
+  tab.click("Try that")
+  expect tab.is_checked("Heat pump first")
+  expect (shown_plan(tab), headline(tab)) == ("16 °C | 02:37", "Turning down to 16 °C saves $0.37")
+}
+
+test "when every setback loses, the advice is to leave it" {
+  tab = open_paper_night()
+  enter(tab, "Joins when short by", "0")
+  expect text_of(tab, ".advice dt, .advice dd") == "Leave it at | 20 °C"
+}
+
+test "an earlier start that beats the recommendation is acknowledged" {
+  // The pump stops at 04:01, so a setback only pays if it's over by then.
+  tab = open_paper_night()
+  for label in ["At wake-up", "Three hours later"] { enter(tab, label, "-8.5") }
+  enter(tab, "Shuts off below", "-6")
+  turn_down_to(tab, 19)
+  tab.type("Start warming up", "240")
+  expect text_of(tab, ".advice dt, .advice dd") == "Leave it at | 20 °C"
+  expect text_of(tab, ".idea")
+    == "Your own plan, with its earlier start, costs $0.10 less than this."
+}
+
+test "nothing is recommended when no plan is warm at wake-up" {
+  tab = open_tab("/")
+  enter(tab, "Heat loss", "2000")
+  expect text_of(tab, ".advice .none").starts_with("None is recommended.")
+  expect not tab.is_visible("Show it")
+}
