@@ -14,13 +14,14 @@
   --idle: light-dark(#d8dce6, #39425e);
   --rule: light-dark(#0000001f, #ffffff17);
   --panel: light-dark(#fff, #141b31);
+  --background: light-dark(#fff, #0b1020);
+  --card: var(--panel);
+  --popover: var(--panel);
   --radius: 0.6rem;
   --font-heading: "Iowan Old Style", "Palatino Linotype", Palatino, Charter, Georgia, serif;
 }
 
-body { background: light-dark(#fff, #0b1020); }
-
-.page { max-width: 92rem; margin-inline: auto; padding: 1.1rem clamp(0.75rem, 2vw, 2rem) 3rem; background: none; }
+.page { max-width: 92rem; margin-inline: auto; padding: 1.1rem clamp(0.75rem, 2vw, 2rem) 3rem; }
 
 h1, h2 { margin: 0; font-family: var(--font-heading); }
 .input, select, .segmented { background-color: var(--panel); }
@@ -45,6 +46,7 @@ main { display: grid; grid-template-columns: minmax(0, 1fr); gap: 1.25rem 2rem; 
 }
 
 .panel {
+  --background: var(--panel);
   display: grid;
   grid-template-columns: minmax(0, 1fr);
   gap: 0.9rem;

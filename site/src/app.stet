@@ -5,6 +5,7 @@ import ./views/advice { Recommendation }
 import ./views/inputs { Inputs }
 import ./views/night_chart { NightChart }
 import ./views/plan { PlanControls, Verdict }
+import ./views/settings_table { SettingsTable }
 
 view Page() {
   <div class="page dark">
@@ -20,6 +21,7 @@ view Page() {
           <PlanControls/>
           <NightChart/>
         </section>
+        <SettingsTable/>
       </div>
     </main>
   </div>

@@ -1,0 +1,42 @@
+import test_tabs { BrowserTab, css, open_tab }
+import ./helpers { enter, headline, open_paper_night, percent, shown_plan, text_of }
+
+with test_tabs
+
+fn row(nth: Int) -> Text { "#settings tbody tr:nth-child({nth} of :has(.row-link))" }
+
+fn cells(tab: BrowserTab, nth: Int) -> Text { text_of(tab, "{row(nth)} td") }
+
+test "each setting has its start, its low point, its backup and its bill" {
+  tab = open_paper_night()
+  expect tab.count(css("#settings .row-link")) == 13
+  expect cells(tab, 1) == "20 °C | steady | 20 °C | no | $5.75 | $0.00"
+  expect cells(tab, 3) == "19 °C Cheapest | 05:19 | 19 °C | no | $5.57 | −$0.18"
+  expect cells(tab, 5) == "18 °C | 05:42 | 18 °C | 47 min | $6.58 | +$0.83"
+  expect cells(tab, 13) == "14 °C | 04:38 | 15.2 °C | 1 h 52 min | $8.00 | +$2.25"
+  expect tab.count(css("#settings .badge")) == 1
+}
+
+test "the bars run either way from zero, on a scale from −$0.18 to +$2.25" {
+  tab = open_paper_night()
+  for (nth, left, width) in [(3, 0.0, 18.0), (5, 18.0, 83.0), (13, 18.0, 225.0)] {
+    expect percent(tab, "{row(nth)} .bar", "left").is_near(left / 2.43, 0.01)
+    expect percent(tab, "{row(nth)} .bar", "width").is_near(width / 2.43, 0.01)
+  }
+}
+
+test "choosing a row plots it with its latest start" {
+  tab = open_paper_night()
+  tab.type("Start warming up", "100")
+  expect tab.count(css("#settings [aria-current=true]")) == 0
+  tab.click("18 °C")
+  expect (shown_plan(tab), headline(tab))
+    == ("18 °C | 05:42", "Turning down to 18 °C costs $0.83 more")
+  expect text_of(tab, "#settings [aria-current=true]") == "18 °C"
+}
+
+test "the table explains itself when it has no rows" {
+  tab = open_tab("/")
+  enter(tab, "Heat loss", "2000")
+  expect tab.is_visible("There's nothing to compare until the heaters can keep the house warm.")
+}
