@@ -44,6 +44,7 @@ main { display: grid; grid-template-columns: minmax(0, 1fr); gap: 1.25rem 2rem; 
 @media (width >= 78rem) {
   .answers { grid-template-columns: minmax(0, 1fr) 26rem; }
 }
+.reasons { display: grid; grid-template-columns: repeat(auto-fit, minmax(min(22rem, 100%), 1fr)); gap: 1.25rem; }
 
 .panel {
   --background: var(--panel);

@@ -3,6 +3,7 @@ import ./state
 import ./units { Units }
 import ./views/advice { Recommendation }
 import ./views/inputs { Inputs }
+import ./views/ledger { Ledger }
 import ./views/night_chart { NightChart }
 import ./views/plan { PlanControls, Verdict }
 import ./views/settings_table { SettingsTable }
@@ -21,6 +22,9 @@ view Page() {
           <PlanControls/>
           <NightChart/>
         </section>
+        <div class="reasons">
+          <Ledger/>
+        </div>
         <SettingsTable/>
       </div>
     </main>

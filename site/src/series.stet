@@ -1,6 +1,7 @@
 // A run's numbers, a minute at a time, in the units that the charts show.
+import ./rules/comparison { Comparison, joules_per_kwh }
 import ./rules/night { Night, Plan, Run }
-import ./rules/scenario { Scenario }
+import ./rules/scenario { Price, Scenario }
 import ./units { Units }
 
 // The temperature as each minute begins, and at the end.
@@ -24,6 +25,19 @@ pub fn total_power(run: Run) -> List<F64> {
 
 pub fn pump_power(run: Run) -> List<F64> {
   run.minutes.map(minute => kilowatts(minute.pump_electricity))
+}
+
+pub fn kilowatt_hours(joules: Int) -> F64 { F64(joules) / F64(joules_per_kwh) }
+
+// How many dollars the plan has spent beyond holding steady, as each minute begins and at the end.
+pub fn running_extra_cost(pair: Comparison, price: Price) -> List<F64> {
+  var joules = 0, dollars: List<F64> = [0.0]
+  for index, minute in pair.trial.minutes {
+    joules += minute.electricity() - pair.steady.minutes[index].electricity()
+    dollars.push(kilowatt_hours(joules) * F64(price) / 1000.0)
+  }
+
+  dollars
 }
 
 pub fn lowest(values: [F64]) -> F64 { values.min() else panic("a series has values") }

@@ -51,8 +51,6 @@ pub fn Comparison.extra_cents(self) -> Int {
   @trial_cents() - @steady_cents()
 }
 
-pub fn Comparison.extra_electricity(self) -> Int { @trial.electricity - @steady.electricity }
-
 // The extra cost in three parts: before the warm-up starts, and then from each heater.
 pub data Ledger { overnight: Int, morning_pump: Int, morning_backup: Int }
 

@@ -36,7 +36,8 @@ view Temperature() {
     <Key class="dashed thermostat">"Its setting"</Key>
     <Key class="dashed steady">"Holding steady"</Key>
   </Caption>
-  <Plot id="temperature" axis={@axis} after="°">
+  <Plot id="temperature" axis={@axis}>
+    view tick(degrees) { "{number(degrees)}°" }
     <Drawing
       width={@end}
       label="Indoor temperature, which is at its lowest at {number(lowest(@indoor).round_to(1))} degrees"
@@ -62,7 +63,8 @@ view Power() {
     <Key class="mode-backup">"Backup heater"</Key>
     <Key class="dashed steady">"Holding steady"</Key>
   </Caption>
-  <Plot id="power" axis={@axis} after=" kW">
+  <Plot id="power" axis={@axis}>
+    view tick(kilowatts) { "{number(kilowatts)} kW" }
     <Drawing width={@end} label="Electric power, which peaks at {highest(@total).to_fixed(1)} kW">
       <Backdrop/>
       // The pump is drawn over the total, so what's left showing is the backup.

@@ -1,13 +1,12 @@
 // The parts that the charts share.
 import ../axis { Axis }
-import ../units { number }
 
 // The frame of a chart. Its labels are HTML and not SVG, so they keep their size as it stretches.
-pub view Plot(axis: Axis, before: Str = "", after: Str = "", children: view(), ...div) {
+pub view Plot(axis: Axis, tick: view(F64), children: view(), ...div) {
   <div class="plot" ...>
-    for index, tick in axis.ticks() key index {
-      <div class="gridline" style.top="{axis.from_top(tick)}%" aria-hidden="true">
-        <span>"{before}{number(tick)}{after}"</span>
+    for index, value in axis.ticks() key index {
+      <div class="gridline" style.top="{axis.from_top(value)}%" aria-hidden="true">
+        <span>tick(value)</span>
       </div>
     }
     children()
