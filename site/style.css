@@ -16,6 +16,8 @@
   --panel: light-dark(#fff, #141b31);
   --background: light-dark(#fff, #0b1020);
   --card: var(--panel);
+  --secondary: light-dark(#e9ecf4, #27304e);
+  --muted: light-dark(#f1f3f8, #1d2540);
   --popover: var(--panel);
   --radius: 0.6rem;
   --font-heading: "Iowan Old Style", "Palatino Linotype", Palatino, Charter, Georgia, serif;
@@ -39,10 +41,11 @@ main { display: grid; grid-template-columns: minmax(0, 1fr); gap: 1.25rem 2rem; 
 
 .results { display: grid; grid-template-columns: minmax(0, 1fr); gap: 1.25rem; align-content: start; }
 
-.answers { display: grid; grid-template-columns: minmax(0, 1fr); gap: 1rem 2rem; }
+.answers, .timeline { display: grid; grid-template-columns: minmax(0, 1fr); gap: 1rem 2rem; }
 
 @media (width >= 78rem) {
   .answers { grid-template-columns: minmax(0, 1fr) 26rem; }
+  .timeline { grid-template-columns: minmax(0, 1fr) 14rem; gap: 1.25rem; }
 }
 .reasons { display: grid; grid-template-columns: repeat(auto-fit, minmax(min(22rem, 100%), 1fr)); gap: 1.25rem; }
 

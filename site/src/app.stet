@@ -7,6 +7,7 @@ import ./views/ledger { Ledger }
 import ./views/night_chart { NightChart }
 import ./views/plan { PlanControls, Verdict }
 import ./views/settings_table { SettingsTable }
+import ./views/snapshot { Snapshot }
 
 view Page() {
   <div class="page dark">
@@ -20,7 +21,10 @@ view Page() {
         </div>
         <section class="panel night" aria-label="Your plan through the night">
           <PlanControls/>
-          <NightChart/>
+          <div class="timeline">
+            <NightChart/>
+            <Snapshot/>
+          </div>
         </section>
         <div class="reasons">
           <Ledger/>

@@ -1,5 +1,6 @@
 // The night from bedtime on: the temperature, the power and the heating mode, on one time axis.
 import ../axis { axis_over }
+import ../cursor
 import ../rules/conditions { outdoor_at }
 import ../rules/spells { Spell, backup_spells, spells_in }
 import ../rules/thermostat { Mode }
@@ -18,9 +19,11 @@ fn across(minute: Int) -> F64 { F64(minute) * 100.0 / F64(@end) }
 
 pub view NightChart() {
   <div class="chart">
-    <Temperature/>
-    <Power/>
-    <Hours/>
+    <div class="plots" on.pointermove={cursor.hover_at(event.x / event.width)}>
+      <Temperature/>
+      <Power/>
+      <Hours/>
+    </div>
     <Modes/>
   </div>
 }
@@ -46,6 +49,7 @@ view Temperature() {
       <path class="dashed thermostat" d={@axis.steps(@settings)}/>
       <path class="dashed steady" d={@axis.line(@steady)}/>
       <path class="line indoor" d={@axis.line(@indoor)}/>
+      <CursorLine/>
     </Drawing>
     <span class="flag wake" style.left="{across(@wake)}%">
       "Wake-up " <b>{state.clock(@wake)}</b>
@@ -73,6 +77,7 @@ view Power() {
       }
       <path class="area mode-pump" d={@axis.area(@axis.steps(series.pump_power(@trial)), @end)}/>
       <path class="dashed steady" d={@axis.steps(@steady)}/>
+      <CursorLine/>
     </Drawing>
     if @backup.first() is some(first) { <BackupFlag spell={first}/> }
   </Plot>
@@ -97,6 +102,10 @@ view Backdrop() {
   <line class="wake-line" x1={@wake} x2={@wake} y1="0" y2="100"/>
 }
 
+view CursorLine() {
+  <line class="cursor" x1={cursor.minute} x2={cursor.minute} y1="0" y2="100"/>
+}
+
 view Hours() {
   live bedtime = state.scenario.bedtime
   live scale = state.units.scale(:temperature)
@@ -104,6 +113,7 @@ view Hours() {
   <div class="hours">
     <span class="row-name">"Outside"</span>
     for hour in @bedtime.ceil_div(60)..=(@bedtime + @end) / 60 {
+      if @end > 14 * 60 and hour % 2 != 0 { continue }
       minute = hour * 60 - @bedtime
       outdoor = @scale.shown(F64(outdoor_at(state.scenario, minute)))
       <div class="hour" class.minor={hour % 3 != 0} style.left="{across(minute)}%">
@@ -123,6 +133,22 @@ view Modes() {
       }
     }
   </Caption>
+  <div class="scrubber">
+    <ModeStrip/>
+    <div class="thumb" style.left="{across(cursor.minute)}%"></div>
+    <input
+      type="range"
+      aria-label="Time of night"
+      aria-valuetext={state.clock(cursor.minute)}
+      min="0"
+      max={@end - 1}
+      value={cursor.minute}
+      on.input={cursor.move_to(value)}
+    />
+  </div>
+}
+
+view ModeStrip() {
   <div class="modes" aria-hidden="true">
     for mode in Mode.all {
       for spell in spells_in(@trial, mode) {
