@@ -2,6 +2,7 @@ import icons { Icon }
 import ./state
 import ./units { Units }
 import ./views/advice { Recommendation }
+import ./views/balance { Balance }
 import ./views/inputs { Inputs }
 import ./views/ledger { Ledger }
 import ./views/night_chart { NightChart }
@@ -28,6 +29,7 @@ view Page() {
         </section>
         <div class="reasons">
           <Ledger/>
+          <Balance/>
         </div>
         <SettingsTable/>
       </div>

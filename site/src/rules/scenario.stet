@@ -23,7 +23,10 @@ pub type Temperature = Int where -40 * ticks_per_celsius <= it <= 40 * ticks_per
 pub type Warmth = Int where -14_400_000_000 <= it <= 14_400_000_000
 
 // Outdoors is always cooler than the wake-up temperature, since the page is only about heating.
-pub type Outdoor = Int where -40 * ticks_per_celsius <= it <= 15 * ticks_per_celsius
+pub const mildest_outdoor = 15 * ticks_per_celsius
+pub const coldest_outdoor = -40 * ticks_per_celsius
+
+pub type Outdoor = Int where coldest_outdoor <= it <= mildest_outdoor
 pub type Comfort = Int where 16 * ticks_per_celsius <= it <= 26 * ticks_per_celsius
 pub type Setback = Int where ticks_per_fahrenheit <= it <= 10 * ticks_per_celsius
 pub type BackupGap = Int where 0 <= it <= 5 * ticks_per_celsius

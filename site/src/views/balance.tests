@@ -1,0 +1,37 @@
+import test_tabs { css, open_tab }
+import ./helpers { enter, percent, read_curve, text_of }
+
+with test_tabs
+
+test "the curves cross at the balance point" {
+  tab = open_tab("/")
+
+  // The pump gives 10 + 0.24 t kW and the house needs 5 - 0.25 t, which are equal at -10.2 °C.
+  expect text_of(tab, ".finding")
+    == "At tonight's low of 0 °C the pump has 5 kW to spare, and its "
+      + "COP is 3.1 to the backup's 1. It can hold the house alone down to −10.2 °C outdoors."
+
+  // The x of a point is in tenths of a degree above -40 °C.
+  for (x, given, needed) in [
+    (400, 10.0, 5.0), (298, 7.55, 7.55), (150, 0.0, 11.25), (550, 12.0, 1.25),
+  ] {
+    expect read_curve(tab, "#curves", ".mode-pump", x).is_near(given, 0.01)
+    expect read_curve(tab, "#curves", ".indoor", x).is_near(needed, 0.01)
+  }
+
+  expect ["x", "width"].map(name => tab.attribute(css("rect.tonight"), name) else "")
+    == ["400", "50"]
+  expect text_of(tab, ".degrees span") == "−40° | −30° | −20° | −10° | 0° | 10°"
+  expect percent(tab, ".degrees span:nth-child(5)", "left").is_near(100.0 * 40.0 / 55.0, 0.01)
+}
+
+test "a pump that falls short, or has stopped, is described" {
+  tab = open_tab("/")
+  enter(tab, "At wake-up", "-15")
+  expect text_of(tab, ".finding")
+    .starts_with("At tonight's low of −15 °C the pump falls 2.4 kW short")
+  enter(tab, "Shuts off below", "-5")
+  expect text_of(tab, ".finding")
+    == "At tonight's low of −15 °C the pump gives nothing. "
+      + "It can hold the house alone down to −5 °C outdoors."
+}
