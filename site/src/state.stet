@@ -46,7 +46,10 @@ pub fn try_other_recovery(setting: Temperature) {
 
 // Returns false, and changes nothing, if the number is out of the field's range.
 pub fn enter(field: Field, typed: F64) -> Bool {
-  stored = @units.scale(field.measure).stored(typed) else return false
+  store(field, @units.scale(field.measure).stored(typed) else return false)
+}
+
+pub fn store(field: Field, stored: Int) -> Bool {
   @setup.scenario = field.set_in(@scenario, stored) else return false
   true
 }

@@ -78,6 +78,9 @@ pub fn number(value: F64) -> Text {
   if value < 0.0 and digits != "0" { "−{digits}" } else { digits }
 }
 
+// Reads a number with either kind of minus sign, and a point or a comma before its decimals.
+pub fn read_number(text: Str) -> F64? { text.trim().replace("−", "-").replace(",", ".").to_float() }
+
 pub fn money(cents: Int) -> Text {
   "${(cents.abs() / 100).with_commas()}.{(cents.abs() % 100).zero_pad(2)}"
 }

@@ -10,7 +10,9 @@ pub fn heat_needed(scenario: Scenario, outdoor: Outdoor) -> Int {
 // The mildest weather in which the pump alone can't hold the house, if there is any.
 pub fn balance_point(scenario: Scenario) -> Outdoor? {
   for outdoor in reverse coldest_outdoor..=mildest_outdoor {
-    if conditions_in(scenario, outdoor).pump_output < heat_needed(scenario, outdoor) { return outdoor }
+    if conditions_in(scenario, outdoor).pump_output < heat_needed(scenario, outdoor) {
+      return outdoor
+    }
   }
 
   none

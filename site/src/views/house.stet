@@ -1,7 +1,9 @@
 // A picture of the house in one minute. It only illustrates the figures that are beside it.
 import ../rules/thermostat { Minute }
 
-const stars = [(18, -12), (44, 34), (70, 2), (104, 24), (136, -18), (160, 38), (186, -4), (24, 58), (190, 62)]
+const stars = [
+  (18, -12), (44, 34), (70, 2), (104, 24), (136, -18), (160, 38), (186, -4), (24, 58), (190, 62),
+]
 
 // Each of these runs from 0 to 1: how much of the night has gone, how light the sky is, and how
 // warm the room is between the coolest setting and the wake-up temperature.
@@ -42,6 +44,12 @@ view Sky(progress: F64, daylight: F64) {
     for index, (x, y) in stars key index { <circle class="star" cx={x} cy={y} r="0.9"/> }
   </g>
   <rect y="-30" width="200" height="170" fill="url(#dawn)" opacity={daylight}/>
-  <circle class="moon" cx={24.0 + 170.0 * progress} cy={20.0 - 30.0 * (progress * 3.14).sin()} r="7" opacity={1.0 - daylight}/>
+  <circle
+    class="moon"
+    cx={24.0 + 170.0 * progress}
+    cy={20.0 - 30.0 * (progress * 3.14).sin()}
+    r="7"
+    opacity={1.0 - daylight}
+  />
   <circle class="sun" cx="28" cy={140.0 - 76.0 * daylight} r="10" opacity={daylight}/>
 }

@@ -33,11 +33,15 @@ test "holding the backup back turns a loss into a saving" {
 test "a number out of range is turned down, and the page says what it kept" {
   tab = open_tab("/")
   before = headline(tab)
-  enter(tab, "Heat loss", each("19", "2001", "-5", "99999999999999999999999"))
-  expect text_of(tab, "aside [role=alert]") == "Enter 20 to 2000 W/°C. It's still 250."
+  enter(
+    tab,
+    "Heat loss",
+    each("19", "2001", "-5", "3000", "99999999999999999999999", "1e999", "NaN"),
+  )
+  expect text_of(tab, ".complaint") == "Enter 20 to 2000 W/°C. It's still 250."
   expect (tab.value("Heat loss"), headline(tab)) == ("250", before)
   enter(tab, "Heat loss", "300")
-  expect text_of(tab, "aside [role=alert]") == ""
+  expect text_of(tab, ".complaint") == ""
 }
 
 test "a blank or a word changes nothing" {
@@ -46,6 +50,27 @@ test "a blank or a word changes nothing" {
   enter(tab, "Heat loss", each("", "lots"))
   tab.focus("Stored warmth")
   expect (tab.value("Heat loss"), headline(tab)) == ("250", before)
+  expect text_of(tab, ".complaint") == "Enter 20 to 2000 W/°C. It's still 250."
+}
+
+test "each key takes effect, and leaving the field changes nothing more" {
+  tab = open_paper_night()
+  turn_down_to(tab, 20)
+  tab.type("Electricity price", "0,50")
+  expect (tab.value("Electricity price"), headline(tab))
+    == ("0,50", "Keeping the thermostat at 20 °C costs $11.50")
+  tab.press("tab")
+  expect (tab.value("Electricity price"), headline(tab))
+    == ("0.5", "Keeping the thermostat at 20 °C costs $11.50")
+}
+
+test "a number that goes out of range as it's typed leaves the value from before the first key" {
+  tab = open_tab("/")
+  before = headline(tab)
+  tab.type("Heat loss", "300")
+  expect headline(tab) != before
+  tab.press("0")
+  expect (tab.value("Heat loss"), headline(tab)) == ("3000", before)
 }
 
 test "what's typed in US units means the same in metric" {
