@@ -1,4 +1,6 @@
 import icons { Icon }
+import widgets/toasts { ToastList }
+import ./address { AddressKeeper }
 import ./state
 import ./units { Units }
 import ./views/advice { Recommendation }
@@ -34,6 +36,8 @@ view Page() {
         <SettingsTable/>
       </div>
     </main>
+    <AddressKeeper/>
+    <ToastList/>
   </div>
 }
 
@@ -51,5 +55,6 @@ view Masthead() {
         </button>
       }
     </div>
+    <button on.click={address.copy_link()}><Icon name={icons.link}/>"Copy link"</button>
   </header>
 }

@@ -1,5 +1,7 @@
 // The page's one var, and what follows from it.
+import router
 import ./fields { Field }
+import ./link
 import ./rules/advice { advise }
 import ./rules/night { Night }
 import ./rules/outcome { outcome_of }
@@ -7,7 +9,7 @@ import ./rules/scenario { Bedtime, Recovery, Scenario, Temperature, WakeUp }
 import ./setup { Setup }
 import ./units { Units }
 
-pub var setup = Setup {}
+pub var setup = setup_in_address() else Setup {}
 
 pub live scenario = @setup.scenario
 pub live units = @setup.units
@@ -22,6 +24,8 @@ pub live other_recovery: Recovery = if @scenario.recovery == :rush { :pump_first
 
 pub live other_advice =
   advise(Night(Scenario { ..@scenario, recovery: @other_recovery }), @settings)
+
+pub fn setup_in_address() -> Setup? { link.read(try router.query("night")) }
 
 // The time of day at a minute of the night.
 pub fn clock(minute: Int) -> Text { @units.clock(@scenario.bedtime + minute) }

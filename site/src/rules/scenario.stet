@@ -36,9 +36,10 @@ pub const first_bedtime = 7 * 60
 pub const last_bedtime = 13 * 60
 pub const first_wake_up = 16 * 60
 pub const last_wake_up = 22 * 60
+pub const schedule_step = 15
 
-pub type Bedtime = Int where first_bedtime <= it <= last_bedtime
-pub type WakeUp = Int where first_wake_up <= it <= last_wake_up
+pub type Bedtime = Int where first_bedtime <= it <= last_bedtime and it % schedule_step == 0
+pub type WakeUp = Int where first_wake_up <= it <= last_wake_up and it % schedule_step == 0
 
 pub type HeatLoss = Int where 200 <= it <= 20_000       // Tenths of a watt for each °C.
 pub type HeatStorage = Int where 1000 <= it <= 100_000  // Watt-hours for each °C.

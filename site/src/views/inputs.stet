@@ -1,7 +1,7 @@
 // The form that describes the house, the weather and the heating.
 import icons { Drawing, Icon }
 import ../rules/scenario { Recovery, cold_rating_point, mild_rating_point }
-import ../rules/scenario { first_bedtime, first_wake_up, last_bedtime, last_wake_up }
+import ../rules/scenario { first_bedtime, first_wake_up, last_bedtime, last_wake_up, schedule_step }
 import ../state
 import ../verdict { recovery_name }
 import ./number_field { NumberField }
@@ -115,7 +115,7 @@ view TimeField(label: Str, first: Int, last: Int, time: Int, on.choose: Int) {
   <label>
     {label}
     <select value={time} on.change={on.choose(value)}>
-      for option in first..=last by 15 {
+      for option in first..=last by schedule_step {
         <option value={option}>{state.units.clock(option)}</option>
       }
     </select>

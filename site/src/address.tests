@@ -1,0 +1,34 @@
+import test_tabs { css, open_tab, wait }
+import ./views/helpers { enter, headline, open_paper_night, shown_plan, turn_down_to }
+
+with test_tabs
+
+test "a reload keeps the house, the plan and the units" {
+  tab = open_paper_night()
+  tab.type("Start warming up", "400")
+  tab.click("°F")
+  before = (headline(tab), shown_plan(tab))
+  wait(1s)
+  tab.reload()
+  expect (headline(tab), shown_plan(tab)) == before
+  expect tab.value("At bedtime") == "32"
+}
+
+test "a link that's copied at once has the last change, and opens on another device" {
+  tab = open_paper_night()
+  turn_down_to(tab, 18)
+  tab.click("Copy link")
+  expect tab.is_visible("The link to this night is copied.")
+  copied = tab.copied() else panic("nothing was copied")
+  expect copied.starts_with("http")
+  query = copied.cut('?').1 else panic("the link has a query")
+  expect headline(open_tab("/?{query}", browser: "phone"))
+    == "Turning down to 18 °C costs $0.83 more"
+}
+
+test "a damaged link says so, and the page still works" {
+  tab = open_tab("/?night=metric.1440.late")
+  expect tab.is_visible("That link is damaged, so this is the opening example.")
+  expect headline(tab) == "Turning down to 16 °C costs $2.39 more"
+  expect open_tab("/").count(css(".toast")) == 0
+}

@@ -1,0 +1,39 @@
+// A setup as a line of text for the page's address. Links outlive versions of the page, so the
+// order and the units of these parts mustn't change.
+import ./fields { Field }
+import ./rules/scenario { Bedtime, Recovery, Scenario, Temperature, WakeUp }
+import ./setup { Setup }
+import ./units { Units }
+
+pub fn write(setup: Setup) -> Text {
+  scenario = setup.scenario
+  start = if setup.start_time is some(time) { "{time}" } else { "latest" }
+  numbers = Field.all.map(field => "{field.value_in(scenario)}").join(".")
+  "{setup.units.name}.{setup.setting}.{start}.{scenario.recovery.name}."
+    + "{scenario.bedtime}.{scenario.wake_up}.{numbers}"
+}
+
+// A link with anything missing or out of range is turned down whole.
+pub fn read(text: Str) -> Setup? {
+  parts = text.split('.').list()
+  [units, setting, start, recovery, bedtime, wake_up, ..] = parts else return none
+  numbers = parts[6..]
+  if numbers.size != Field.all.size { return none }
+
+  var scenario = Scenario {
+    recovery: try Recovery.from_name(recovery),
+    bedtime: try Bedtime.of(try bedtime.to_int()),
+    wake_up: try WakeUp.of(try wake_up.to_int()),
+  }
+
+  for index, field in Field.all {
+    scenario = try field.set_in(scenario, try numbers[index].to_int())
+  }
+
+  Setup {
+    scenario,
+    units: try Units.from_name(units),
+    setting: try Temperature.of(try setting.to_int()),
+    start_time: if start == "latest" { none } else { try start.to_int() },
+  }
+}
