@@ -16,7 +16,7 @@
   --panel: light-dark(#fff, #141b31);
   --background: light-dark(#fff, #0b1020);
   --card: var(--panel);
-  --secondary: light-dark(#e9ecf4, #27304e);
+  --secondary: light-dark(#e9ecf4, #222a46);
   --muted: light-dark(#f1f3f8, #1d2540);
   --popover: var(--panel);
   --radius: 0.6rem;
@@ -28,7 +28,7 @@
 h1, h2 { margin: 0; font-family: var(--font-heading); }
 .input, select, .segmented { background-color: var(--panel); }
 
-.masthead { display: flex; gap: 0.9rem; align-items: center; padding-bottom: 1rem; border-bottom: 1px solid var(--rule); }
+.masthead { display: flex; gap: 0.9rem; align-items: center; padding-bottom: 0.8rem; }
 .masthead > svg { flex: none; width: 2.1rem; height: 2.1rem; color: var(--indoor); }
 .masthead hgroup { flex: 1; }
 .masthead h1 { font-size: 1.35rem; }

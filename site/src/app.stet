@@ -5,6 +5,7 @@ import ./state
 import ./units { Units }
 import ./views/advice { Recommendation }
 import ./views/balance { Balance }
+import ./views/example_picker { ExamplePicker }
 import ./views/inputs { Inputs }
 import ./views/ledger { Ledger }
 import ./views/night_chart { NightChart }
@@ -15,6 +16,7 @@ import ./views/snapshot { Snapshot }
 view Page() {
   <div class="page dark">
     <Masthead/>
+    <ExamplePicker/>
     <main>
       <Inputs/>
       <div class="results">

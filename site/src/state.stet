@@ -30,6 +30,8 @@ pub fn setup_in_address() -> Setup? { link.read(try router.query("night")) }
 // The time of day at a minute of the night.
 pub fn clock(minute: Int) -> Text { @units.clock(@scenario.bedtime + minute) }
 
+pub fn replace_setup(replacement: Setup) { @setup = replacement }
+
 pub fn choose_units(chosen: Units) { @setup.units = chosen }
 
 pub fn choose_setting(setting: Temperature) { @setup.setting = setting }
