@@ -8,6 +8,7 @@ import ./views/balance { Balance }
 import ./views/example_picker { ExamplePicker }
 import ./views/inputs { Inputs }
 import ./views/ledger { Ledger }
+import ./views/method { Method }
 import ./views/night_chart { NightChart }
 import ./views/plan { PlanControls, Verdict }
 import ./views/settings_table { SettingsTable }
@@ -36,6 +37,7 @@ view Page() {
           <Balance/>
         </div>
         <SettingsTable/>
+        <Method/>
       </div>
     </main>
     <AddressKeeper/>
