@@ -33,13 +33,20 @@ h1, h2 { margin: 0; font-family: var(--font-heading); }
 .masthead hgroup { flex: 1; }
 .masthead h1 { font-size: 1.35rem; }
 
+@media (width < 40rem) {
+  .masthead { flex-wrap: wrap; gap: 0.6rem; }
+  .masthead > svg { display: none; }
+  .masthead hgroup { flex-basis: 100%; }
+}
+
 main { display: grid; grid-template-columns: minmax(0, 1fr); gap: 1.25rem 2rem; margin-top: 1.25rem; }
 
 @media (width >= 64rem) {
   main { grid-template-columns: 19.5rem minmax(0, 1fr); }
+  .page .stacked-only { display: none; }
 }
 
-.results { display: grid; grid-template-columns: minmax(0, 1fr); gap: 1.25rem; align-content: start; }
+#results { display: grid; grid-template-columns: minmax(0, 1fr); gap: 1.25rem; align-content: start; }
 
 .answers, .timeline { display: grid; grid-template-columns: minmax(0, 1fr); gap: 1rem 2rem; }
 

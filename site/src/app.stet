@@ -20,7 +20,7 @@ view Page() {
     <ExamplePicker/>
     <main>
       <Inputs/>
-      <div class="results">
+      <div id="results">
         <div class="answers">
           <Verdict/>
           <Recommendation/>

@@ -1,8 +1,38 @@
-import test_tabs { open_tab }
+import test_tabs { css, open_tab, wait }
+import ./views/helpers { enter }
 
 with test_tabs
 
 test "no run of clicks and typing breaks the page" {
   set_time_limit(120s)
   open_tab("/").run_random_steps(80)
+}
+
+test "nothing is cut off on a phone, a tablet or a laptop" {
+  set_time_limit(120s)
+  tab = open_tab("/")
+  tab.click("°F")
+  for width in [360, 768, 1024, 1280] {
+    tab.resize(width, 800)
+    expect not tab.overflows_horizontally(css("html"))
+    (panel, amount) = (
+      tab.bounding_box(css("#settings")),
+      tab.bounding_box(css("#settings tr:has([aria-current=true]) .difference span")),
+    )
+    expect amount.x + amount.width < panel.x + panel.width
+  }
+}
+
+test "on a phone, the form is a press away and the verdict stays in sight of it" {
+  tab = open_tab("/")
+  tab.resize(390, 800)
+  tab.click("Enter your own")
+  wait(1s)
+  expect 0.0 <= tab.bounding_box(css("#field-heat_loss")).y < 400.0
+  enter(tab, "Electricity price", "0.5")
+  expect tab.bounding_box(css(".pinned")).y.is_near(0.0, 1.0)
+  expect tab.has_text(css(".pinned"), "costs $4.77 more")
+  tab.click("Charts")
+  wait(1s)
+  expect 0.0 <= tab.bounding_box(css("#temperature")).y < 800.0
 }

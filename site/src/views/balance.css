@@ -1,5 +1,5 @@
 .chart { display: grid; gap: 0.4rem; padding-inline: 1.8rem 0.4rem; }
-.chart :global(#curves) { height: 10rem; margin-top: 0.3rem; }
+.chart :global(#curves) { height: 13.5rem; margin-top: 0.3rem; }
 .tonight { --paint: color-mix(in srgb, var(--cold) 28%, transparent); }
 rect.tonight { fill: var(--paint); stroke: var(--paint); }
 .degrees { position: relative; height: 1.1rem; font-size: 0.75rem; color: var(--muted-foreground); }

@@ -24,6 +24,9 @@ pub view ExamplePicker() {
           {example.title}
         </button>
       }
+      <button class="small primary stacked-only" on.click={Window.scroll_to("inputs")}>
+        "Enter your own"
+      </button>
     </div>
     <p class="muted lesson">{@current?.lesson else "These are your own figures."}</p>
   </div>

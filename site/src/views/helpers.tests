@@ -4,7 +4,7 @@ import test_tabs { BrowserTab, css, open_tab }
 
 pub fn text_of(tab: BrowserTab, selector: Str) -> Text { tab.texts(css(selector)).join(" | ") }
 
-pub fn headline(tab: BrowserTab) -> Text { text_of(tab, ".verdict h2") }
+pub fn headline(tab: BrowserTab) -> Text { text_of(tab, ".verdict h2").replace("\u{a0}", " ") }
 
 // The night setting and the time to start warming up.
 pub fn shown_plan(tab: BrowserTab) -> Text { text_of(tab, ".plan-control strong") }

@@ -5,9 +5,11 @@ import ../rules/scenario { first_bedtime, first_wake_up, last_bedtime, last_wake
 import ../state
 import ../verdict { recovery_name }
 import ./number_field { NumberField }
+import ./plan { PinnedVerdict }
 
 pub view Inputs() {
   <aside id="inputs" aria-label="The house and the night">
+    <PinnedVerdict/>
     <House/>
     <Group title="Outdoors" icon={icons.cloud_moon}>
       <NumberField field={:outdoor_at_bedtime}/>

@@ -1,7 +1,7 @@
 .meter { padding: 0.4rem 0.3rem 0 3.3rem; }
 .meter :global(#meter) { height: 9rem; }
 .behind { fill: var(--backup); opacity: 0.35; }
-.ahead { fill: var(--saving); opacity: 0.25; }
+.ahead { fill: var(--cold); opacity: 0.25; }
 .ends { display: flex; justify-content: space-between; margin-top: 0.3rem; font-size: 0.75rem; color: var(--muted-foreground); }
 
 dl { display: grid; gap: 0.3rem; margin: 0; }

@@ -8,6 +8,20 @@ h2 { font-size: clamp(1.45rem, 2.5vw, 2.1rem); line-height: 1.15; }
 .wake-up :global(svg) { flex: none; color: var(--indoor); }
 .late, .late :global(svg) { color: var(--cold); font-weight: 600; }
 
+.pinned {
+  position: sticky;
+  top: 0;
+  z-index: 1;
+  grid-column: 1 / -1;
+  display: flex;
+  gap: 1rem;
+  justify-content: space-between;
+  align-items: center;
+  min-height: 3.8rem;
+  border-bottom: 1px solid var(--rule);
+  background: var(--background);
+}
+
 .plan-controls { display: grid; grid-template-columns: 2fr 3fr; gap: 0.75rem 2.5rem; }
 .plan-control { display: flex; flex-wrap: wrap; gap: 0.25rem 0.6rem; align-items: center; align-content: start; }
 .plan-control label { color: var(--muted-foreground); }

@@ -3,16 +3,29 @@ import icons { Icon }
 import ../state
 import ../verdict { verdict_on, wake_up_report }
 
-pub view Verdict() {
-  live verdict = verdict_on(state.outcome, state.units)
+live verdict = verdict_on(state.outcome, state.units)
 
+// A temperature isn't split between two lines.
+live headline = @verdict.headline.replace(" °", "\u{a0}°")
+
+pub view Verdict() {
   <div class="verdict" role="status">
-    <h2 class="tone-{@verdict.tone.name}">{@verdict.headline}</h2>
+    <h2 class="tone-{@verdict.tone.name}">{@headline}</h2>
     <p class="reason">{@verdict.reason}</p>
     <p class="wake-up" class.late={not state.outcome.is_on_time}>
       <Icon name={if state.outcome.is_on_time { icons.sunrise } else { icons.snowflake }}/>
       {wake_up_report(state.outcome, state.units)}
     </p>
+  </div>
+}
+
+// On a narrow screen the form is far below the charts, so the verdict goes along with it.
+pub view PinnedVerdict() {
+  <div class="pinned stacked-only">
+    <strong class="tone-{@verdict.tone.name}">{@headline}</strong>
+    <button class="small" on.click={Window.scroll_to("results")}>
+      <Icon name={icons.arrow_up}/>"Charts"
+    </button>
   </div>
 }
 

@@ -1,4 +1,4 @@
-import test_tabs { open_tab }
+import test_tabs { css, open_tab }
 import ./helpers { headline, shown_plan, text_of, turn_down_to }
 
 with test_tabs
@@ -18,7 +18,7 @@ test "the start follows the setting, and a small setback saves" {
   turn_down_to(tab, 19)
   expect shown_plan(tab) == "19 °C | 05:21"
   expect headline(tab) == "Turning down to 19 °C saves $0.09"
-  expect text_of(tab, ".tone-saving") == headline(tab)
+  expect tab.count(css("h2.tone-saving")) == 1
   turn_down_to(tab, 20)
   expect headline(tab) == "Keeping the thermostat at 20 °C costs $3.85"
 }
@@ -38,7 +38,7 @@ test "a saving that leaves you cold says so, and isn't colored as a success" {
   turn_down_to(tab, 19)
   tab.type("Start warming up", "510")
   expect headline(tab) == "Turning down to 19 °C saves $0.11, but you wake up cold"
-  expect text_of(tab, ".tone-saving") == ""
+  expect tab.count(css("h2.tone-saving")) == 0
   expect text_of(tab, ".late")
     == "The house is 1 °C short of 20 °C at 06:30, and isn't warm until 07:37."
 }

@@ -43,7 +43,8 @@ live bar_axis = Axis {
 }
 
 pub view SettingsTable() {
-  live table = data_table.table(@rows, row => "{row.setting}", columns, is_paged: false)
+  // There are at most 21 settings, so they fit on the table's first page.
+  live table = data_table.table(@rows, row => "{row.setting}", columns)
 
   <section class="panel" id="settings">
     <hgroup>

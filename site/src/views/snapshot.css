@@ -1,4 +1,8 @@
-.snapshot { display: grid; grid-template-columns: repeat(auto-fit, minmax(13rem, 1fr)); gap: 0.7rem 1.25rem; align-content: space-between; align-items: center; }
+.snapshot { display: grid; grid-template-columns: repeat(auto-fit, minmax(min(13rem, 100%), 1fr)); gap: 0.7rem 1.25rem; align-content: space-between; align-items: center; }
+@media (width < 78rem) {
+  .snapshot :global(> svg) { max-width: 15rem; margin-inline: auto; }
+}
+
 button { grid-column: 1 / -1; }
 h3 { display: flex; gap: 0.5rem; justify-content: space-between; align-items: center; margin: 0 0 0.5rem; font: 600 1.15rem var(--font-sans); white-space: nowrap; }
 h3 span { display: flex; gap: 0.35rem; align-items: center; font-size: 0.8rem; font-weight: 500; }
