@@ -63,9 +63,9 @@ pub fn Comparison.ledger(self) -> Ledger {
     - cents_for(@steady.electricity_before(start), @price)
   with_pump = cents_for(@trial.electricity - @trial.backup_from(start), @price)
     - cents_for(@steady.electricity - @steady.backup_from(start), @price)
-  Ledger {
-    overnight,
-    morning_pump: with_pump - overnight,
-    morning_backup: @extra_cents() - with_pump,
-  }
+
+  // A pump that did just the same in both plans isn't charged with a cent of rounding.
+  is_pump_alike = @trial.pump_electricity_from(start) == @steady.pump_electricity_from(start)
+  morning_pump = if is_pump_alike { 0 } else { with_pump - overnight }
+  Ledger { overnight, morning_pump, morning_backup: @extra_cents() - overnight - morning_pump }
 }

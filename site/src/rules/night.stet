@@ -120,11 +120,13 @@ pub fn Run.electricity_before(self, end: Int) -> Int {
   @minutes[..end].sum(minute => minute.electricity())
 }
 
+pub fn Run.pump_electricity_from(self, start: Int) -> Int {
+  @minutes[start..].sum(minute => minute.pump_electricity)
+}
+
 pub fn Run.backup_from(self, start: Int) -> Int {
   @minutes[start..].sum(minute => minute.backup_heat)
 }
-
-pub fn Run.leak(self) -> Int { @minutes.sum(minute => minute.leak) }
 
 pub fn Run.minutes_in(self, mode: Mode) -> Int { @minutes.count(minute => minute.mode == mode) }
 

@@ -1,4 +1,4 @@
-import test_tabs { css }
+import test_tabs { css, open_tab }
 import ./helpers { open_paper_night, read_curve, text_of, turn_down_to }
 
 with test_tabs
@@ -14,6 +14,12 @@ test "the parts lead from the steady bill to the plan's" {
     "Your plan, 26.3 kWh",
   ]
   expect text_of(tab, "#ledger dd") == "$5.75 | −$1.52 | +$0.39 | +$1.96 | $6.58"
+}
+
+test "a pump that's flat out in both plans adds nothing" {
+  tab = open_tab("/")
+  tab.click("Cold snap")
+  expect text_of(tab, "#ledger dd") == "$12.49 | −$3.81 | $0.00 | +$5.77 | $14.45"
 }
 
 test "the running cost dips while the house coasts, and ends at the verdict's figure" {
