@@ -23,6 +23,15 @@ test "nothing is cut off on a phone, a tablet or a laptop" {
   }
 }
 
+test "a phone's table has a heading for each column that's left, and doesn't scroll sideways" {
+  tab = open_tab("/")
+  tab.resize(360, 800)
+  expect tab.texts(css("#settings th")) == ["Setting", "Start", "Against steady"]
+  expect tab.texts(css("#settings tr:has([aria-current=true]) td")) == ["16 °C", "04:58", "+$2.39"]
+  (panel, table) = (tab.bounding_box(css("#settings")), tab.bounding_box(css("#settings table")))
+  expect table.width < panel.width
+}
+
 test "on a phone, the form is a press away and the verdict stays in sight of it" {
   tab = open_tab("/")
   tab.resize(390, 800)

@@ -22,23 +22,23 @@ pub fn verdict_on(outcome: Outcome, units: Units) -> Verdict {
     comfort = units.temperature(outcome.scenario.comfort)
     return Verdict {
       tone: :neutral,
-      headline: "Keeping the thermostat at {comfort} costs {money(pair.steady_cents())}",
+      headline: "Staying at {comfort} all night costs {money(pair.steady_cents())}",
       reason: "This plan never turns down. It's the bill that the others are compared with.",
     }
   }
 
   extra = pair.extra_cents()
-  (tone, effect) = if extra > 0 {
-    (Tone.loss, "costs {money(extra)} more")
+  setting = units.temperature(pair.trial.plan.setting)
+  (tone, headline) = if extra > 0 {
+    (Tone.loss, "Turning down to {setting} costs {money(extra)} more")
   } else if extra == 0 {
-    (Tone.neutral, "makes no difference to the bill")
+    (Tone.neutral, "Turning down to {setting} costs the same")
   } else if outcome.is_on_time {
-    (Tone.saving, "saves {money(extra)}")
+    (Tone.saving, "Turning down to {setting} saves {money(extra)}")
   } else {
-    (Tone.neutral, "saves {money(extra)}, but you wake up cold")
+    (Tone.neutral, "At {setting} you save {money(extra)}, but wake up cold")
   }
 
-  headline = "Turning down to {units.temperature(pair.trial.plan.setting)} {effect}"
   Verdict { tone, headline, reason: explain(pair, time_of(outcome, pair.trial.plan.start, units)) }
 }
 

@@ -66,5 +66,7 @@ view BetterIdea(best: Comparison) {
       "would save {saving(other)}. "
       <button class="link" on.click={state.try_other_recovery(plan.setting)}>"Try that"</button>
     </p>
+  } else if best.trial.plan.setting == state.scenario.comfort {
+    <p class="muted idea">"No lower setting costs less, if it's warmed up as late as possible."</p>
   }
 }

@@ -17,7 +17,7 @@ test "a late plan is cheaper, and still isn't recommended" {
   tab.click("Heat pump first")
   turn_down_to(tab, 18)
   tab.type("Start warming up", "510")
-  expect headline(tab) == "Turning down to 18 °C saves $0.42, but you wake up cold"
+  expect headline(tab) == "At 18 °C you save $0.42, but wake up cold"
   expect text_of(tab, ".advice dd") == "16 °C | 02:37 | $0.37"
   expect text_of(tab, ".idea") == ""
 }

@@ -6,7 +6,7 @@ with test_tabs
 test "the house, the schedule and the price all reach the bill" {
   tab = open_paper_night()
   turn_down_to(tab, 20)
-  expect headline(tab) == "Keeping the thermostat at 20 °C costs $5.75"
+  expect headline(tab) == "Staying at 20 °C all night costs $5.75"
 
   // 400 W/°C over 18 °C at a COP of 2.5 is 2.88 kW. For 8 + 3 hours at $0.40, that's $12.67.
   enter(tab, "Heat loss", "400")
@@ -14,7 +14,7 @@ test "the house, the schedule and the price all reach the bill" {
   tab.type("Bedtime", "23:00")
   tab.type("Wake-up time", "07:00")
   tab.type("Electricity price slider", "0.4")
-  expect headline(tab) == "Keeping the thermostat at 18 °C costs $12.67"
+  expect headline(tab) == "Staying at 18 °C all night costs $12.67"
   expect tab.value("Electricity price") == "0.4"
   expect text_of(tab, "#note-heat_storage") == "That makes its time constant 15.0 hours."
 }
@@ -58,10 +58,10 @@ test "each key takes effect, and leaving the field changes nothing more" {
   turn_down_to(tab, 20)
   tab.type("Electricity price", "0,50")
   expect (tab.value("Electricity price"), headline(tab))
-    == ("0,50", "Keeping the thermostat at 20 °C costs $11.50")
+    == ("0,50", "Staying at 20 °C all night costs $11.50")
   tab.press("tab")
   expect (tab.value("Electricity price"), headline(tab))
-    == ("0.5", "Keeping the thermostat at 20 °C costs $11.50")
+    == ("0.5", "Staying at 20 °C all night costs $11.50")
 }
 
 test "a number that goes out of range as it's typed leaves the value from before the first key" {

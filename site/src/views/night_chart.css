@@ -10,6 +10,7 @@
 
 .flag { position: absolute; padding: 0.1rem 0.45rem; font-size: 0.8rem; }
 .wake { bottom: 0; color: var(--indoor); }
+.wake.raised { top: 0.1rem; }
 .wake b { white-space: nowrap; }
 .joins { top: 0; border: 1px solid; border-radius: 0 0.4rem 0.4rem 0; color: var(--backup); background: var(--panel); white-space: nowrap; }
 .joins.leftward { translate: -100% 0; border-radius: 0.4rem 0 0 0.4rem; }

@@ -51,7 +51,12 @@ view Temperature() {
       <path class="line indoor" d={@axis.line(@indoor)}/>
       <CursorLine/>
     </Drawing>
-    <span class="flag wake" style.left="{across(@wake)}%">
+    // The label keeps out of the way of a house that's still cold.
+    <span
+      class="flag wake"
+      class.raised={@axis.from_top(@indoor[@wake]) > 50.0}
+      style.left="{across(@wake)}%"
+    >
       "Wake-up " <b>{state.clock(@wake)}</b>
     </span>
   </Plot>

@@ -1,6 +1,6 @@
-/* It keeps its height as its words change, so the sliders below don't move under the pointer. */
-.verdict { min-height: 8.5rem; display: grid; gap: 0.5rem; align-content: start; }
-h2 { font-size: clamp(1.45rem, 2.5vw, 2.1rem); line-height: 1.15; }
+/* There's room for the usual words, so the sliders below seldom move as they're dragged. */
+.verdict { container-type: inline-size; min-height: 8.5rem; display: grid; gap: 0.5rem; align-content: start; }
+h2 { font-size: clamp(1.4rem, 5.3cqw, 2.1rem); line-height: 1.15; }
 .tone-saving { color: var(--saving); }
 .tone-loss { color: var(--backup); }
 .reason { color: var(--muted-foreground); max-width: 44rem; }

@@ -20,7 +20,7 @@ test "the start follows the setting, and a small setback saves" {
   expect headline(tab) == "Turning down to 19 °C saves $0.09"
   expect tab.count(css("h2.tone-saving")) == 1
   turn_down_to(tab, 20)
-  expect headline(tab) == "Keeping the thermostat at 20 °C costs $3.85"
+  expect headline(tab) == "Staying at 20 °C all night costs $3.85"
 }
 
 test "one minute after the latest start is too late" {
@@ -37,7 +37,7 @@ test "a saving that leaves you cold says so, and isn't colored as a success" {
   tab = open_tab("/")
   turn_down_to(tab, 19)
   tab.type("Start warming up", "510")
-  expect headline(tab) == "Turning down to 19 °C saves $0.11, but you wake up cold"
+  expect headline(tab) == "At 19 °C you save $0.11, but wake up cold"
   expect tab.count(css("h2.tone-saving")) == 0
   expect text_of(tab, ".late")
     == "The house is 1 °C short of 20 °C at 06:30, and isn't warm until 07:37."

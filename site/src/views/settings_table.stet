@@ -14,10 +14,10 @@ Row is Fields
 const columns = [
   data_table.column("setting", "Setting", cell_class: "setting"),
   data_table.column("start", "Start"),
-  data_table.column("coolest", "Coolest", cell_class: "wide-only"),
-  data_table.column("backup", "Backup runs", cell_class: "wide-only"),
-  data_table.column("bill", "Bill", cell_class: "wide-only"),
-  data_table.column("extra", "Against steady", cell_class: "extra"),
+  data_table.column("coolest", "Coolest"),
+  data_table.column("backup", "Backup runs"),
+  data_table.column("bill", "Bill"),
+  data_table.column("extra", "Against steady"),
 ]
 
 fn row_for(pair: Comparison) -> Row {
