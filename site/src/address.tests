@@ -26,6 +26,15 @@ test "a link that's copied at once has the last change, and opens on another dev
     == "Turning down to 18 °C costs $0.83 more"
 }
 
+test "the address can change in the middle of an entry without disturbing it" {
+  tab = open_tab("/")
+  tab.type("Stored warmth", "7.")
+  wait(1s)
+  expect tab.address().contains(".7000.")
+  tab.press("5")
+  expect tab.value("Stored warmth") == "7.5"
+}
+
 test "a damaged link says so, and the page still works" {
   tab = open_tab("/?night=metric.1440.late")
   expect tab.is_visible("That link is damaged, so this is the opening example.")

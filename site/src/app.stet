@@ -1,4 +1,5 @@
 import icons { Icon }
+import site
 import widgets/toasts { ToastList }
 import ./address { AddressKeeper }
 import ./state
@@ -13,6 +14,9 @@ import ./views/night_chart { NightChart }
 import ./views/plan { PlanControls, Verdict }
 import ./views/settings_table { SettingsTable }
 import ./views/snapshot { Snapshot }
+
+// The built site works from any folder.
+const config = site.Config { base: "./" }
 
 view Page() {
   <div class="page dark">

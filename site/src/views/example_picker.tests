@@ -34,6 +34,12 @@ test "Undo brings back the figures that an example replaced, even after a second
   expect (tab.value("Heat loss"), shown_plan(tab)) == ("310", "16 °C | 04:40")
 }
 
+test "there's nothing to gain at any setting in the stone house or the cold snap" {
+  tab = open_tab("/")
+  tab.click(each("Stone house", "Cold snap"))
+  expect text_of(tab, ".advice dt, .advice dd") == "Leave it at | 20 °C"
+}
+
 test "an example keeps the units" {
   tab = open_tab("/")
   tab.click("°F")
