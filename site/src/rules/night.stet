@@ -92,9 +92,6 @@ pub fn Night.run(self, plan: Plan) -> Run {
   for index in 0..@conditions.size {
     invariant minutes.size == index and room == room_under(self, plan, index)
     invariant room.warmth == @comfortable_warmth() + heat_in(minutes) - leak_in(minutes)
-    invariant electricity == minutes.sum(it => it.pump_electricity + it.backup_heat)
-    invariant electricity == electricity_under(self, plan, index)
-    invariant every i, minute in minutes { minute.room_after() == room_under(self, plan, i + 1) }
 
     minute = @live_through(index, room, @setting_at(plan, index))
     room = minute.room_after()

@@ -13,6 +13,7 @@ pub fn latest_start(night: Night, setting: Temperature) -> Int? {
   wake = night.wake_minute()
   cooling = night.run(Plan { setting, start: wake })
   for start in reverse 0..wake + 1 {
+    // Each start that has been tried was too late.
     invariant is_late_from(night, setting, start)
 
     proof alike_until_start(night, setting, start, start)
