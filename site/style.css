@@ -39,14 +39,24 @@ h1, h2 { margin: 0; font-family: var(--font-heading); }
   .masthead hgroup { flex-basis: 100%; }
 }
 
-main { display: grid; grid-template-columns: minmax(0, 1fr); gap: 1.25rem 2rem; margin-top: 1.25rem; }
+main {
+  display: grid;
+  grid-template-columns: minmax(0, 1fr);
+  gap: 1.25rem 2rem;
+  margin-top: 1.25rem;
+}
 
 @media (width >= 64rem) {
   main { grid-template-columns: 19.5rem minmax(0, 1fr); }
   .page .stacked-only { display: none; }
 }
 
-#results { display: grid; grid-template-columns: minmax(0, 1fr); gap: 1.25rem; align-content: start; }
+#results {
+  display: grid;
+  grid-template-columns: minmax(0, 1fr);
+  gap: 1.25rem;
+  align-content: start;
+}
 
 .answers, .timeline { display: grid; grid-template-columns: minmax(0, 1fr); gap: 1rem 2rem; }
 
@@ -54,7 +64,12 @@ main { display: grid; grid-template-columns: minmax(0, 1fr); gap: 1.25rem 2rem; 
   .answers { grid-template-columns: minmax(0, 1fr) 26rem; }
   .timeline { grid-template-columns: minmax(0, 1fr) 14rem; gap: 1.25rem; }
 }
-.reasons { display: grid; grid-template-columns: repeat(auto-fit, minmax(min(22rem, 100%), 1fr)); gap: 1.25rem; }
+
+.reasons {
+  display: grid;
+  grid-template-columns: repeat(auto-fit, minmax(min(22rem, 100%), 1fr));
+  gap: 1.25rem;
+}
 
 .panel {
   --background: var(--panel);
@@ -75,7 +90,10 @@ main { display: grid; grid-template-columns: minmax(0, 1fr); gap: 1.25rem 2rem; 
 .mode-off { --paint: var(--idle); }
 .mode-pump { --paint: var(--pump); }
 .mode-backup { --paint: var(--backup); }
-.mode-pump_and_backup { --paint: repeating-linear-gradient(135deg, var(--backup) 0 5px, var(--pump) 5px 7px); }
+
+.mode-pump_and_backup {
+  --paint: repeating-linear-gradient(135deg, var(--backup) 0 5px, var(--pump) 5px 7px);
+}
 
 path.line { fill: none; stroke: var(--paint); stroke-width: 2.5; }
 path.dashed { fill: none; stroke: var(--paint); stroke-width: 1.5; stroke-dasharray: 5 4; }

@@ -1,4 +1,11 @@
-svg { display: block; width: 100%; border-radius: 0.7rem; stroke-linecap: round; stroke-linejoin: round; }
+svg {
+  display: block;
+  width: 100%;
+  border-radius: 0.7rem;
+  stroke-linecap: round;
+  stroke-linejoin: round;
+}
+
 .sky { fill: #0a1230; }
 .star, .moon { fill: #e8edff; }
 .sun { fill: #fff0b8; }

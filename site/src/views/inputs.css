@@ -20,7 +20,15 @@ aside {
 }
 
 fieldset { display: grid; gap: 0.55rem; align-content: start; min-width: 0; padding: 0; border: 0; }
-legend { display: flex; gap: 0.5rem; align-items: center; margin-bottom: 0.5rem; font: 600 1.1rem var(--font-heading); }
+
+legend {
+  display: flex;
+  gap: 0.5rem;
+  align-items: center;
+  margin-bottom: 0.5rem;
+  font: 600 1.1rem var(--font-heading);
+}
+
 legend :global(svg) { color: var(--primary-text); }
 fieldset p { font-size: 0.85rem; }
 .choice small { display: block; padding-inline-start: 1.6rem; }

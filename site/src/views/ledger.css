@@ -2,7 +2,14 @@
 .meter :global(#meter) { height: 9rem; }
 .behind { fill: var(--backup); opacity: 0.35; }
 .ahead { fill: var(--cold); opacity: 0.25; }
-.ends { display: flex; justify-content: space-between; margin-top: 0.3rem; font-size: 0.75rem; color: var(--muted-foreground); }
+
+.ends {
+  display: flex;
+  justify-content: space-between;
+  margin-top: 0.3rem;
+  font-size: 0.75rem;
+  color: var(--muted-foreground);
+}
 
 dl { display: grid; gap: 0.3rem; margin: 0; }
 dl div { display: flex; gap: 1rem; justify-content: space-between; }

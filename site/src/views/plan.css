@@ -1,5 +1,12 @@
 /* There's room for the usual words, so the sliders below seldom move as they're dragged. */
-.verdict { container-type: inline-size; min-height: 8.5rem; display: grid; gap: 0.5rem; align-content: start; }
+.verdict {
+  container-type: inline-size;
+  min-height: 8.5rem;
+  display: grid;
+  gap: 0.5rem;
+  align-content: start;
+}
+
 h2 { font-size: clamp(1.4rem, 5.3cqw, 2.1rem); line-height: 1.15; }
 .tone-saving { color: var(--saving); }
 .tone-loss { color: var(--backup); }
@@ -23,7 +30,15 @@ h2 { font-size: clamp(1.4rem, 5.3cqw, 2.1rem); line-height: 1.15; }
 }
 
 .plan-controls { display: grid; grid-template-columns: 2fr 3fr; gap: 0.75rem 2.5rem; }
-.plan-control { display: flex; flex-wrap: wrap; gap: 0.25rem 0.6rem; align-items: center; align-content: start; }
+
+.plan-control {
+  display: flex;
+  flex-wrap: wrap;
+  gap: 0.25rem 0.6rem;
+  align-items: center;
+  align-content: start;
+}
+
 .plan-control label { color: var(--muted-foreground); }
 .plan-control strong { font-size: 1.15rem; font-variant-numeric: tabular-nums; }
 .plan-control [type="range"] { order: 1; width: 100%; accent-color: var(--indoor); }

@@ -13,10 +13,41 @@ svg :global(*) { vector-effect: non-scaling-stroke; stroke-linejoin: round; }
   white-space: nowrap;
 }
 
-.caption { display: flex; flex-wrap: wrap; gap: 0.1rem 1rem; justify-content: space-between; align-items: center; }
+.caption {
+  display: flex;
+  flex-wrap: wrap;
+  gap: 0.1rem 1rem;
+  justify-content: space-between;
+  align-items: center;
+}
+
 h3 { margin: 0; font: 600 0.9rem var(--font-sans); }
 ul { display: flex; flex-wrap: wrap; gap: 0.1rem 1rem; margin: 0; padding: 0; list-style: none; }
-li { display: flex; gap: 0.4rem; align-items: center; margin: 0; font-size: 0.8rem; color: var(--muted-foreground); }
-li::before { content: ""; width: 0.75rem; height: 0.75rem; border-radius: 3px; background: var(--paint); print-color-adjust: exact; }
-li.line::before, li.dashed::before { width: 1.1rem; height: 0; border-radius: 0; border-top: 2px solid var(--paint); background: none; }
+
+li {
+  display: flex;
+  gap: 0.4rem;
+  align-items: center;
+  margin: 0;
+  font-size: 0.8rem;
+  color: var(--muted-foreground);
+}
+
+li::before {
+  content: "";
+  width: 0.75rem;
+  height: 0.75rem;
+  border-radius: 3px;
+  background: var(--paint);
+  print-color-adjust: exact;
+}
+
+li.line::before, li.dashed::before {
+  width: 1.1rem;
+  height: 0;
+  border-radius: 0;
+  border-top: 2px solid var(--paint);
+  background: none;
+}
+
 li.dashed::before { border-top-style: dashed; }

@@ -8,7 +8,15 @@ section :global(th:first-child *) { flex-direction: row; justify-content: start;
 .saving { color: var(--saving); }
 .loss { color: var(--backup); }
 .track { position: relative; height: 0.9rem; min-width: clamp(2.2rem, 100cqw - 42rem, 22rem); }
-.bar { position: absolute; height: 100%; border-radius: 2px; background: currentColor; print-color-adjust: exact; }
+
+.bar {
+  position: absolute;
+  height: 100%;
+  border-radius: 2px;
+  background: currentColor;
+  print-color-adjust: exact;
+}
+
 .zero { position: absolute; inset-block: -0.6rem; border-left: 1px solid var(--muted-foreground); }
 
 /* A narrow table keeps only the setting, the start and the difference. */
