@@ -35,3 +35,11 @@ test "a pump that falls short, or has stopped, is described" {
     == "At tonight's low of −15 °C the pump gives nothing. "
       + "It can hold the house alone down to −5 °C outdoors."
 }
+
+test "the chart follows the units" {
+  tab = open_tab("/")
+  tab.click("°F")
+  expect read_curve(tab, "#curves", ".mode-pump", 400).is_near(34.12, 0.02)
+  expect text_of(tab, ".degrees span") == "−40° | −20° | 0° | 20° | 40°"
+  expect percent(tab, ".degrees span:nth-child(5)", "left").is_near(100.0 * 80.0 / 99.0, 0.01)
+}

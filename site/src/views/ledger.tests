@@ -1,5 +1,5 @@
 import test_tabs { css, open_tab }
-import ./helpers { open_paper_night, read_curve, text_of, turn_down_to }
+import ./helpers { enter, open_paper_night, read_curve, text_of, turn_down_to }
 
 with test_tabs
 
@@ -30,6 +30,10 @@ test "the running cost dips while the house coasts, and ends at the verdict's fi
   for (minute, dollars) in [(0, 0.0), (120, -1.0), (462, -1.52), (690, 0.83)] {
     expect read_curve(tab, "#meter", ".indoor", minute).is_near(dollars, 0.005)
   }
+
+  expect text_of(tab, ".ends span") == "22:00 | 09:30"
+  enter(tab, "Electricity price", "0.1")
+  expect read_curve(tab, "#meter", ".indoor", 120).is_near(-0.4, 0.005)
 }
 
 test "a plan that ends on borrowed warmth has no figures" {

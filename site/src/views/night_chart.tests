@@ -50,6 +50,7 @@ test "the modes share out the eleven and a half hours" {
   turn_down_to(tab, 18)
   expect text_of(tab, ".mode-total")
     == "Off, 2 h 31 min | Heat pump, 8 h 12 min | Pump and backup, 47 min"
+  expect percent(tab, ".modes .mode-pump_and_backup", "width").is_near(100.0 * 47.0 / 690.0, 0.01)
   expect percent(tab, ".modes .mode-off", "width").is_near(100.0 * 151.0 / 690.0, 0.01)
   expect percent(tab, ".modes .mode-pump_and_backup", "left").is_near(100.0 * 462.0 / 690.0, 0.01)
 }

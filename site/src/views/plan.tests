@@ -1,5 +1,5 @@
 import test_tabs { css, open_tab }
-import ./helpers { headline, shown_plan, text_of, turn_down_to }
+import ./helpers { enter, headline, open_paper_night, shown_plan, text_of, turn_down_to }
 
 with test_tabs
 
@@ -56,4 +56,13 @@ test "Fahrenheit offers whole degrees, and switching back loses nothing" {
   expect shown_plan(tab) == "61 °F | 5:00 am"
   tab.click("°C")
   expect shown_plan(tab) == "16 °C | 04:58"
+}
+
+test "a saving too small to change the bill isn't called one" {
+  // Holding steady takes 23 kWh and this plan 22.6, which are both 23 cents at this price.
+  tab = open_paper_night()
+  enter(tab, "Electricity price", "0.01")
+  enter(tab, "Turn down by at most", "0.6")
+  expect headline(tab) == "Turning down to 19.5 °C costs the same"
+  expect text_of(tab, ".advice dd") == "19.5 °C | 05:54 | under 1¢"
 }

@@ -40,3 +40,11 @@ test "the table explains itself when it has no rows" {
   enter(tab, "Heat loss", "2000")
   expect tab.is_visible("There's nothing to compare until the heaters can keep the house warm.")
 }
+
+test "minutes on the backup alone count as backup" {
+  tab = open_paper_night()
+  enter(tab, "Shuts off below", "1")
+
+  // 5 kW for eleven and a half hours is 57.5 kWh.
+  expect cells(tab, 1) == "20 °C | steady | 20 °C | 11 h 30 min | $14.38 | $0.00"
+}

@@ -50,3 +50,14 @@ test "the slider stops the playing, and a shorter night pulls the cursor in" {
   tab.type("Wake-up time", "04:00")
   expect text_of(tab, ".snapshot h3") == "06:59 Heat pump"
 }
+
+test "in US units, heat is in Btu and electricity is still in kW" {
+  tab = open_tab("/")
+  turn_down_to(tab, 20)
+  tab.type("Time of night", "102")
+  tab.click("°F")
+
+  // It's 4 °C by then, so 4 kW leak out, and the COP is 3.46.
+  expect text_of(tab, ".snapshot dd")
+    == "68 °F | 39.2 °F | 13.6 kBtu/h | 13.6 kBtu/h | 0 kBtu/h | 1.2 kW"
+}
