@@ -41,3 +41,14 @@ test "a damaged link says so, and the page still works" {
   expect headline(tab) == "Turning down to 16 °C costs $2.39 more"
   expect open_tab("/").count(css(".toast")) == 0
 }
+
+test "any setup that a link can hold is drawn in full" (setup: Setup) {
+  set_time_limit(300s)
+  tab = open_tab("/?night={link.write(setup)}")
+  expect headline(tab) != "" and tab.count(css(".toast")) == 0
+  expect tab.count(css("#temperature .line, #power .area.mode-pump, .snapshot h3, .finding")) == 4
+  expect tab.count(css("#meter, #ledger .empty")) == 1
+  expect tab.count(css("#settings .badge, #settings .empty")) == 1
+  expect not tab.screen().contains("NaN")
+  tab.close()
+}
