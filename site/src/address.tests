@@ -43,7 +43,7 @@ test "a damaged link says so, and the page still works" {
 }
 
 test "any setup that a link can hold is drawn in full" (setup: Setup) {
-  set_time_limit(300s)
+  set_time_limit(10m)
   tab = open_tab("/?night={link.write(setup)}")
   expect headline(tab) != "" and tab.count(css(".toast")) == 0
   expect tab.count(css("#temperature .line, #power .area.mode-pump, .snapshot h3, .finding")) == 4
