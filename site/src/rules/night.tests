@@ -1,4 +1,5 @@
 import ./helpers { celsius, paper_night }
+import ./scenario { Recovery }
 
 fn degrees_at(night: Night, run: Run, minute: Int) -> F64 {
   F64(run.room_at(minute).warmth) / F64(night.scenario.warmth_at(90))
@@ -40,5 +41,55 @@ test "each minute's change of temperature follows from its watts" (
     watts = F64(minute.heat()) / 60.0 - F64(scenario.heat_loss) / 10.0 * (indoor - outdoor)
     next = indoor + watts / 60.0 / F64(scenario.heat_storage)
     expect (degrees_at(night, run, index + 1) - next).abs() < 0.000001
+  }
+}
+
+// The mode of each minute by README.md's rules, in degrees and watts, in weather that doesn't
+// change. The pump's output is the same in any weather.
+fn plain_modes(scenario: Scenario, plan: Plan) -> List<Mode> {
+  (pump, backup) = (F64(scenario.mild_output), F64(scenario.backup_output))
+  watts_for_a_degree = F64(scenario.heat_storage) * 60.0
+  var indoor = F64(scenario.comfort) / 90.0, is_called = false, modes = List<Mode>()
+  for minute in 0..scenario.end_minute() {
+    setting = F64(if minute < plan.start { plan.setting } else { scenario.comfort }) / 90.0
+    leak = F64(scenario.heat_loss) / 10.0 * (indoor - F64(scenario.outdoor_at_bedtime) / 90.0)
+    needed = max((setting - indoor) * watts_for_a_degree + leak, 0.0)
+    is_far_short = setting - indoor > F64(scenario.backup_gap) / 90.0 + 0.000001
+    if pump <= leak or (scenario.recovery == :rush and is_far_short) { is_called = true }
+    if needed <= pump or backup == 0.0 { is_called = false }
+    modes.push(match (needed > 0.0 and pump > 0.0, is_called) {
+      (false, false) => :off
+      (true, false) => :pump
+      (true, true) => :pump_and_backup
+      (false, true) => :backup
+    })
+
+    indoor += (min(needed, if is_called { pump + backup } else { pump }) - leak)
+      / watts_for_a_degree
+  }
+
+  modes
+}
+
+test "the backup joins and leaves at the same minutes as in a plain model" {
+  // Holding 20 °C takes 5 kW, so these pumps range from none to one with plenty to spare.
+  output = each(0, 4000, 4800, 5300, 10_000)
+  for recovery in Recovery.all {
+    for (backup_output, backup_gap) in [(0, 90), (700, 0), (10_000, 90), (10_000, 200)] {
+      scenario = Scenario {
+        ..paper_night,
+        mild_output: output,
+        cold_output: output,
+        backup_output,
+        backup_gap,
+        recovery,
+      }
+
+      for (degrees, start) in [(20, 510), (19, 300), (18, 400), (14, 100), (14, 510)] {
+        plan = Plan { setting: celsius(degrees), start }
+        modes = Night(scenario).run(plan).minutes.map(minute => minute.mode)
+        expect modes == plain_modes(scenario, plan)
+      }
+    }
   }
 }

@@ -32,7 +32,26 @@ pub fn Minute.heat(self) -> Int { @pump_heat + @backup_heat }
 pub fn Minute.electricity(self) -> Int { @pump_electricity + @backup_heat }
 
 pub fn Minute.room_after(self) -> Room {
+  claim result.warmth == @warmth_after
+  claim result.is_backup_on == (@mode is :pump_and_backup | :backup)
+
   Room { warmth: @warmth_after, is_backup_on: @backup_heat > 0 }
+}
+
+// When the thermostat asks for the backup, given what's leaking out. The code doesn't share this.
+pub spec fn calls_backup(
+  scenario: Scenario,
+  now: Conditions,
+  room: Room,
+  setting: Temperature,
+  leak: Int,
+) -> Bool {
+  cannot_gain = now.pump_output == 0 or now.pump_output * 60 <= leak
+  is_well_below = scenario.temperature_of(room.warmth) < setting - scenario.backup_gap
+  match scenario.recovery {
+    :pump_first => room.is_backup_on or cannot_gain
+    :rush => room.is_backup_on or cannot_gain or is_well_below
+  }
 }
 
 // The heaters give just what brings the room to its setting, as far as they can. The pump goes
@@ -56,6 +75,23 @@ pub fn heat_for_a_minute(
   // The pump does all that it can before the room is left short, or the backup is paid for.
   claim if result.warmth_after < scenario.warmth_at(setting) or result.backup_heat > 0 {
     result.pump_heat == now.pump_output * 60
+  }
+
+  // The backup stays off unless it's called. If it is, the room reaches its setting or the backup
+  // gives all that it has.
+  spec is_flat_out = result.backup_heat == scenario.backup_output * 60
+  claim if calls_backup(scenario, now, room, setting, result.leak) {
+    result.warmth_after >= scenario.warmth_at(setting) or is_flat_out
+  } else {
+    result.backup_heat == 0
+  }
+
+  // Whatever the thermostat, a room never sinks below its setting while the backup could give more.
+  claim if result.warmth_after < min(room.warmth, scenario.warmth_at(setting)) { is_flat_out }
+
+  // Nobody pays for the backup in a minute when the pump alone would have reached the setting.
+  claim if room.warmth + now.pump_output * 60 - result.leak >= scenario.warmth_at(setting) {
+    result.backup_heat == 0
   }
 
   leak = leak_in_a_minute(scenario, room.warmth, now.outdoor)

@@ -42,3 +42,26 @@ test "any thermostat calls the backup when the pump can't keep up" {
   stopped_pump = Conditions { ..strong_pump, pump_output: 0 }
   expect watts(scenario, stopped_pump, room_at(1800)) == (:backup, 0, 5000)
 }
+
+test "a pump that only just matches the leak holds the room alone, but gets help to warm it" {
+  even_pump = Conditions { ..strong_pump, pump_output: 5000 }
+  expect watts(patient_house, even_pump, room_at(1800)) == (:pump, 5000, 0)
+
+  // At 18 °C, 4.5 kW leaks out.
+  for (output, mode) in [(4500, Mode.pump_and_backup), (4501, :pump)] {
+    now = Conditions { ..strong_pump, pump_output: output }
+    expect watts(patient_house, now, room_at(1620)).0 == mode
+  }
+}
+
+test "a stopped pump gets help even while the room is gaining heat from outdoors" {
+  thaw = Conditions { outdoor: 1350, pump_output: 0, cop: 25_000 }
+  expect watts(patient_house, thaw, room_at(1000)) == (:backup, 0, 10_000)
+}
+
+test "in its last minute the backup gives only what the pump leaves" {
+  // The room lacks 5 kW for a minute, and a little under 5 kW leaks out.
+  nearly = Room { warmth: house.warmth_at(1800) - 5000 * 60, is_backup_on: true }
+  expect watts(house, strong_pump, nearly) == (:pump_and_backup, 8000, 1996)
+  expect watts(house, strong_pump, Room { ..nearly, is_backup_on: false }) == (:pump, 8000, 0)
+}
