@@ -14,7 +14,10 @@ pub fn temperatures(run: Run, scenario: Scenario, units: Units) -> List<F64> {
 
 pub fn thermostat_settings(night: Night, plan: Plan, units: Units) -> List<F64> {
   scale = units.scale(:temperature)
-  List.filled_by(night.conditions.size, minute => scale.shown(F64(night.setting_at(plan, minute))))
+  List.filled_by(
+    night.conditions.size,
+    minute => scale.shown(F64(plan.setting_at(night.scenario, minute))),
+  )
 }
 
 pub fn kilowatts(joules_in_a_minute: Int) -> F64 { F64(joules_in_a_minute) / 60_000.0 }

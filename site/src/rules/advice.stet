@@ -1,6 +1,6 @@
 // Finds the cheapest night setting.
 import ./comparison { Comparison, compare }
-import ./night { Night, Plan, electricity_under, ends_as_it_began, is_warm_at_wake_up }
+import ./night { Night, Plan, ends_as_it_began, full_use, is_warm_at_wake_up, steady_plan }
 import ./scenario { Scenario, Temperature }
 import ./warm_up { is_latest_start, latest_start }
 
@@ -19,36 +19,32 @@ pub fn night_settings(scenario: Scenario, step: Int) -> List<Temperature> {
 }
 
 // A plan is in the running if it warms up as late as it can, and can be compared fairly.
-pub spec fn is_candidate(night: Night, plan: Plan) -> Bool {
-  is_latest_start(night, plan)
-    and ends_as_it_began(night, plan)
-    and ends_as_it_began(night, night.steady_plan())
+pub spec fn is_candidate(scenario: Scenario, plan: Plan) -> Bool {
+  is_latest_start(scenario, plan)
+    and ends_as_it_began(scenario, plan)
+    and ends_as_it_began(scenario, steady_plan(scenario))
 }
 
-spec fn full_use(night: Night, plan: Plan) -> Int {
-  electricity_under(night, plan, night.conditions.size)
-}
-
-spec fn is_true_to(night: Night, pair: Comparison) -> Bool {
-  is_candidate(night, pair.trial.plan)
-    and pair.trial.electricity == full_use(night, pair.trial.plan)
-    and pair.steady.electricity == full_use(night, night.steady_plan())
+spec fn is_true_to(scenario: Scenario, pair: Comparison) -> Bool {
+  is_candidate(scenario, pair.trial.plan)
+    and pair.trial.electricity == full_use(scenario, pair.trial.plan)
+    and pair.steady.electricity == full_use(scenario, steady_plan(scenario))
 }
 
 // How a setting does with its latest start, if it has one.
 pub fn try_setting(night: Night, setting: Temperature) -> Comparison? {
   claim if result is some(pair) {
-    pair.trial.plan.setting == setting and is_true_to(night, pair)
+    pair.trial.plan.setting == setting and is_true_to(night.scenario, pair)
   }
 
   claim every start in 0..=night.wake_minute() {
-    if is_candidate(night, Plan { setting, start }) {
+    if is_candidate(night.scenario, Plan { setting, start }) {
       result is some(pair) and pair.trial.plan.start == start
     }
   }
 
   start = try latest_start(night, setting)
-  compare(night.run(night.steady_plan()), night.run(Plan { setting, start }), night.scenario.price)
+  compare(night.steady_run(), night.run(Plan { setting, start }), night.scenario.price)
 }
 
 pub type Advice {
@@ -60,35 +56,36 @@ pub type Advice {
 // Of settings that tie, the first wins, so pass the warmest first.
 pub fn advise(night: Night, settings: [Temperature]) -> Advice {
   // A plan that misses the wake-up temperature is never recommended.
-  claim if result.cheapest is some(best) { is_warm_at_wake_up(night, best.trial.plan) }
+  claim if result.cheapest is some(best) { is_warm_at_wake_up(night.scenario, best.trial.plan) }
   claim if result.cheapest is some(best) {
-    settings.has(best.trial.plan.setting) and is_true_to(night, best)
+    settings.has(best.trial.plan.setting) and is_true_to(night.scenario, best)
   }
 
   // If any plan is in the running, there's a recommendation, and it uses no more than that plan.
   claim every setting in settings {
     every start in 0..=night.wake_minute() {
-      if is_candidate(night, Plan { setting, start }) {
+      if is_candidate(night.scenario, Plan { setting, start }) {
         result.cheapest is some(best)
-          and best.trial.electricity <= full_use(night, Plan { setting, start })
+          and best.trial.electricity <= full_use(night.scenario, Plan { setting, start })
       }
     }
   }
 
   // If leaving the thermostat alone would do, following the advice never uses more.
-  claim if settings.has(night.scenario.comfort) and is_warm_at_wake_up(night, night.steady_plan()) {
+  claim if settings.has(night.scenario.comfort)
+      and is_warm_at_wake_up(night.scenario, steady_plan(night.scenario)) {
     if result.cheapest is some(best) { best.trial.electricity <= best.steady.electricity }
   }
 
   var candidates = List<Comparison>()
   for at, setting in settings {
     invariant every pair in candidates {
-      settings.has(pair.trial.plan.setting) and is_true_to(night, pair)
+      settings.has(pair.trial.plan.setting) and is_true_to(night.scenario, pair)
     }
 
     invariant every tried in settings[..at] {
       every start in 0..=night.wake_minute() {
-        if is_candidate(night, Plan { setting: tried, start }) {
+        if is_candidate(night.scenario, Plan { setting: tried, start }) {
           any pair in candidates { pair.trial.plan == Plan { setting: tried, start } }
         }
       }

@@ -38,6 +38,6 @@ test "in any house, the recommended plan is warm at wake-up and costs no more th
   set_time_limit(120s)
   night = Night(scenario)
   best = advise(night, [scenario.comfort, scenario.comfort - 180]).cheapest else return
-  expect best.trial.room_at(night.wake_minute()).warmth == night.comfortable_warmth()
+  expect best.trial.room_at(night.wake_minute()).warmth == night.scenario.comfortable_warmth()
   expect best.extra_cents() <= 0
 }

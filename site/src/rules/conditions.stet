@@ -16,6 +16,12 @@ pub fn outdoor_at(scenario: Scenario, minute: Int) -> Outdoor {
   }
 }
 
+pub fn conditions_at(scenario: Scenario, minute: Int) -> Conditions {
+  require 0 <= minute <= scenario.end_minute()
+
+  conditions_in(scenario, outdoor_at(scenario, minute))
+}
+
 pub fn conditions_in(scenario: Scenario, outdoor: Outdoor) -> Conditions {
   claim result.outdoor == outdoor
   claim if outdoor < scenario.pump_cutoff { result.pump_output == 0 }

@@ -1,40 +1,71 @@
 // Follows a plan through the night, a minute at a time.
-import ./conditions { Conditions, conditions_in, outdoor_at }
+import ./conditions { Conditions, conditions_at }
 import ./scenario { Scenario, Temperature, Warmth }
 import ./thermostat { Minute, Mode, Room, heat_for_a_minute }
 
 // Turn down to `setting` at bedtime, and back up `start` minutes later.
 pub data Plan { setting: Temperature, start: Int }
 
+// The plan that never turns down, which the others are compared with.
+pub fn steady_plan(scenario: Scenario) -> Plan {
+  Plan { setting: scenario.comfort, start: scenario.wake_minute() }
+}
+
+pub fn Plan.setting_at(self, scenario: Scenario, minute: Int) -> Temperature {
+  if minute < @start { @setting } else { scenario.comfort }
+}
+
+// What a plan means: the room as a minute begins. The charts and the search are both held to this.
+// Every plan begins at the wake-up temperature.
+pub spec fn room_under(scenario: Scenario, plan: Plan, minute: Int) -> Room {
+  if minute <= 0 or minute > scenario.end_minute() {
+    return Room { warmth: scenario.comfortable_warmth() }
+  }
+
+  (now, setting) = (conditions_at(scenario, minute - 1), plan.setting_at(scenario, minute - 1))
+  heat_for_a_minute(scenario, now, room_under(scenario, plan, minute - 1), setting).room_after()
+}
+
+// All that happens in one of a plan's minutes.
+pub spec fn minute_under(scenario: Scenario, plan: Plan, minute: Int) -> Minute {
+  require 0 <= minute < scenario.end_minute()
+
+  (now, setting) = (conditions_at(scenario, minute), plan.setting_at(scenario, minute))
+  heat_for_a_minute(scenario, now, room_under(scenario, plan, minute), setting)
+}
+
+pub spec fn is_warm_at_wake_up(scenario: Scenario, plan: Plan) -> Bool {
+  room_under(scenario, plan, scenario.wake_minute()).warmth >= scenario.comfortable_warmth()
+}
+
+pub spec fn ends_as_it_began(scenario: Scenario, plan: Plan) -> Bool {
+  room_under(scenario, plan, scenario.end_minute()).warmth == scenario.comfortable_warmth()
+}
+
+// The electricity that a plan uses in its first `end` minutes.
+pub spec fn electricity_under(scenario: Scenario, plan: Plan, end: Int) -> Int {
+  if end <= 0 or end > scenario.end_minute() { return 0 }
+  last = minute_under(scenario, plan, end - 1)
+  electricity_under(scenario, plan, end - 1) + last.pump_electricity + last.backup_heat
+}
+
+pub spec fn full_use(scenario: Scenario, plan: Plan) -> Int {
+  electricity_under(scenario, plan, scenario.end_minute())
+}
+
 // A scenario with each minute's conditions worked out, since every plan meets the same ones.
 pub type Night { pub readonly scenario: Scenario, pub readonly conditions: List<Conditions> }
   claim @conditions.size == @scenario.end_minute()
+  claim every minute, now in @conditions { now == conditions_at(@scenario, minute) }
 
 pub fn Night.new(scenario: Scenario) -> Night {
   claim result.scenario == scenario
 
-  conditions = List.filled_by(scenario.end_minute(), minute => {
-    conditions_in(scenario, outdoor_at(scenario, minute))
-  })
-
+  conditions = List.filled_by(scenario.end_minute(), minute => conditions_at(scenario, minute))
   Night { scenario, conditions }
 }
 
 pub fn Night.wake_minute(self) -> Int { @scenario.wake_minute() }
-
-pub fn Night.comfortable_warmth(self) -> Warmth { @scenario.warmth_at(@scenario.comfort) }
-
-// The plan that never turns down, which the others are compared with.
-pub fn Night.steady_plan(self) -> Plan {
-  Plan { setting: @scenario.comfort, start: @wake_minute() }
-}
-
-// Every plan begins at the wake-up temperature.
-pub fn Night.room_at_bedtime(self) -> Room { Room { warmth: @comfortable_warmth() } }
-
-pub fn Night.setting_at(self, plan: Plan, minute: Int) -> Temperature {
-  if minute < plan.start { plan.setting } else { @scenario.comfort }
-}
 
 pub fn Night.live_through(self, minute: Int, room: Room, setting: Temperature) -> Minute {
   require 0 <= minute < @conditions.size
@@ -42,37 +73,21 @@ pub fn Night.live_through(self, minute: Int, room: Room, setting: Temperature) -
   heat_for_a_minute(@scenario, @conditions[minute], room, setting)
 }
 
-// What a plan means: the room as a minute begins. The charts and the search are both held to this.
-pub spec fn room_under(night: Night, plan: Plan, minute: Int) -> Room {
-  if minute <= 0 or minute > night.conditions.size { return night.room_at_bedtime() }
-  before = room_under(night, plan, minute - 1)
-  night.live_through(minute - 1, before, night.setting_at(plan, minute - 1)).room_after()
-}
-
-pub spec fn is_warm_at_wake_up(night: Night, plan: Plan) -> Bool {
-  room_under(night, plan, night.wake_minute()).warmth >= night.comfortable_warmth()
-}
-
-pub spec fn ends_as_it_began(night: Night, plan: Plan) -> Bool {
-  room_under(night, plan, night.conditions.size).warmth == night.comfortable_warmth()
-}
-
-// The electricity that a plan uses in its first `end` minutes.
-pub spec fn electricity_under(night: Night, plan: Plan, end: Int) -> Int {
-  if end <= 0 or end > night.conditions.size { return 0 }
-  before = room_under(night, plan, end - 1)
-  last = night.live_through(end - 1, before, night.setting_at(plan, end - 1))
-  electricity_under(night, plan, end - 1) + last.pump_electricity + last.backup_heat
-}
-
 // A plan, and all that happened under it.
 pub type Run {
+  pub readonly scenario: Scenario,
   pub readonly plan: Plan,
   pub readonly warmth_at_bedtime: Warmth,
   pub readonly minutes: List<Minute>,
   pub readonly warmth_at_end: Warmth,
   pub readonly electricity: Int,
 }
+  // Wherever a run is shown or compared, it's just what its plan does in its scenario.
+  claim @warmth_at_bedtime == @scenario.comfortable_warmth()
+  claim @minutes.size == @scenario.end_minute()
+  claim every index, minute in @minutes { minute == minute_under(@scenario, @plan, index) }
+  claim @warmth_at_end == room_under(@scenario, @plan, @scenario.end_minute()).warmth
+  claim @electricity == full_use(@scenario, @plan)
   // The house ends with what it began with, plus what the heaters gave, less what leaked.
   claim @warmth_at_end == @warmth_at_bedtime + heat_in(@minutes) - leak_in(@minutes)
   claim @electricity == @minutes.sum(it => it.pump_electricity + it.backup_heat)
@@ -82,34 +97,38 @@ pub spec fn heat_in(minutes: [Minute]) -> Int { minutes.sum(it => it.pump_heat +
 pub spec fn leak_in(minutes: [Minute]) -> Int { minutes.sum(it => it.leak) }
 
 pub fn Night.run(self, plan: Plan) -> Run {
-  claim result.plan == plan and result.minutes.size == @conditions.size
-  claim result.warmth_at_bedtime == @comfortable_warmth()
-  claim every i, minute in result.minutes { minute.room_after() == room_under(self, plan, i + 1) }
-  claim result.warmth_at_end == room_under(self, plan, @conditions.size).warmth
-  claim result.electricity == electricity_under(self, plan, @conditions.size)
+  claim result.scenario == @scenario and result.plan == plan
 
-  var room = @room_at_bedtime(), minutes = List<Minute>(), electricity = 0
+  warmth_at_bedtime = @scenario.comfortable_warmth()
+  var room = Room { warmth: warmth_at_bedtime }, minutes = List<Minute>(), electricity = 0
   for index in 0..@conditions.size {
-    invariant minutes.size == index and room == room_under(self, plan, index)
-    invariant room.warmth == @comfortable_warmth() + heat_in(minutes) - leak_in(minutes)
+    invariant minutes.size == index and room == room_under(@scenario, plan, index)
+    invariant room.warmth == warmth_at_bedtime + heat_in(minutes) - leak_in(minutes)
+    invariant electricity == electricity_under(@scenario, plan, index)
 
-    minute = @live_through(index, room, @setting_at(plan, index))
+    minute = @live_through(index, room, plan.setting_at(@scenario, index))
     room = minute.room_after()
     electricity += minute.electricity()
     minutes.push(minute)
   }
 
   Run {
+    scenario: @scenario,
     plan,
-    warmth_at_bedtime: @comfortable_warmth(),
+    warmth_at_bedtime,
     minutes,
     warmth_at_end: room.warmth,
     electricity,
   }
 }
 
+pub fn Night.steady_run(self) -> Run { @run(steady_plan(@scenario)) }
+
 // The room as a minute begins, or at the very end.
 pub fn Run.room_at(self, minute: Int) -> Room {
+  require 0 <= minute <= @minutes.size
+  claim result == room_under(@scenario, @plan, minute)
+
   if minute == 0 { Room { warmth: @warmth_at_bedtime } } else { @minutes[minute - 1].room_after() }
 }
 

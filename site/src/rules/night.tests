@@ -7,7 +7,7 @@ fn degrees_at(night: Night, run: Run, minute: Int) -> F64 {
 
 test "holding steady takes 2 kW for eleven and a half hours" {
   night = Night(paper_night)
-  run = night.run(night.steady_plan())
+  run = night.steady_run()
   expect run.electricity == 23 * 3_600_000
   expect run.minutes_in(:pump) == 690
 }

@@ -12,10 +12,10 @@ pub type Outcome {
 }
 
 pub fn outcome_of(night: Night, plan: Plan) -> Outcome {
-  claim result.is_on_time == is_warm_at_wake_up(night, plan)
+  claim result.is_on_time == is_warm_at_wake_up(night.scenario, plan)
 
-  (steady, trial) = (night.run(night.steady_plan()), night.run(plan))
-  is_on_time = trial.room_at(night.wake_minute()).warmth >= night.comfortable_warmth()
+  (steady, trial) = (night.steady_run(), night.run(plan))
+  is_on_time = trial.room_at(night.wake_minute()).warmth >= night.scenario.comfortable_warmth()
   comparison = compare(steady, trial, night.scenario.price)
   Outcome { scenario: night.scenario, steady, trial, is_on_time, comparison }
 }

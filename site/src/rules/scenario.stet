@@ -82,5 +82,7 @@ pub fn Scenario.warmth_at(self, temperature: Temperature) -> Warmth {
   temperature * @joules_per_tick()
 }
 
+pub fn Scenario.comfortable_warmth(self) -> Warmth { @warmth_at(@comfort) }
+
 // This rounds down, so a house that's a joule short of a temperature hasn't reached it.
 pub fn Scenario.temperature_of(self, warmth: Warmth) -> Int { warmth.floor_div(@joules_per_tick()) }

@@ -1,50 +1,50 @@
 // Finds the latest time to start warming up.
 import ./night { Night, Plan, is_warm_at_wake_up, room_under }
-import ./scenario { Temperature }
+import ./scenario { Scenario, Temperature }
 import ./thermostat { Room }
 
 // Every start is tried, from the last. A later one can succeed where an earlier one fails, since a
 // colder room may call the backup, so halving the range could miss the answer.
 pub fn latest_start(night: Night, setting: Temperature) -> Int? {
-  claim if result is some(start) { is_latest_start(night, Plan { setting, start }) }
-  claim if result is none { is_late_from(night, setting, 0) }
+  claim if result is some(start) { is_latest_start(night.scenario, Plan { setting, start }) }
+  claim if result is none { is_late_from(night.scenario, setting, 0) }
 
   // All these plans are alike until they start warming up, so that part is only worked out once.
   wake = night.wake_minute()
   cooling = night.run(Plan { setting, start: wake })
   for start in reverse 0..wake + 1 {
     // Each start that has been tried was too late.
-    invariant is_late_from(night, setting, start)
+    invariant is_late_from(night.scenario, setting, start)
 
-    proof alike_until_start(night, setting, start, start)
+    proof alike_until_start(night.scenario, setting, start, start)
     room = warm_up(night, Plan { setting, start }, cooling.room_at(start))
-    if room.warmth >= night.comfortable_warmth() { return start }
+    if room.warmth >= night.scenario.comfortable_warmth() { return start }
   }
 
   none
 }
 
-pub spec fn is_latest_start(night: Night, plan: Plan) -> Bool {
-  0 <= plan.start <= night.wake_minute()
-    and is_warm_at_wake_up(night, plan)
-    and is_late_from(night, plan.setting, plan.start + 1)
+pub spec fn is_latest_start(scenario: Scenario, plan: Plan) -> Bool {
+  0 <= plan.start <= scenario.wake_minute()
+    and is_warm_at_wake_up(scenario, plan)
+    and is_late_from(scenario, plan.setting, plan.start + 1)
 }
 
 // Starting at this minute or any after it misses the wake-up temperature.
-pub spec fn is_late_from(night: Night, setting: Temperature, first: Int) -> Bool {
-  every start in first..=night.wake_minute() {
-    not is_warm_at_wake_up(night, Plan { setting, start })
+pub spec fn is_late_from(scenario: Scenario, setting: Temperature, first: Int) -> Bool {
+  every start in first..=scenario.wake_minute() {
+    not is_warm_at_wake_up(scenario, Plan { setting, start })
   }
 }
 
 fn warm_up(night: Night, plan: Plan, room_at_start: Room) -> Room {
   proved require 0 <= plan.start <= night.wake_minute()
-  proved require room_at_start == room_under(night, plan, plan.start)
-  claim result == room_under(night, plan, night.wake_minute())
+  proved require room_at_start == room_under(night.scenario, plan, plan.start)
+  claim result == room_under(night.scenario, plan, night.wake_minute())
 
   var room = room_at_start
   for minute in plan.start..night.wake_minute() {
-    invariant room == room_under(night, plan, minute)
+    invariant room == room_under(night.scenario, plan, minute)
 
     room = night.live_through(minute, room, night.scenario.comfort).room_after()
   }
@@ -52,10 +52,10 @@ fn warm_up(night: Night, plan: Plan, room_at_start: Room) -> Room {
   room
 }
 
-proof fn alike_until_start(night: Night, setting: Temperature, start: Int, minute: Int) {
-  require 0 <= minute <= start <= night.wake_minute()
-  claim room_under(night, Plan { setting, start }, minute)
-    == room_under(night, Plan { setting, start: night.wake_minute() }, minute)
+proof fn alike_until_start(scenario: Scenario, setting: Temperature, start: Int, minute: Int) {
+  require 0 <= minute <= start <= scenario.wake_minute()
+  claim room_under(scenario, Plan { setting, start }, minute)
+    == room_under(scenario, Plan { setting, start: scenario.wake_minute() }, minute)
 
-  if minute > 0 { alike_until_start(night, setting, start, minute - 1) }
+  if minute > 0 { alike_until_start(scenario, setting, start, minute - 1) }
 }

@@ -25,5 +25,5 @@ test "the latest start is found although earlier ones fail" {
   start = latest_start(night, celsius(14)) else panic("there is a start")
   expect start > 300
   early = night.run(Plan { setting: celsius(14), start: 100 })
-  expect early.room_at(510).warmth < night.comfortable_warmth()
+  expect early.room_at(510).warmth < night.scenario.comfortable_warmth()
 }
