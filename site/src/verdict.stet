@@ -1,5 +1,6 @@
 // Says in words how a plan turned out.
 import ./rules/comparison { Comparison }
+import ./rules/night { ends_as_it_began, full_use, is_warm_at_wake_up, steady_plan }
 import ./rules/outcome { Outcome }
 import ./rules/scenario { Recovery }
 import ./rules/thermostat { Mode }
@@ -11,10 +12,20 @@ pub data Verdict { tone: Tone, headline: Text, reason: Text }
 
 pub fn verdict_on(outcome: Outcome, units: Units) -> Verdict {
   // Only a plan that's fairly compared, cheaper and warm in time is shown as a success.
+  spec scenario = outcome.scenario
+  spec plan = outcome.trial.plan
   claim if result.tone == :saving {
-    outcome.is_on_time
-      and outcome.comparison is some(pair)
-      and pair.trial.electricity < pair.steady.electricity
+    is_warm_at_wake_up(scenario, plan)
+      and ends_as_it_began(scenario, plan)
+      and full_use(scenario, plan) < full_use(scenario, steady_plan(scenario))
+  }
+
+  // Every setback that changes the bill is shown as what it is.
+  claim if outcome.comparison is some(pair) and not outcome.is_steady() {
+    (result.tone == :saving) == (outcome.is_on_time and pair.extra_cents() < 0)
+      and (result.tone == :loss) == (pair.extra_cents() > 0)
+  } else {
+    result.tone == :neutral
   }
 
   pair = outcome.comparison else return unfair(outcome, units)

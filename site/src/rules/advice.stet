@@ -44,7 +44,7 @@ pub fn try_setting(night: Night, setting: Temperature) -> Comparison? {
   }
 
   start = try latest_start(night, setting)
-  compare(night.steady_run(), night.run(Plan { setting, start }), night.scenario.price)
+  compare(night.steady_run(), night.run(Plan { setting, start }))
 }
 
 pub type Advice {

@@ -1,6 +1,6 @@
 // Sets a plan's bill beside the bill for holding steady. Every saving on the page comes from here.
-import ./night { Run, heat_in, leak_in }
-import ./scenario { Price }
+import ./night { Plan, Run, ends_as_it_began, full_use, heat_in, leak_in, steady_plan }
+import ./scenario { Price, Scenario }
 
 pub const joules_per_kwh = 3_600_000
 
@@ -13,24 +13,37 @@ pub fn cents_for(joules: Int, price: Price) -> Int {
   (joules * price + 5 * joules_per_kwh) / (10 * joules_per_kwh)
 }
 
-pub type Comparison { pub readonly steady: Run, pub readonly trial: Run, price: Price }
-  // Both plans begin and end at one temperature, and cover the same minutes.
-  claim are_comparable(@steady, @trial)
-
-pub fn are_comparable(steady: Run, trial: Run) -> Bool {
-  trial.warmth_at_bedtime == steady.warmth_at_bedtime
-    and steady.warmth_at_end == steady.warmth_at_bedtime
-    and trial.warmth_at_end == trial.warmth_at_bedtime
-    and trial.minutes.size == steady.minutes.size
+// This is what a plan's whole night costs at the price that was entered, to the nearest cent.
+pub spec fn is_bill_for(scenario: Scenario, plan: Plan, cents: Int) -> Bool {
+  (cents * 36_000_000 - full_use(scenario, plan) * scenario.price).abs() <= 18_000_000
 }
 
-pub fn compare(take steady: Run, take trial: Run, price: Price) -> Comparison? {
-  claim (result is not none) == are_comparable(steady, trial)
+// The two runs are of one house and night, and the first never turns down.
+pub spec fn is_baseline_for(steady: Run, trial: Run) -> Bool {
+  steady.scenario == trial.scenario and steady.plan == steady_plan(trial.scenario)
+}
+
+pub spec fn can_be_compared(scenario: Scenario, plan: Plan) -> Bool {
+  ends_as_it_began(scenario, plan) and ends_as_it_began(scenario, steady_plan(scenario))
+}
+
+pub type Comparison { pub readonly steady: Run, pub readonly trial: Run }
+  claim is_baseline_for(@steady, @trial)
+  // Both plans begin and end at one temperature, and cover the same minutes.
+  claim @trial.warmth_at_bedtime == @steady.warmth_at_bedtime
+  claim @trial.warmth_at_end == @trial.warmth_at_bedtime == @steady.warmth_at_end
+  claim @trial.minutes.size == @steady.minutes.size
+
+pub fn compare(take steady: Run, take trial: Run) -> Comparison? {
+  proved require is_baseline_for(steady, trial)
+  claim (result is not none) == can_be_compared(trial.scenario, trial.plan)
   claim if result is some(pair) { pair.steady == steady and pair.trial == trial }
 
-  if not are_comparable(steady, trial) { return none }
-  Comparison { steady, trial, price }
+  if not (ends_level(steady) and ends_level(trial)) { return none }
+  Comparison { steady, trial }
 }
+
+fn ends_level(run: Run) -> Bool { run.warmth_at_end == run.warmth_at_bedtime }
 
 // No warmth is borrowed: each of the two plans pays for every joule that leaks from its house.
 pub proof fn nothing_is_borrowed(pair: Comparison) {
@@ -38,12 +51,24 @@ pub proof fn nothing_is_borrowed(pair: Comparison) {
   claim heat_in(pair.steady.minutes) == leak_in(pair.steady.minutes)
 }
 
-pub fn Comparison.steady_cents(self) -> Int { cents_for(@steady.electricity, @price) }
+fn Comparison.cents(self, joules: Int) -> Int { cents_for(joules, @trial.scenario.price) }
 
-pub fn Comparison.trial_cents(self) -> Int { cents_for(@trial.electricity, @price) }
+pub fn Comparison.steady_cents(self) -> Int {
+  claim is_bill_for(@trial.scenario, steady_plan(@trial.scenario), result)
+
+  @cents(@steady.electricity)
+}
+
+pub fn Comparison.trial_cents(self) -> Int {
+  claim is_bill_for(@trial.scenario, @trial.plan, result)
+
+  @cents(@trial.electricity)
+}
 
 // What the plan adds to the bill. A saving is negative.
 pub fn Comparison.extra_cents(self) -> Int {
+  claim is_bill_for(@trial.scenario, @trial.plan, @steady_cents() + result)
+
   // Rounding never turns a loss into a saving, or a saving into a loss.
   claim if result < 0 { @trial.electricity < @steady.electricity }
   claim if result > 0 { @trial.electricity > @steady.electricity }
@@ -59,10 +84,9 @@ pub fn Comparison.ledger(self) -> Ledger {
 
   // Running totals are rounded, and not the parts, so that the parts add up to the cent.
   start = @trial.plan.start
-  overnight = cents_for(@trial.electricity_before(start), @price)
-    - cents_for(@steady.electricity_before(start), @price)
-  with_pump = cents_for(@trial.electricity - @trial.backup_from(start), @price)
-    - cents_for(@steady.electricity - @steady.backup_from(start), @price)
+  overnight = @cents(@trial.electricity_before(start)) - @cents(@steady.electricity_before(start))
+  with_pump = @cents(@trial.electricity - @trial.backup_from(start))
+    - @cents(@steady.electricity - @steady.backup_from(start))
 
   // A pump that did just the same in both plans isn't charged with a cent of rounding.
   is_pump_alike = @trial.pump_electricity_from(start) == @steady.pump_electricity_from(start)

@@ -4,7 +4,7 @@ import ./scenario { Scenario }
 
 fn against_steady(scenario: Scenario, plan: Plan) -> Comparison? {
   night = Night(scenario)
-  compare(night.steady_run(), night.run(plan), scenario.price)
+  compare(night.steady_run(), night.run(plan))
 }
 
 const patient_night = Scenario { ..paper_night, recovery: :pump_first }

@@ -1,6 +1,6 @@
 // What there is to tell about one plan, whether or not it's a good one.
-import ./comparison { Comparison, compare }
-import ./night { Night, Plan, Run, is_warm_at_wake_up }
+import ./comparison { Comparison, can_be_compared, compare, is_baseline_for }
+import ./night { Night, Plan, Run, is_warm_at_wake_up, room_under }
 import ./scenario { Scenario }
 
 pub type Outcome {
@@ -10,13 +10,18 @@ pub type Outcome {
   pub readonly is_on_time: Bool,
   pub readonly comparison: Comparison?,
 }
+  claim @trial.scenario == @scenario and is_baseline_for(@steady, @trial)
+  claim @is_on_time == is_warm_at_wake_up(@scenario, @trial.plan)
+  // A plan that ends level is always compared, and the comparison is of these very runs.
+  claim (@comparison is not none) == can_be_compared(@scenario, @trial.plan)
+  claim if @comparison is some(pair) { pair.steady == @steady and pair.trial == @trial }
 
 pub fn outcome_of(night: Night, plan: Plan) -> Outcome {
-  claim result.is_on_time == is_warm_at_wake_up(night.scenario, plan)
+  claim result.scenario == night.scenario and result.trial.plan == plan
 
   (steady, trial) = (night.steady_run(), night.run(plan))
   is_on_time = trial.room_at(night.wake_minute()).warmth >= night.scenario.comfortable_warmth()
-  comparison = compare(steady, trial, night.scenario.price)
+  comparison = compare(steady, trial)
   Outcome { scenario: night.scenario, steady, trial, is_on_time, comparison }
 }
 
@@ -30,8 +35,17 @@ pub fn Outcome.shortfall(self, run: Run, minute: Int) -> Int {
   @scenario.comfort - @scenario.temperature_of(run.room_at(minute).warmth)
 }
 
+spec fn Outcome.is_warm_at(self, minute: Int) -> Bool {
+  room_under(@scenario, @trial.plan, minute).warmth >= @scenario.comfortable_warmth()
+}
+
 // The first minute, from wake-up on, that finds the house warm.
 pub fn Outcome.warm_from(self) -> Int? {
+  spec wake = @scenario.wake_minute()
+  spec end = @scenario.end_minute()
+  claim if result is some(minute) { wake <= minute <= end and @is_warm_at(minute) }
+  claim every minute in wake..(result else end + 1) { not @is_warm_at(minute) }
+
   for minute in @scenario.wake_minute()..=@scenario.end_minute() {
     if @shortfall(@trial, minute) <= 0 { return minute }
   }
