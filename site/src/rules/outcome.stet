@@ -2,6 +2,7 @@
 import ./comparison { Comparison, can_be_compared, compare, is_baseline_for }
 import ./night { Night, Plan, Run, is_warm_at_wake_up, room_under }
 import ./scenario { Scenario }
+import ./steady { never_turning_down_is_steady }
 
 pub type Outcome {
   pub readonly scenario: Scenario,
@@ -27,6 +28,9 @@ pub fn outcome_of(night: Night, plan: Plan) -> Outcome {
 
 // Warming up from bedtime on is the same as never turning down.
 pub fn Outcome.is_steady(self) -> Bool {
+  claim if result { @trial.electricity == @steady.electricity }
+
+  proof never_turning_down_is_steady(@scenario, @trial.plan, @scenario.end_minute())
   @trial.plan.setting == @scenario.comfort or @trial.plan.start == 0
 }
 
