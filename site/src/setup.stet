@@ -1,7 +1,7 @@
 // Everything that someone has chosen on the page.
-import ./rules/advice { night_settings }
 import ./rules/night { Night, Plan }
 import ./rules/scenario { Scenario, Temperature, ticks_per_celsius }
+import ./rules/settings { night_settings }
 import ./rules/warm_up { latest_start }
 import ./units { Units }
 

@@ -4,20 +4,6 @@ import ./night { Night, Plan, ends_as_it_began, full_use, is_warm_at_wake_up, st
 import ./scenario { Scenario, Temperature }
 import ./warm_up { is_latest_start, latest_start }
 
-// The thermostat's clicks, which are `step` ticks apart, from the wake-up temperature down.
-pub fn night_settings(scenario: Scenario, step: Int) -> List<Temperature> {
-  require step > 0
-
-  var settings: List<Temperature> = [scenario.comfort]
-  var setting = (scenario.comfort - 1) / step * step
-  while setting >= scenario.comfort - scenario.deepest_setback {
-    settings.push(setting)
-    setting -= step
-  }
-
-  settings
-}
-
 // A plan is in the running if it warms up as late as it can, and can be compared fairly.
 pub spec fn is_candidate(scenario: Scenario, plan: Plan) -> Bool {
   is_latest_start(scenario, plan)

@@ -1,16 +1,8 @@
 import ./helpers { celsius, paper_night }
+import ./settings { night_settings }
 
 fn best_plan(scenario: Scenario) -> Plan? {
   advise(Night(scenario), night_settings(scenario, 45)).cheapest?.trial.plan
-}
-
-test "the settings are the thermostat's own clicks, under a wake-up temperature that may not be one" {
-  expect night_settings(Scenario { comfort: 1800, deepest_setback: 135 }, 45)
-    == [1800, 1755, 1710, 1665]
-
-  // 21 °C is 69.8 °F, and below it come 69, 68 and 67.
-  expect night_settings(Scenario { comfort: 1890, deepest_setback: 180 }, 50)
-    == [1890, 1850, 1800, 1750]
 }
 
 test "with a rushing thermostat, the cheapest setting is the lowest that doesn't call the backup" {

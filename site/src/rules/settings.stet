@@ -1,0 +1,46 @@
+// The night settings that are on offer.
+import ./scenario { Scenario, Temperature, ticks_per_fahrenheit }
+
+// A click that's any nearer to the wake-up temperature could be shown as the same number.
+const least_setback = ticks_per_fahrenheit / 10
+
+// How far apart a thermostat's clicks are, in ticks.
+pub type Step = Int where it > 0
+
+// The settings are the wake-up temperature, and each of the thermostat's clicks from there down to
+// the deepest setback.
+pub spec fn is_on_offer(scenario: Scenario, step: Step, setting: Int) -> Bool {
+  setting == scenario.comfort
+    or (setting % step == 0
+      and least_setback <= scenario.comfort - setting <= scenario.deepest_setback)
+}
+
+pub fn night_settings(scenario: Scenario, step: Step) -> List<Temperature> {
+  claim every setting in result { is_on_offer(scenario, step, setting) }
+  claim every setting: Temperature {
+    if is_on_offer(scenario, step, setting) { result.has(setting) }
+  }
+
+  claim result.first() == scenario.comfort and is_warmest_first(result)
+
+  var settings: List<Temperature> = [scenario.comfort]
+  var setting = (scenario.comfort - least_setback) / step * step
+  while setting >= scenario.comfort - scenario.deepest_setback {
+    invariant setting % step == 0 and setting <= scenario.comfort - least_setback
+    invariant every listed in settings { listed > setting and is_on_offer(scenario, step, listed) }
+    invariant every warmer: Temperature {
+      if warmer > setting and is_on_offer(scenario, step, warmer) { settings.has(warmer) }
+    }
+
+    settings.push(setting)
+    setting -= step
+  }
+
+  settings
+}
+
+pub spec fn is_warmest_first(settings: [Temperature]) -> Bool {
+  every later in 0..settings.size {
+    every earlier in 0..later { settings[earlier] > settings[later] }
+  }
+}
