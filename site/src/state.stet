@@ -17,13 +17,13 @@ pub live settings = @setup.settings()
 pub live night = Night(@scenario)
 pub live plan = @setup.plan(@night)
 pub live outcome = outcome_of(@night, @plan)
-pub live advice = advise(@night, @settings)
+pub live advice = advise(@night, @units.click)
 
 // The same night with the other kind of thermostat.
 pub live other_recovery: Recovery = if @scenario.recovery == :rush { :pump_first } else { :rush }
 
 pub live other_advice =
-  advise(Night(Scenario { ..@scenario, recovery: @other_recovery }), @settings)
+  advise(Night(Scenario { ..@scenario, recovery: @other_recovery }), @units.click)
 
 pub fn setup_in_address() -> Setup? { link.read(try router.query("night")) }
 

@@ -1,84 +1,141 @@
 // Finds the cheapest night setting.
-import ./comparison { Comparison, compare }
+import ./comparison { Comparison, can_be_compared, compare }
 import ./night { Night, Plan, ends_as_it_began, full_use, is_warm_at_wake_up, steady_plan }
 import ./scenario { Scenario, Temperature }
+import ./settings { Step, is_on_offer, night_settings }
+import ./steady { is_setback, never_turning_down_is_steady, rejoins_steady, steady_is_warmest }
 import ./warm_up { is_latest_start, latest_start }
 
 // A plan is in the running if it warms up as late as it can, and can be compared fairly.
 pub spec fn is_candidate(scenario: Scenario, plan: Plan) -> Bool {
-  is_latest_start(scenario, plan)
-    and ends_as_it_began(scenario, plan)
-    and ends_as_it_began(scenario, steady_plan(scenario))
+  is_latest_start(scenario, plan) and can_be_compared(scenario, plan)
 }
 
-spec fn is_true_to(scenario: Scenario, pair: Comparison) -> Bool {
-  is_candidate(scenario, pair.trial.plan)
-    and pair.trial.electricity == full_use(scenario, pair.trial.plan)
-    and pair.steady.electricity == full_use(scenario, steady_plan(scenario))
+// The plan is warm at wake-up, and back where it began by the end.
+pub spec fn works(scenario: Scenario, plan: Plan) -> Bool {
+  is_warm_at_wake_up(scenario, plan) and ends_as_it_began(scenario, plan)
 }
 
-// How a setting does with its latest start, if it has one.
-pub fn try_setting(night: Night, setting: Temperature) -> Comparison? {
+pub spec fn can_hold_steady(scenario: Scenario) -> Bool { works(scenario, steady_plan(scenario)) }
+
+// A setback that's warm at wake-up works just when holding steady does. So where holding steady
+// fails, no start and no setting can work.
+pub proof fn works_only_if_steady_does(scenario: Scenario, plan: Plan) {
+  require is_setback(scenario, plan)
+  claim works(scenario, plan) == (is_warm_at_wake_up(scenario, plan) and can_hold_steady(scenario))
+
+  steady_is_warmest(scenario, plan, scenario.wake_minute())
+  if is_warm_at_wake_up(scenario, plan) { rejoins_steady(scenario, plan, scenario.end_minute()) }
+}
+
+// How a setting does with its latest start.
+fn try_setting(night: Night, setting: Temperature) -> Comparison? {
+  proved require setting <= night.scenario.comfort
+  claim (result is not none) == can_hold_steady(night.scenario)
   claim if result is some(pair) {
-    pair.trial.plan.setting == setting and is_true_to(night.scenario, pair)
+    pair.trial.scenario == night.scenario
+      and pair.trial.plan.setting == setting
+      and is_candidate(night.scenario, pair.trial.plan)
   }
 
-  claim every start in 0..=night.wake_minute() {
-    if is_candidate(night.scenario, Plan { setting, start }) {
-      result is some(pair) and pair.trial.plan.start == start
-    }
-  }
+  // Starting at once is holding steady, so if that's warm at wake-up, there's a latest start.
+  proof never_turning_down_is_steady(
+    night.scenario,
+    Plan { setting, start: 0 },
+    night.wake_minute(),
+  )
+  plan = Plan { setting, start: try latest_start(night, setting) }
+  proof works_only_if_steady_does(night.scenario, plan)
+  compare(night.steady_run(), night.run(plan))
+}
 
-  start = try latest_start(night, setting)
-  compare(night.steady_run(), night.run(Plan { setting, start }))
+// A plan that the page may put forward. Nothing else can be recommended.
+pub type Offer { pub readonly pair: Comparison }
+  // A plan that misses the wake-up temperature is never recommended.
+  claim is_warm_at_wake_up(@pair.trial.scenario, @pair.trial.plan)
+  claim is_candidate(@pair.trial.scenario, @pair.trial.plan)
+  // It's either to leave the thermostat alone, or a setback that really uses less than that.
+  claim @pair.trial.plan == @pair.steady.plan or @pair.trial.electricity < @pair.steady.electricity
+
+pub fn Offer.plan(self) -> Plan { @pair.trial.plan }
+
+pub fn Offer.is_steady(self) -> Bool { @plan() == @pair.steady.plan }
+
+// The page prints this without a sign.
+pub fn Offer.saved_cents(self) -> Int {
+  claim result >= 0 and result == @pair.steady_cents() - @pair.trial_cents()
+
+  -@pair.extra_cents()
 }
 
 pub type Advice {
-  // One for each setting that's in the running, in the order of the settings.
+  pub readonly scenario: Scenario,
+  pub readonly step: Step,
   pub readonly candidates: List<Comparison>,
-  pub readonly cheapest: Comparison?,
+  pub readonly cheapest: Offer?,
+}
+  // Each row of the table is a setting on offer, and is warm at wake-up with its latest start.
+  claim every pair in @candidates { is_row(@scenario, @step, pair) }
+  // Unless the heaters can't hold the house at all, every setting has one row, the warmest first.
+  claim is_in_order(@candidates)
+  claim every setting: Temperature {
+    if can_hold_steady(@scenario) and is_on_offer(@scenario, @step, setting) {
+      any pair in @candidates { pair.trial.plan.setting == setting }
+    }
+  }
+  claim (@cheapest is not none) == can_hold_steady(@scenario)
+  claim @candidates.is_empty() == (@cheapest is none)
+  // The recommendation is the row that uses least, and a tie goes to the warmer setting.
+  claim if @cheapest is some(best) {
+    @candidates.has(best.pair) and every pair in @candidates { is_no_worse(best.pair, pair) }
+  }
+
+pub spec fn is_row(scenario: Scenario, step: Step, pair: Comparison) -> Bool {
+  pair.trial.scenario == scenario
+    and is_on_offer(scenario, step, pair.trial.plan.setting)
+    and is_candidate(scenario, pair.trial.plan)
 }
 
-// Of settings that tie, the first wins, so pass the warmest first.
-pub fn advise(night: Night, settings: [Temperature]) -> Advice {
-  // A plan that misses the wake-up temperature is never recommended.
-  claim if result.cheapest is some(best) { is_warm_at_wake_up(night.scenario, best.trial.plan) }
-  claim if result.cheapest is some(best) {
-    settings.has(best.trial.plan.setting) and is_true_to(night.scenario, best)
-  }
-
-  // If any plan is in the running, there's a recommendation, and it uses no more than that plan.
-  claim every setting in settings {
-    every start in 0..=night.wake_minute() {
-      if is_candidate(night.scenario, Plan { setting, start }) {
-        result.cheapest is some(best)
-          and best.trial.electricity <= full_use(night.scenario, Plan { setting, start })
-      }
+spec fn is_in_order(rows: [Comparison]) -> Bool {
+  every later in 0..rows.size {
+    every earlier in 0..later {
+      rows[earlier].trial.plan.setting > rows[later].trial.plan.setting
     }
   }
+}
 
-  // If leaving the thermostat alone would do, following the advice never uses more.
-  claim if settings.has(night.scenario.comfort)
-      and is_warm_at_wake_up(night.scenario, steady_plan(night.scenario)) {
-    if result.cheapest is some(best) { best.trial.electricity <= best.steady.electricity }
-  }
+spec fn is_no_worse(best: Comparison, other: Comparison) -> Bool {
+  best.trial.electricity < other.trial.electricity
+    or (best.trial.electricity == other.trial.electricity
+      and best.trial.plan.setting >= other.trial.plan.setting)
+}
 
+pub fn advise(night: Night, step: Step) -> Advice {
+  claim result.scenario == night.scenario and result.step == step
+
+  settings = night_settings(night.scenario, step)
   var candidates = List<Comparison>()
   for at, setting in settings {
-    invariant every pair in candidates {
-      settings.has(pair.trial.plan.setting) and is_true_to(night.scenario, pair)
-    }
-
-    invariant every tried in settings[..at] {
-      every start in 0..=night.wake_minute() {
-        if is_candidate(night.scenario, Plan { setting: tried, start }) {
-          any pair in candidates { pair.trial.plan == Plan { setting: tried, start } }
-        }
-      }
+    invariant candidates.size == if can_hold_steady(night.scenario) { at } else { 0 }
+    invariant every index, pair in candidates {
+      pair.trial.plan.setting == settings[index] and is_row(night.scenario, step, pair)
     }
 
     if try_setting(night, setting) is some(pair) { candidates.push(pair) }
   }
 
-  Advice { cheapest: candidates.min_by(pair => pair.trial.electricity), candidates }
+  // The first row is holding steady, and the first of several that tie wins.
+  cheapest = candidates.min_by(pair => pair.trial.electricity).map(pair => Offer { pair })
+  Advice { scenario: night.scenario, step, candidates, cheapest }
+}
+
+// If any plan is in the running, it has a row, and the recommendation uses no more than it does.
+pub proof fn no_candidate_is_passed_over(advice: Advice, plan: Plan) {
+  require is_on_offer(advice.scenario, advice.step, plan.setting),
+    is_candidate(advice.scenario, plan)
+  claim any pair in advice.candidates { pair.trial.plan == plan }
+  claim advice.cheapest is some(best)
+    and best.pair.trial.electricity <= full_use(advice.scenario, plan)
+
+  works_only_if_steady_does(advice.scenario, plan)
 }

@@ -1,9 +1,6 @@
 import ./helpers { celsius, paper_night }
-import ./settings { night_settings }
 
-fn best_plan(scenario: Scenario) -> Plan? {
-  advise(Night(scenario), night_settings(scenario, 45)).cheapest?.trial.plan
-}
+fn best_plan(scenario: Scenario) -> Plan? { advise(Night(scenario), 45).cheapest?.plan() }
 
 test "with a rushing thermostat, the cheapest setting is the lowest that doesn't call the backup" {
   // One degree takes 1440 ln(21/20) = 70.3 minutes.
@@ -29,7 +26,25 @@ test "in any house, the recommended plan is warm at wake-up and costs no more th
 ) {
   set_time_limit(120s)
   night = Night(scenario)
-  best = advise(night, [scenario.comfort, scenario.comfort - 180]).cheapest else return
+  best = advise(night, 180).cheapest?.pair else return
   expect best.trial.room_at(night.wake_minute()).warmth == night.scenario.comfortable_warmth()
   expect best.extra_cents() <= 0
+}
+
+test "a house that's cold at wake-up even when held steady gets no advice, though it ends level" {
+  // Holding 20 °C takes 6.25 kW at wake-up, and 2.5 kW three hours later.
+  dip = Scenario {
+    ..paper_night,
+    outdoor_at_wake_up: celsius(-5),
+    outdoor_later: celsius(10),
+    mild_output: 6000,
+    cold_output: 6000,
+    backup_output: 0,
+  }
+
+  steady = Night(dip).steady_run()
+  expect steady.room_at(510).warmth < dip.comfortable_warmth()
+  expect steady.warmth_at_end == dip.comfortable_warmth()
+  advice = advise(Night(dip), 45)
+  expect advice.cheapest is none and advice.candidates.is_empty()
 }

@@ -1,6 +1,6 @@
 // The recommended plan.
 import icons { Icon }
-import ../rules/comparison { Comparison }
+import ../rules/advice { Offer }
 import ../state
 import ../units { money }
 import ../verdict { recovery_name }
@@ -19,9 +19,9 @@ pub view Recommendation() {
   </section>
 }
 
-view Cheapest(best: Comparison) {
-  plan = best.trial.plan
-  is_steady = plan.setting == state.scenario.comfort
+view Cheapest(best: Offer) {
+  plan = best.plan()
+  is_steady = best.is_steady()
 
   <div class="summary">
     <dl>
@@ -46,27 +46,27 @@ view Cheapest(best: Comparison) {
   </div>
 }
 
-fn saving(best: Comparison) -> Text {
-  if best.extra_cents() == 0 { "under 1¢" } else { money(best.extra_cents()) }
+fn saving(offer: Offer) -> Text {
+  if offer.saved_cents() == 0 { "under 1¢" } else { money(offer.saved_cents()) }
 }
 
 // The recommendation is for this thermostat and the latest start. Either may be beaten.
-view BetterIdea(best: Comparison) {
+view BetterIdea(best: Offer) {
   if state.outcome.is_on_time
       and state.outcome.comparison is some(own)
-      and own.trial_cents() < best.trial_cents() {
+      and own.trial_cents() < best.pair.trial_cents() {
     <p class="muted idea">
-      "Your own plan, with its earlier start, costs {money(best.trial_cents() - own.trial_cents())} less than this."
+      "Your own plan, with its earlier start, costs {money(best.pair.trial_cents() - own.trial_cents())} less than this."
     </p>
   } else if state.other_advice.cheapest is some(other)
-      and other.trial_cents() < best.trial_cents() {
-    plan = other.trial.plan
+      and other.pair.trial_cents() < best.pair.trial_cents() {
+    plan = other.plan()
     <p class="muted idea">
       "With “{recovery_name(state.other_recovery)}”, {state.units.temperature(plan.setting)} "
       "would save {saving(other)}. "
       <button class="link" on.click={state.try_other_recovery(plan.setting)}>"Try that"</button>
     </p>
-  } else if best.trial.plan.setting == state.scenario.comfort {
+  } else if best.is_steady() {
     <p class="muted idea">"No lower setting costs less, if it's warmed up as late as possible."</p>
   }
 }

@@ -88,7 +88,7 @@ view SettingButton(row: Row) {
   >
     {state.units.temperature(row.setting)}
   </button>
-  if state.advice.cheapest?.trial.plan.setting == row.setting {
+  if state.advice.cheapest?.plan().setting == row.setting {
     " "
     <span class="badge success">"Cheapest"</span>
   }
