@@ -3,6 +3,7 @@ import router
 import ./fields { Field }
 import ./link
 import ./rules/advice { advise }
+import ./rules/idea { better_idea }
 import ./rules/night { Night }
 import ./rules/outcome { outcome_of }
 import ./rules/scenario { Bedtime, Recovery, Scenario, Temperature, WakeUp }
@@ -19,11 +20,8 @@ pub live plan = @setup.plan(@night)
 pub live outcome = outcome_of(@night, @plan)
 pub live advice = advise(@night, @units.click)
 
-// The same night with the other kind of thermostat.
-pub live other_recovery: Recovery = if @scenario.recovery == :rush { :pump_first } else { :rush }
-
-pub live other_advice =
-  advise(Night(Scenario { ..@scenario, recovery: @other_recovery }), @units.click)
+live other_advice = advise(Night(@scenario.with_other_thermostat()), @units.click)
+pub live idea = better_idea(@advice, @outcome, @other_advice)
 
 pub fn setup_in_address() -> Setup? { link.read(try router.query("night")) }
 
@@ -46,7 +44,7 @@ pub fn show_latest_plan(setting: Temperature) {
 }
 
 pub fn try_other_recovery(setting: Temperature) {
-  choose_recovery(@other_recovery)
+  choose_recovery(@other_advice.scenario.recovery)
   show_latest_plan(setting)
 }
 

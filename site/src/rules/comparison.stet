@@ -76,6 +76,14 @@ pub fn Comparison.extra_cents(self) -> Int {
   @trial_cents() - @steady_cents()
 }
 
+// So the plan that uses least has the lowest bill.
+pub proof fn less_never_costs_more(thrifty: Comparison, other: Comparison) {
+  require thrifty.trial.scenario.price == other.trial.scenario.price
+  claim if thrifty.trial.electricity <= other.trial.electricity {
+    thrifty.trial_cents() <= other.trial_cents()
+  }
+}
+
 // The extra cost in three parts: before the warm-up starts, and then from each heater.
 pub data Ledger { overnight: Int, morning_pump: Int, morning_backup: Int }
 

@@ -76,6 +76,10 @@ pub fn Scenario.wake_minute(self) -> Int { @wake_up - @bedtime }
 
 pub fn Scenario.end_minute(self) -> Int { @wake_minute() + morning_minutes }
 
+pub fn Scenario.with_other_thermostat(self) -> Scenario {
+  Scenario { ..self, recovery: if @recovery == :rush { :pump_first } else { :rush } }
+}
+
 pub fn Scenario.joules_per_tick(self) -> Int { @heat_storage * (3600 / ticks_per_celsius) }
 
 pub fn Scenario.warmth_at(self, temperature: Temperature) -> Warmth {

@@ -1,6 +1,7 @@
 // The recommended plan.
 import icons { Icon }
 import ../rules/advice { Offer }
+import ../rules/idea { Idea }
 import ../state
 import ../units { money }
 import ../verdict { recovery_name }
@@ -10,7 +11,7 @@ pub view Recommendation() {
     <h2 id="advice-title"><Icon name={icons.piggy_bank}/>"Cheapest night setting"</h2>
     if state.advice.cheapest is some(best) {
       <Cheapest best={best}/>
-      <BetterIdea best={best}/>
+      if state.idea is some(idea) { <BetterIdea idea={idea}/> }
     } else {
       <p class="muted none">
         "None is recommended. No plan here is both warm at wake-up and back where it began by the end."
@@ -50,23 +51,20 @@ fn saving(offer: Offer) -> Text {
   if offer.saved_cents() == 0 { "under 1¢" } else { money(offer.saved_cents()) }
 }
 
-// The recommendation is for this thermostat and the latest start. Either may be beaten.
-view BetterIdea(best: Offer) {
-  if state.outcome.is_on_time
-      and state.outcome.comparison is some(own)
-      and own.trial_cents() < best.pair.trial_cents() {
-    <p class="muted idea">
-      "Your own plan, with its earlier start, costs {money(best.pair.trial_cents() - own.trial_cents())} less than this."
-    </p>
-  } else if state.other_advice.cheapest is some(other)
-      and other.pair.trial_cents() < best.pair.trial_cents() {
-    plan = other.plan()
-    <p class="muted idea">
-      "With “{recovery_name(state.other_recovery)}”, {state.units.temperature(plan.setting)} "
-      "would save {saving(other)}. "
-      <button class="link" on.click={state.try_other_recovery(plan.setting)}>"Try that"</button>
-    </p>
-  } else if best.is_steady() {
-    <p class="muted idea">"No lower setting costs less, if it's warmed up as late as possible."</p>
-  }
+view BetterIdea(idea: Idea) {
+  <p class="muted idea">
+    match idea {
+      :own_plan(cents_less) => {
+        "Your own plan, with its earlier start, costs {money(cents_less)} less than this."
+      }
+      :other_thermostat(offer) => <OtherThermostat offer={offer}/>
+      :no_lower_setting => "No lower setting costs less, if it's warmed up as late as possible."
+    }
+  </p>
+}
+
+view OtherThermostat(offer: Offer) {
+  "With “{recovery_name(offer.pair.trial.scenario.recovery)}”, "
+  "{state.units.temperature(offer.plan().setting)} would save {saving(offer)}. "
+  <button class="link" on.click={state.try_other_recovery(offer.plan().setting)}>"Try that"</button>
 }

@@ -36,6 +36,14 @@ test "when every setback loses, the advice is to leave it" {
   expect text_of(tab, ".advice dt, .advice dd") == "Leave it at | 20 °C"
 }
 
+test "when neither thermostat can save, the page says that nothing lower costs less" {
+  tab = open_tab("/")
+  tab.click("Cold snap")
+  expect text_of(tab, ".advice dt, .advice dd") == "Leave it at | 20 °C"
+  expect text_of(tab, ".idea")
+    == "No lower setting costs less, if it's warmed up as late as possible."
+}
+
 test "an earlier start that beats the recommendation is acknowledged" {
   // The pump stops at 04:01, so a setback only pays if it's over by then.
   tab = open_paper_night()
