@@ -1,8 +1,10 @@
 // Everything that someone has chosen on the page.
+import ./rules/advice { Advice, Offer }
 import ./rules/night { Night, Plan }
 import ./rules/scenario { Scenario, Temperature, ticks_per_celsius }
-import ./rules/settings { night_settings }
-import ./rules/warm_up { latest_start }
+import ./rules/settings { is_on_offer, night_settings }
+import ./rules/steady { is_setback }
+import ./rules/warm_up { is_late_from, is_latest_start, latest_start }
 import ./units { Units }
 
 pub data Setup {
@@ -18,10 +20,22 @@ pub data Setup {
 pub fn Setup.settings(self) -> List<Temperature> { night_settings(@scenario, @units.click) }
 
 pub fn Setup.nearest_setting(self) -> Temperature {
+  claim is_on_offer(@scenario, @units.click, result)
+  claim if is_on_offer(@scenario, @units.click, @setting) { result == @setting }
+
   @settings().min_by(offered => (offered - @setting).abs()) else panic("there's always a setting")
 }
 
 pub fn Setup.plan(self, night: Night) -> Plan {
+  require night.scenario == @scenario
+  claim is_setback(@scenario, result) and result.setting == @nearest_setting()
+  claim match @start_time {
+    some(time) => if @scenario.bedtime <= time <= @scenario.wake_up {
+      @scenario.bedtime + result.start == time
+    }
+    none => is_latest_start(@scenario, result) or is_late_from(@scenario, result.setting, 0)
+  }
+
   setting = @nearest_setting()
   start = match @start_time {
     some(time) => time.clamp(@scenario.bedtime, @scenario.wake_up) - @scenario.bedtime
@@ -30,4 +44,34 @@ pub fn Setup.plan(self, night: Night) -> Plan {
   }
 
   Plan { setting, start }
+}
+
+// What a row of the table does when it's chosen.
+pub fn Setup.with_latest_plan(self, setting: Temperature) -> Setup {
+  Setup { ..self, setting, start_time: none }
+}
+
+// What "Show it" and "Try that" do.
+pub fn Setup.showing(self, offer: Offer) -> Setup {
+  scenario = Scenario { ..@scenario, recovery: offer.pair.trial.scenario.recovery }
+  Setup { ..self, scenario }.with_latest_plan(offer.plan().setting)
+}
+
+// Whatever was on the sliders, the page then plots the very plan that the row named.
+pub proof fn a_row_plots_its_plan(setup: Setup, advice: Advice, night: Night, row: Int) {
+  require advice.scenario == setup.scenario, advice.step == setup.units.click
+  require night.scenario == advice.scenario, 0 <= row < advice.candidates.size
+  spec named = advice.candidates[row].trial.plan
+  spec shown = setup.with_latest_plan(named.setting)
+  claim shown.scenario == night.scenario and shown.units == setup.units
+  claim shown.plan(night) == named
+}
+
+// So it does for either thermostat's recommendation, and with that thermostat.
+pub proof fn an_offer_plots_its_plan(setup: Setup, advice: Advice, night: Night, offer: Offer) {
+  require advice.scenario == setup.scenario or advice.scenario == setup.scenario.with_other_thermostat()
+  require advice.step == setup.units.click, night.scenario == advice.scenario, advice.cheapest == offer
+  spec shown = setup.showing(offer)
+  claim shown.scenario == offer.pair.trial.scenario == night.scenario and shown.units == setup.units
+  claim shown.plan(night) == offer.plan()
 }

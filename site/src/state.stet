@@ -2,7 +2,7 @@
 import router
 import ./fields { Field }
 import ./link
-import ./rules/advice { advise }
+import ./rules/advice { Offer, advise }
 import ./rules/idea { better_idea }
 import ./rules/night { Night }
 import ./rules/outcome { outcome_of }
@@ -38,15 +38,9 @@ pub fn choose_start(minute: Int) { @setup.start_time = @scenario.bedtime + minut
 
 pub fn start_as_late_as_possible() { @setup.start_time = none }
 
-pub fn show_latest_plan(setting: Temperature) {
-  choose_setting(setting)
-  start_as_late_as_possible()
-}
+pub fn show_latest_plan(setting: Temperature) { @setup = @setup.with_latest_plan(setting) }
 
-pub fn try_other_recovery(setting: Temperature) {
-  choose_recovery(@other_advice.scenario.recovery)
-  show_latest_plan(setting)
-}
+pub fn show(offer: Offer) { @setup = @setup.showing(offer) }
 
 // Returns false, and changes nothing, if the number is out of the field's range.
 pub fn enter(field: Field, typed: F64) -> Bool {

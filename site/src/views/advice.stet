@@ -37,11 +37,7 @@ view Cheapest(best: Offer) {
         <div><dt>"To save"</dt><dd class="saving">{saving(best)}</dd></div>
       }
     </dl>
-    <button
-      class="primary small"
-      disabled={state.plan == plan}
-      on.click={state.show_latest_plan(plan.setting)}
-    >
+    <button class="primary small" disabled={state.plan == plan} on.click={state.show(best)}>
       if state.plan == plan { "Shown" } else { "Show it" }
     </button>
   </div>
@@ -66,5 +62,5 @@ view BetterIdea(idea: Idea) {
 view OtherThermostat(offer: Offer) {
   "With “{recovery_name(offer.pair.trial.scenario.recovery)}”, "
   "{state.units.temperature(offer.plan().setting)} would save {saving(offer)}. "
-  <button class="link" on.click={state.try_other_recovery(offer.plan().setting)}>"Try that"</button>
+  <button class="link" on.click={state.show(offer)}>"Try that"</button>
 }

@@ -1,4 +1,6 @@
-import test_tabs { open_tab }
+import test_tabs { BrowserTab, css, open_tab }
+import ../examples { Example }
+import ../units { Units }
 import ./helpers { enter, headline, open_paper_night, shown_plan, text_of, turn_down_to }
 
 with test_tabs
@@ -61,4 +63,40 @@ test "nothing is recommended when no plan is warm at wake-up" {
   enter(tab, "Heat loss", "2000")
   expect text_of(tab, ".advice .none").starts_with("None is recommended.")
   expect not tab.is_visible("Show it")
+}
+
+fn open_with_pinned_start(example: Example, units: Units) -> BrowserTab {
+  tab = open_tab("/")
+  tab.click(example.title)
+  tab.click(units.label)
+  tab.type("Start warming up", "1")
+  tab
+}
+
+test "on either scale, Show it plots the setting, the start and the saving that the card gave" {
+  tab = open_with_pinned_start(each(Example.winter, :patient, :cabin), each(Units.all))
+  [setting, start, saving] = tab.texts(css(".advice dd")) else panic("it's a setback")
+  tab.click("Show it")
+  expect shown_plan(tab) == "{setting} | {start}"
+  expect headline(tab) == "Turning down to {setting} saves {saving}"
+  expect tab.count(css(".late")) == 0
+}
+
+test "where the advice is to leave it, Show it plots the steady night" {
+  tab = open_with_pinned_start(each(Example.cold_snap, :stone), :metric)
+  tab.click("Show it")
+  expect shown_plan(tab) == "20 °C | 06:30"
+  expect headline(tab).starts_with("Staying at 20 °C all night")
+}
+
+test "Try that plots the plan that it named, on either scale and over a pinned start" {
+  units = each(Units.all)
+  tab = open_with_pinned_start(:winter, units)
+  named = text_of(tab, ".idea")
+  tab.click("Try that")
+  [setting, start, saving] = tab.texts(css(".advice dd")) else panic("it's a setback")
+  expect named == "With “Heat pump first”, {setting} would save {saving}. Try that"
+  expect shown_plan(tab) == "{setting} | {start}"
+  expect headline(tab) == "Turning down to {setting} saves {saving}"
+  expect tab.is_disabled("Shown") and text_of(tab, ".idea") == ""
 }
