@@ -90,14 +90,31 @@ pub data Ledger { overnight: Int, morning_pump: Int, morning_backup: Int }
 pub fn Comparison.ledger(self) -> Ledger {
   claim result.overnight + result.morning_pump + result.morning_backup == @extra_cents()
 
+  // A heater that did just the same in both plans is never blamed or credited.
+  spec from = @trial.plan.start
+  claim if @trial.pump_electricity_from(from) == @steady.pump_electricity_from(from) {
+    result.morning_pump == 0
+  }
+
+  claim if @trial.backup_from(from) == @steady.backup_from(from) { result.morning_backup == 0 }
+
   // Running totals are rounded, and not the parts, so that the parts add up to the cent.
   start = @trial.plan.start
   overnight = @cents(@trial.electricity_before(start)) - @cents(@steady.electricity_before(start))
   with_pump = @cents(@trial.electricity - @trial.backup_from(start))
     - @cents(@steady.electricity - @steady.backup_from(start))
 
-  // A pump that did just the same in both plans isn't charged with a cent of rounding.
+  morning = @extra_cents() - overnight
   is_pump_alike = @trial.pump_electricity_from(start) == @steady.pump_electricity_from(start)
-  morning_pump = if is_pump_alike { 0 } else { with_pump - overnight }
-  Ledger { overnight, morning_pump, morning_backup: @extra_cents() - overnight - morning_pump }
+  is_backup_alike = @trial.backup_from(start) == @steady.backup_from(start)
+  match (is_pump_alike, is_backup_alike) {
+    (true, true) => Ledger { overnight: @extra_cents(), morning_pump: 0, morning_backup: 0 }
+    (true, false) => Ledger { overnight, morning_pump: 0, morning_backup: morning }
+    (false, true) => Ledger { overnight, morning_pump: morning, morning_backup: 0 }
+    (false, false) => Ledger {
+      overnight,
+      morning_pump: with_pump - overnight,
+      morning_backup: @extra_cents() - with_pump,
+    }
+  }
 }

@@ -36,3 +36,43 @@ test "nothing is compared if even holding steady ends the morning cold" {
   weak = Scenario { ..paper_night, mild_output: 2000, cold_output: 2000, backup_output: 0 }
   expect against_steady(weak, Plan { setting: celsius(20), start: 510 }) is none
 }
+
+test "a backup that runs alike in both plans isn't blamed for a cent of rounding" {
+  // The pump stops an hour and a half after wake-up, when both houses have long been warm.
+  price = each(200, 250, 300)
+  scenario = Scenario { ..patient_night, outdoor_later: -360, pump_cutoff: -180, price }
+  pair = against_steady(scenario, Plan { setting: 1755, start: 300 }) else panic("level")
+  expect pair.trial.backup_from(300) == pair.steady.backup_from(300) > 0
+  expect pair.ledger().morning_backup == 0
+}
+
+test "each part of the difference is what its own minutes cost, but for rounding" (
+  price: Price,
+  depth: u8,
+  start: u8,
+) {
+  // The pump can't keep up toward dawn, so both plans use both heaters.
+  scenario = Scenario { ..paper_night, outdoor_at_wake_up: -1800, cold_output: 8000, price }
+  plan = Plan { setting: 1800 - Int(depth), start: Int(start) * 2 }
+  pair = against_steady(scenario, plan) else panic("level")
+  var overnight = 0, pump = 0, backup = 0
+  for index, minute in pair.trial.minutes {
+    steady = pair.steady.minutes[index]
+    if index < plan.start {
+      overnight += minute.electricity() - steady.electricity()
+    } else {
+      pump += minute.pump_electricity - steady.pump_electricity
+      backup += minute.backup_heat - steady.backup_heat
+    }
+  }
+
+  ledger = pair.ledger()
+  for (cents, joules) in [
+    (ledger.overnight, overnight),
+    (ledger.morning_pump, pump),
+    (ledger.morning_backup, backup),
+  ] {
+    // Each is made of four totals, which are each rounded by up to half a cent.
+    expect F64(cents).is_near(F64(joules) / 3_600_000.0 * F64(price) / 10.0, 2.0)
+  }
+}
