@@ -28,6 +28,8 @@ pub fn Setup.nearest_setting(self) -> Temperature {
 
 pub fn Setup.plan(self, night: Night) -> Plan {
   require night.scenario == @scenario
+  claim never panics
+  claim terminates
   claim is_setback(@scenario, result) and result.setting == @nearest_setting()
   claim match @start_time {
     some(time) => if @scenario.bedtime <= time <= @scenario.wake_up {
@@ -61,6 +63,7 @@ pub fn Setup.showing(self, offer: Offer) -> Setup {
 pub proof fn a_row_plots_its_plan(setup: Setup, advice: Advice, night: Night, row: Int) {
   require advice.scenario == setup.scenario, advice.step == setup.units.click
   require night.scenario == advice.scenario, 0 <= row < advice.candidates.size
+
   spec named = advice.candidates[row].trial.plan
   spec shown = setup.with_latest_plan(named.setting)
   claim shown.scenario == night.scenario and shown.units == setup.units
@@ -69,8 +72,12 @@ pub proof fn a_row_plots_its_plan(setup: Setup, advice: Advice, night: Night, ro
 
 // So it does for either thermostat's recommendation, and with that thermostat.
 pub proof fn an_offer_plots_its_plan(setup: Setup, advice: Advice, night: Night, offer: Offer) {
-  require advice.scenario == setup.scenario or advice.scenario == setup.scenario.with_other_thermostat()
-  require advice.step == setup.units.click, night.scenario == advice.scenario, advice.cheapest == offer
+  require advice.scenario == setup.scenario
+    or advice.scenario == setup.scenario.with_other_thermostat()
+  require advice.step == setup.units.click,
+    night.scenario == advice.scenario,
+    advice.cheapest == offer
+
   spec shown = setup.showing(offer)
   claim shown.scenario == offer.pair.trial.scenario == night.scenario and shown.units == setup.units
   claim shown.plan(night) == offer.plan()

@@ -63,6 +63,7 @@ pub fn Offer.is_steady(self) -> Bool { @plan() == @pair.steady.plan }
 
 // The page prints this without a sign.
 pub fn Offer.saved_cents(self) -> Int {
+  claim never panics
   claim result >= 0 and result == @pair.steady_cents() - @pair.trial_cents()
 
   -@pair.extra_cents()
@@ -111,6 +112,8 @@ spec fn is_no_worse(best: Comparison, other: Comparison) -> Bool {
 }
 
 pub fn advise(night: Night, step: Step) -> Advice {
+  claim never panics
+  claim terminates
   claim result.scenario == night.scenario and result.step == step
 
   settings = night_settings(night.scenario, step)

@@ -54,12 +54,14 @@ pub proof fn nothing_is_borrowed(pair: Comparison) {
 fn Comparison.cents(self, joules: Int) -> Int { cents_for(joules, @trial.scenario.price) }
 
 pub fn Comparison.steady_cents(self) -> Int {
+  claim never panics
   claim is_bill_for(@trial.scenario, steady_plan(@trial.scenario), result)
 
   @cents(@steady.electricity)
 }
 
 pub fn Comparison.trial_cents(self) -> Int {
+  claim never panics
   claim is_bill_for(@trial.scenario, @trial.plan, result)
 
   @cents(@trial.electricity)
@@ -67,6 +69,7 @@ pub fn Comparison.trial_cents(self) -> Int {
 
 // What the plan adds to the bill. A saving is negative.
 pub fn Comparison.extra_cents(self) -> Int {
+  claim never panics
   claim is_bill_for(@trial.scenario, @trial.plan, @steady_cents() + result)
 
   // Rounding never turns a loss into a saving, or a saving into a loss.

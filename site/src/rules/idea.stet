@@ -13,6 +13,8 @@ pub type Idea = own_plan(cents_less: Int) | other_thermostat(Offer) | no_lower_s
 pub fn better_idea(advice: Advice, own: Outcome, other: Advice) -> Idea? {
   require own.scenario == advice.scenario
   require other.scenario == advice.scenario.with_other_thermostat() and other.step == advice.step
+  claim never panics
+  claim terminates
 
   // Someone's own plan is praised just when it's warm at wake-up, ends level and has a lower bill.
   claim (result is some(:own_plan(_)))

@@ -1,7 +1,7 @@
 // Follows a plan through the night, a minute at a time.
 import ./conditions { Conditions, conditions_at }
 import ./scenario { Scenario, Temperature, Warmth }
-import ./thermostat { Minute, Mode, Room, heat_for_a_minute }
+import ./thermostat { Minute, Mode, Room, heat_for_a_minute, most_heat_in_a_minute }
 
 // Turn down to `setting` at bedtime, and back up `start` minutes later.
 pub data Plan { setting: Temperature, start: Int }
@@ -59,6 +59,8 @@ pub type Night { pub readonly scenario: Scenario, pub readonly conditions: List<
   claim every minute, now in @conditions { now == conditions_at(@scenario, minute) }
 
 pub fn Night.new(scenario: Scenario) -> Night {
+  claim never panics
+  claim terminates
   claim result.scenario == scenario
 
   conditions = List.filled_by(scenario.end_minute(), minute => conditions_at(scenario, minute))
@@ -88,6 +90,7 @@ pub type Run {
   claim every index, minute in @minutes { minute == minute_under(@scenario, @plan, index) }
   claim @warmth_at_end == room_under(@scenario, @plan, @scenario.end_minute()).warmth
   claim @electricity == full_use(@scenario, @plan)
+  claim 0 <= @electricity <= @minutes.size * most_heat_in_a_minute
   // The house ends with what it began with, plus what the heaters gave, less what leaked.
   claim @warmth_at_end == @warmth_at_bedtime + heat_in(@minutes) - leak_in(@minutes)
   claim @electricity == @minutes.sum(it => it.pump_electricity + it.backup_heat)
@@ -97,6 +100,8 @@ pub spec fn heat_in(minutes: [Minute]) -> Int { minutes.sum(it => it.pump_heat +
 pub spec fn leak_in(minutes: [Minute]) -> Int { minutes.sum(it => it.leak) }
 
 pub fn Night.run(self, plan: Plan) -> Run {
+  claim never panics
+  claim terminates
   claim result.scenario == @scenario and result.plan == plan
 
   warmth_at_bedtime = @scenario.comfortable_warmth()
@@ -105,6 +110,7 @@ pub fn Night.run(self, plan: Plan) -> Run {
     invariant minutes.size == index and room == room_under(@scenario, plan, index)
     invariant room.warmth == warmth_at_bedtime + heat_in(minutes) - leak_in(minutes)
     invariant electricity == electricity_under(@scenario, plan, index)
+    invariant 0 <= electricity <= index * most_heat_in_a_minute
 
     minute = @live_through(index, room, plan.setting_at(@scenario, index))
     room = minute.room_after()

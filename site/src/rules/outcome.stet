@@ -18,6 +18,8 @@ pub type Outcome {
   claim if @comparison is some(pair) { pair.steady == @steady and pair.trial == @trial }
 
 pub fn outcome_of(night: Night, plan: Plan) -> Outcome {
+  claim never panics
+  claim terminates
   claim result.scenario == night.scenario and result.trial.plan == plan
 
   (steady, trial) = (night.steady_run(), night.run(plan))

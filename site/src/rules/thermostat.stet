@@ -3,6 +3,9 @@
 import ./conditions { Conditions }
 import ./scenario { Outdoor, Scenario, Temperature, Warmth, cop_of_one }
 
+// Two heaters of 40 kW, which is the most that the form accepts.
+pub const most_heat_in_a_minute = 2 * 40_000 * 60
+
 pub type Mode = off | pump | pump_and_backup | backup
 
 // What one minute hands on to the next.
@@ -26,6 +29,7 @@ pub type Minute {
   }
   // The pump's heat is never free, and never costs more than the backup's would.
   claim 0 <= @pump_electricity <= @pump_heat and (@pump_electricity == 0) == (@pump_heat == 0)
+  claim @pump_heat + @backup_heat <= most_heat_in_a_minute
 
 pub fn Minute.heat(self) -> Int { @pump_heat + @backup_heat }
 
