@@ -7,6 +7,9 @@ pub data Conditions { outdoor: Outdoor, pump_output: Output, cop: Cop }
 // The weather changes evenly from bedtime to wake-up, and again from there to the end.
 pub fn outdoor_at(scenario: Scenario, minute: Int) -> Outdoor {
   require 0 <= minute <= scenario.end_minute()
+  claim if minute == 0 { result == scenario.outdoor_at_bedtime }
+  claim if minute == scenario.wake_minute() { result == scenario.outdoor_at_wake_up }
+  claim if minute == scenario.end_minute() { result == scenario.outdoor_later }
 
   wake = scenario.wake_minute()
   if minute <= wake {
@@ -25,6 +28,18 @@ pub fn conditions_at(scenario: Scenario, minute: Int) -> Conditions {
 pub fn conditions_in(scenario: Scenario, outdoor: Outdoor) -> Conditions {
   claim result.outdoor == outdoor
   claim if outdoor < scenario.pump_cutoff { result.pump_output == 0 }
+
+  // The pump meets both of its ratings, and is never better than the better of them.
+  claim if outdoor >= scenario.pump_cutoff and outdoor == mild_rating_point {
+    result.pump_output == scenario.mild_output and result.cop == scenario.mild_cop
+  }
+
+  claim if outdoor >= scenario.pump_cutoff and outdoor == cold_rating_point {
+    result.pump_output == scenario.cold_output and result.cop == scenario.cold_cop
+  }
+
+  claim result.pump_output <= max(scenario.mild_output, scenario.cold_output)
+  claim result.cop <= max(scenario.mild_cop, scenario.cold_cop)
 
   output = max(rating_in(outdoor, scenario.mild_output, scenario.cold_output), 0)
   Conditions {

@@ -5,17 +5,37 @@ import ./thermostat { Minute, Mode }
 // It begins with the minute `from`, and ends just before the minute `to`.
 pub data Spell { key from: Int, to: Int }
 
+pub spec fn is_covered(spells: [Spell], minute: Int) -> Bool {
+  any spell in spells { spell.from <= minute < spell.to }
+}
+
 pub fn spells_in(run: Run, mode: Mode) -> List<Spell> {
+  claim every index, minute in run.minutes { is_covered(result, index) == (minute.mode == mode) }
+
   spells_of(run.minutes.map(minute => minute.mode == mode))
 }
 
 pub fn backup_spells(run: Run) -> List<Spell> {
+  claim every index, minute in run.minutes { is_covered(result, index) == (minute.backup_heat > 0) }
+
+  // The chart says that the backup joins where the first spell begins.
+  claim if result.first() is some(first) {
+    run.minutes[first.from].backup_heat > 0
+      and every earlier in 0..first.from { run.minutes[earlier].backup_heat == 0 }
+  }
+
   spells_of(run.minutes.map(minute => minute.backup_heat > 0))
 }
 
 fn spells_of(flags: [Bool]) -> List<Spell> {
+  claim every index, flag in flags { is_covered(result, index) == flag }
+  claim every spell in result { 0 <= result[0].from <= spell.from < spell.to <= flags.size }
+
   var spells = List<Spell>()
   for index, flag in flags {
+    invariant every spell in spells { 0 <= spells[0].from <= spell.from < spell.to <= index }
+    invariant every done in 0..index { is_covered(spells, done) == flags[done] }
+
     if not flag { continue }
     if spells.last()?.to == index {
       spells[spells.size - 1].to = index + 1

@@ -71,6 +71,9 @@ pub fn heat_for_a_minute(
   // No heat appears or vanishes.
   claim result.warmth_after == room.warmth + result.heat() - result.leak
 
+  // The pump's electricity is its heat over the COP, rounded up to a joule.
+  claim 0 <= result.pump_electricity * now.cop - result.pump_heat * cop_of_one < now.cop
+
   // Neither heater gives more than it can, and they never push the room past its setting.
   claim result.pump_heat <= now.pump_output * 60
   claim result.backup_heat <= scenario.backup_output * 60
