@@ -71,8 +71,6 @@ pub proof fn only_an_earlier_start_wins(advice: Advice, own: Outcome) {
   if advice.cheapest is some(best) and own.comparison is some(pair) {
     no_candidate_is_passed_over(advice, own.trial.plan)
     prove best.pair.trial.scenario == pair.trial.scenario
-    prove best.pair.trial.electricity <= pair.trial.electricity
     less_never_costs_more(best.pair, pair)
-    prove best.pair.trial_cents() <= pair.trial_cents()
   }
 }

@@ -108,6 +108,8 @@ pub fn Night.run(self, plan: Plan) -> Run {
   var room = Room { warmth: warmth_at_bedtime }, minutes = List<Minute>(), electricity = 0
   for index in 0..@conditions.size {
     invariant minutes.size == index and room == room_under(@scenario, plan, index)
+
+    // No heat appears or vanishes, in any minute so far.
     invariant room.warmth == warmth_at_bedtime + heat_in(minutes) - leak_in(minutes)
     invariant electricity == electricity_under(@scenario, plan, index)
     invariant 0 <= electricity <= index * most_heat_in_a_minute

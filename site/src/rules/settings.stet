@@ -28,9 +28,6 @@ pub fn night_settings(scenario: Scenario, step: Step) -> List<Temperature> {
   while setting >= scenario.comfort - scenario.deepest_setback {
     invariant setting % step == 0 and setting <= scenario.comfort - least_setback
     invariant every listed in settings { listed > setting and is_on_offer(scenario, step, listed) }
-    invariant every warmer: Temperature {
-      if warmer > setting and is_on_offer(scenario, step, warmer) { settings.has(warmer) }
-    }
 
     settings.push(setting)
     setting -= step

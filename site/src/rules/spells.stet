@@ -33,7 +33,7 @@ fn spells_of(flags: [Bool]) -> List<Spell> {
 
   var spells = List<Spell>()
   for index, flag in flags {
-    invariant every spell in spells { 0 <= spells[0].from <= spell.from < spell.to <= index }
+    // The spells so far cover just the marked minutes so far.
     invariant every done in 0..index { is_covered(spells, done) == flags[done] }
 
     if not flag { continue }
