@@ -77,6 +77,8 @@ pub fn Scenario.wake_minute(self) -> Int { @wake_up - @bedtime }
 pub fn Scenario.end_minute(self) -> Int { @wake_minute() + morning_minutes }
 
 pub fn Scenario.with_other_thermostat(self) -> Scenario {
+  claim result.recovery != @recovery and result == Scenario { ..self, recovery: result.recovery }
+
   Scenario { ..self, recovery: if @recovery == :rush { :pump_first } else { :rush } }
 }
 

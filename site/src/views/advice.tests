@@ -32,6 +32,18 @@ test "the other thermostat is suggested when it would do better" {
   expect (shown_plan(tab), headline(tab)) == ("16 °C | 02:37", "Turning down to 16 °C saves $0.37")
 }
 
+test "rushing is suggested when the pump is no more efficient than the backup" {
+  // All heat then costs the same, so the plan that stays cool longest wins. Rushing from 04:38,
+  // its bill is $13.05, against $14.38 for holding steady.
+  tab = open_paper_night()
+  for label in ["Efficiency when mild", "Efficiency when cold"] { enter(tab, label, "1") }
+  tab.click("Heat pump first")
+  expect text_of(tab, ".idea") == "With “Rush the warm-up”, 15 °C would save $1.33. Try that"
+  tab.click("Try that")
+  expect tab.is_checked("Rush the warm-up")
+  expect (shown_plan(tab), headline(tab)) == ("15 °C | 04:38", "Turning down to 15 °C saves $1.33")
+}
+
 test "when every setback loses, the advice is to leave it" {
   tab = open_paper_night()
   enter(tab, "Joins when short by", "0")
