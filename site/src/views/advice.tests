@@ -14,6 +14,16 @@ test "the cheapest plan is given, and one press shows it, even over a pinned sta
   expect tab.is_disabled("Shown") and tab.is_checked("As late as possible")
 }
 
+test "the recommended setting with a start that's a minute late isn't called the shown plan" {
+  tab = open_paper_night()
+  turn_down_to(tab, 19)
+  expect tab.is_disabled("Shown") and text_of(tab, "#settings [aria-current=true]") == "19 °C"
+  tab.type("Start warming up", "440")
+  expect tab.count(css(".late")) == 1 and tab.count(css("#settings [aria-current=true]")) == 0
+  tab.click("Show it")
+  expect shown_plan(tab) == "19 °C | 05:19" and tab.count(css(".late")) == 0
+}
+
 test "a late plan is cheaper, and still isn't recommended" {
   tab = open_paper_night()
   tab.click("Heat pump first")
