@@ -26,34 +26,65 @@ To work on it, you need Stet and Node 22.15 or later, and Chromium for some of t
 ## The rules, and what's proved
 
 These are proved for every input that the form accepts. They're about the page's model of a house,
-and about calculations that finish. That none crashes is proved for a single minute, and otherwise
-only tested.
+and about the figures that are handed to the views, and not about how those are drawn.
 
 1. **Compared plans begin and end at the same indoor temperature.** A comparison can't be made
    unless both plans cover the same minutes, and begin and end with the same stored heat, to the
-   joule. So each has paid for all the heat that leaked out, and none is borrowed. Plans that do
-   end level are always compared.
+   joule. So each has paid for all the heat that leaked out, and none is borrowed. If both do end
+   level, they're always compared.
 2. **Each minute has exactly one heating mode:** off, heat pump, pump and backup, or backup only. It
    names just the heaters that ran, and the four totals add up to the whole night.
-3. **A plan that misses the wake-up temperature is never recommended.** Nor is the verdict on such a
-   plan marked as a success.
-4. **The start is the latest.** It's warm at wake-up, and every later minute isn't.
-5. **The setting is the cheapest.** Among the settings on offer, each with its latest start, none
-   that can be compared uses less electricity. If any can be compared, one is recommended.
-6. No heat appears or vanishes. Neither heater gives more than it can, and the backup never runs
-   while the pump has output to spare.
-7. Rounding to cents never turns a loss into a saving, and the three parts of the difference add up
-   to it exactly.
+3. **A plan that misses the wake-up temperature is never recommended,** whether as the cheapest
+   setting, as a row of the table, as "Your own plan" or with the other thermostat. Nor is the
+   verdict on such a plan marked as a success.
+4. **The verdict is about the plan on the sliders.** Its two bills are that plan's and holding
+   steady's, in the same house, at the price that was entered and to the nearest cent. A setback
+   that's compared is marked as a success just when it's on time and its bill is lower, and as a
+   loss just when its bill is higher.
+5. **The start is the latest.** It's warm at wake-up, and every later minute isn't.
+6. **The table has every setting on offer,** once each and with its latest start. Those are the
+   wake-up temperature and each click below it, down to the deepest setback. The table is empty, and
+   nothing is recommended, only when no setback or steady plan is both warm at wake-up and level at
+   the end.
+7. **The setting is the cheapest.** No row uses less electricity, and a tie goes to the warmer one.
+8. **Following the advice never costs more.** It's either to leave the thermostat alone, or a
+   setback that uses less than that. So the amount under "To save" is never a loss.
+9. **A better idea really is better.** "Your own plan" appears just when yours is on time, ends level
+   and has a lower bill than the recommended one, which a plan with its latest start never has.
+   Failing that, the other thermostat is suggested just when its cheapest plan has a lower bill.
+   Holding steady costs the same with either, so the two savings can be compared.
+10. **"Show it", "Try that" and a row of the table plot the very plan that they name,** whatever was
+    on the sliders.
+11. **The backup runs only when the thermostat calls it,** by the rule under "What was decided".
+    When it's called, the room reaches its setting in that minute or the backup gives all that it
+    has. It never runs while the pump has output to spare, and a room never sinks below its setting
+    while the backup could give more. The stretches that the chart marks are just the minutes in
+    which it ran, and "Backup joins" is the first of them.
+12. No heat appears or vanishes, and neither heater gives more than it can. The pump's electricity
+    is its heat over its COP. The weather passes through the three temperatures. Unless it's shut
+    off, the pump meets both of its ratings, and it's never better than the better of them.
+13. Rounding to cents never turns a loss into a saving, and the three parts of the difference add up
+    to it exactly. A heater that used the same in both plans, from the warm-up on, has a part of
+    zero.
+
+Working out the night, the plan, its bills, the advice and the better idea is proved to finish
+without a crash. For the rest, such as the verdict's words, the three parts and the chart's marks,
+the proofs are about calculations that finish, and that they do is only tested.
+
+**This is checked at run time,** on every change: that the plan and the better idea are worked out
+from the same house as the page's other figures, and both thermostats' advice from the same clicks.
 
 **These are only tested:**
 
-- The physics: how fast heat leaks, the weather between the three temperatures, the pump's output
-  and COP between its ratings, and when the thermostat calls the backup. The tests compare them with
-  exponential curves worked out by hand. The proofs above take this model as given.
-- Which settings are on offer, that a tie goes to the warmer one, and how the difference is split
-  into its three parts.
-- All that's drawn or worded, the unit conversions, the form and the links. The page tests read
-  back the figures and the curves.
+- The physics: how fast heat leaks, the weather between the three temperatures, and the pump's
+  output and COP away from its two ratings. The tests compare them with exponential curves worked
+  out by hand, and whole nights' modes with a plain model. The proofs above take this model as given,
+  along with what a plan tells the thermostat in each minute.
+- The size of each of the difference's three parts, and the balance point.
+- The wiring in site/src/state.stet and the views: that each rule is given what was entered, that
+  each button calls its rule, and that each figure is printed in the right place. The page tests
+  press the buttons, and read back the figures and the curves.
+- All that's drawn or worded, the unit conversions, the form and the links.
 
 ## What was decided
 
@@ -65,18 +96,22 @@ The brief leaves these open.
 - **"Cheapest" is among plans that warm up as late as possible.** An earlier start can be cheaper,
   as when the cold will stop the pump before dawn. The page doesn't search for those, but says so if
   you find one with the slider.
-- **There are two thermostats.** Both call the backup when the pump can't keep up with the leak.
-  "Rush the warm-up" also calls it when the room is more than a set gap below its setting. Once
-  called, it stays on until the room reaches the setting.
+- **There are two thermostats.** Both call the backup when the pump gives no more than leaks out, or
+  nothing at all. "Rush the warm-up" also calls it when the room is more than a set gap below its
+  setting. Once called, it stays on until the pump alone can bring the room to its setting within
+  the minute.
 - **The house is one store of heat,** with no sun, wind or warmth from people. The pump can run at
   any share of its output, at the same COP. So it explains an effect, and doesn't predict a bill.
 - **Electricity has one price,** in dollars. Settings are 0.5 °C or 1 °F apart, so the two scales
-  can get slightly different advice.
+  can get slightly different advice. A click that's less than 0.1 °F under the wake-up temperature
+  isn't offered, since the two could read the same.
 
 ## The code
 
 - site/src/rules has the model and its claims, in whole numbers, with no vars or views. Read
-  scenario, conditions, thermostat, night, warm_up, comparison and advice, in that order.
+  scenario, conditions, thermostat, night, warm_up, comparison, steady, outcome, settings, advice and
+  idea, in that order. The claims about the buttons are in site/src/setup.stet, and those about the
+  verdict in site/src/verdict.stet.
 - site/src has the page's state, its words, its units and its links, and site/src/views draws them.
 
 The page uses Stet's look, icons, toasts and extra/data_table. It leaves widgets/tooltips, since a
