@@ -49,10 +49,10 @@ and about the figures that are handed to the views, and not about how those are 
 7. **The setting is the cheapest.** No row uses less electricity, and a tie goes to the warmer one.
 8. **Following the advice never costs more.** It's either to leave the thermostat alone, or a
    setback that uses less than that. So the amount under "To save" is never a loss.
-9. **A better idea really is better.** "Your own plan" appears just when yours is on time, ends level
-   and has a lower bill than the recommended one, which a plan with its latest start never has.
-   Failing that, the other thermostat is suggested just when its cheapest plan has a lower bill.
-   Holding steady costs the same with either, so the two savings can be compared.
+9. **A better idea really is better.** "Your own plan" appears just when yours is on time, ends
+   level and has a lower bill than the recommended one, which a plan with its latest start never
+   has. Failing that, the other thermostat is suggested just when its cheapest plan has a lower
+   bill. Holding steady costs the same with either, so the two savings can be compared.
 10. **"Show it", "Try that" and a row of the table plot the very plan that they name,** whatever was
     on the sliders.
 11. **The backup runs only when the thermostat calls it,** by the rule under "What was decided".
@@ -78,8 +78,8 @@ from the same house as the page's other figures, and both thermostats' advice fr
 
 - The physics: how fast heat leaks, the weather between the three temperatures, and the pump's
   output and COP away from its two ratings. The tests compare them with exponential curves worked
-  out by hand, and whole nights' modes with a plain model. The proofs above take this model as given,
-  along with what a plan tells the thermostat in each minute.
+  out by hand, and whole nights' modes with a plain model. The proofs above take this model as
+  given, along with what a plan tells the thermostat in each minute.
 - The size of each of the difference's three parts, and the balance point.
 - The wiring in site/src/state.stet and the views: that each rule is given what was entered, that
   each button calls its rule, and that each figure is printed in the right place. The page tests
@@ -109,9 +109,9 @@ The brief leaves these open.
 ## The code
 
 - site/src/rules has the model and its claims, in whole numbers, with no vars or views. Read
-  scenario, conditions, thermostat, night, warm_up, comparison, steady, outcome, settings, advice and
-  idea, in that order. The claims about the buttons are in site/src/setup.stet, and those about the
-  verdict in site/src/verdict.stet.
+  scenario, conditions, thermostat, night, warm_up, comparison, steady, outcome, settings, advice
+  and idea, in that order. The claims about the buttons are in site/src/setup.stet, and those about
+  the verdict in site/src/verdict.stet.
 - site/src has the page's state, its words, its units and its links, and site/src/views draws them.
 
 The page uses Stet's look, icons, toasts and extra/data_table. It leaves widgets/tooltips, since a
