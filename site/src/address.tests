@@ -14,6 +14,13 @@ test "a reload keeps the house, the plan and the units" {
   expect tab.value("At bedtime") == "32"
 }
 
+test "a reload straight after a change keeps it" {
+  tab = open_tab("/")
+  enter(tab, "Heat loss", "310")
+  tab.reload()
+  expect tab.value("Heat loss") == "310"
+}
+
 test "a link that's copied at once has the last change, and opens on another device" {
   tab = open_paper_night()
   turn_down_to(tab, 18)

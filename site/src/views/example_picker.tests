@@ -1,4 +1,4 @@
-import test_tabs { css, open_tab }
+import test_tabs { css, open_tab, wait }
 import ./helpers { enter, headline, shown_plan, text_of }
 
 with test_tabs
@@ -32,6 +32,30 @@ test "Undo brings back the figures that an example replaced, even after a second
   expect tab.value("Heat loss") == "250"
   tab.click("Undo")
   expect (tab.value("Heat loss"), shown_plan(tab)) == ("310", "16 °C | 04:40")
+}
+
+test "Back brings back the figures that an example replaced, after Undo has gone and a reload" {
+  tab = open_tab("/")
+  enter(tab, "Heat loss", "310")
+  tab.click("Cold snap")
+  expect tab.is_visible("Undo")
+  wait(1m)
+  expect not tab.is_visible("Undo")
+  tab.reload()
+  tab.back()
+  expect (tab.value("Heat loss"), tab.value("At wake-up")) == ("310", "0")
+}
+
+test "Undo keeps the units, and Back brings back what was entered since the example" {
+  tab = open_tab("/")
+  enter(tab, "Electricity price", "0.31")
+  tab.click("Cold snap")
+  enter(tab, "Electricity price", "0.4")
+  tab.click("°F")
+  tab.click("Undo")
+  expect (tab.value("Electricity price"), tab.value("At wake-up")) == ("0.31", "32")
+  tab.back()
+  expect (tab.value("Electricity price"), tab.value("At wake-up")) == ("0.4", "5")
 }
 
 test "there's nothing to gain at any setting in the stone house or the cold snap" {
