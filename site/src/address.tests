@@ -1,4 +1,6 @@
-import test_tabs { css, open_tab, wait }
+import test_tabs { BrowserTab, css, open_tab, wait }
+import ./examples { Example }
+import ./units { Units }
 import ./views/helpers { enter, headline, open_paper_night, shown_plan, turn_down_to }
 
 with test_tabs
@@ -57,5 +59,47 @@ test "any setup that a link can hold is drawn in full" (setup: Setup) {
   expect tab.count(css("#meter, #ledger .empty")) == 1
   expect tab.count(css("#settings .badge, #settings .empty")) == 1
   expect not tab.screen().contains("NaN")
+  tab.close()
+}
+
+type Step = price(u8) | start(u8) | units(Units) | example(Example) | undo | pause | reload
+type Steps = List<Step> where it.size <= 8
+
+fn choices(tab: BrowserTab) -> List<Text> {
+  ["Heat loss", "At wake-up", "Electricity price"].map(label => tab.value(label))
+    + [shown_plan(tab), headline(tab), "{tab.is_checked("As late as possible")}"]
+}
+
+fn expect_back_to_undo(tab: BrowserTab, button: Str) {
+  before = choices(tab)
+  tab.click(button)
+  after = choices(tab)
+  if after == before { return }
+  tab.back()
+  expect choices(tab) == before
+  tab.forward()
+  expect choices(tab) == after
+}
+
+test "a reload changes nothing, and Back undoes any press that replaces the form" (steps: Steps) {
+  set_time_limit(5m)
+  tab = open_tab("/")
+  enter(tab, "Heat loss", "310")
+  for step in steps {
+    match step {
+      :price(cents) => enter(tab, "Electricity price", "1.{cents}")
+      :start(minute) => tab.type("Start warming up", "{minute}")
+      :units(units) => tab.click(units.label)
+      :example(example) => expect_back_to_undo(tab, example.title)
+      :undo => if tab.count("Undo") == 1 { expect_back_to_undo(tab, "Undo") }
+      :pause => wait(1m)
+      :reload => {
+        before = choices(tab)
+        tab.reload()
+        expect choices(tab) == before
+      }
+    }
+  }
+
   tab.close()
 }
