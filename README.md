@@ -14,7 +14,9 @@ ratings, in metric or US units. Then move the **Night setting** and **Start warm
   the backup joins in. Point at a minute to read it, or play the night through.
 - **Cheapest night setting** is the recommendation, with the latest time to start warming up. The
   table further down has every other setting.
-- The address holds all that you entered, so a reload or a copied link shows the same night.
+- The address holds all that you entered, so a reload or a copied link shows the same night. It can
+  take half a second to catch up with a slider that was dragged.
+- An example replaces the form. Undo, or the browser's Back button at any time, brings it back.
 
 To work on it, you need Stet and Node 22.15 or later, and Chromium for some of the tests.
 

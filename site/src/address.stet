@@ -1,5 +1,5 @@
-// Keeps the setup in the page's address, so that a reload, a bookmark or a shared link shows it
-// again.
+// Keeps the setup in the page's address, so that a reload, Back, a bookmark or a shared link shows
+// it again.
 import browser
 import router
 import widgets/toasts
@@ -7,7 +7,13 @@ import ./link
 import ./setup { Setup }
 import ./state { setup_in_address }
 
-fn update_address() { router.replace("?night={link.write(state.setup)}") }
+fn address_of(setup: Setup) -> Href { "?night={link.write(setup)}" }
+
+// Replaces all that was entered, and leaves that in the history for Back to return to.
+pub fn step_to(replacement: Setup) {
+  router.step(address_of(replacement))
+  state.replace_setup(replacement)
+}
 
 pub view AddressKeeper() {
   task report_damage {
@@ -23,17 +29,23 @@ pub view AddressKeeper() {
   task follow_setup {
     restart on state.setup
 
-    // Browsers limit how often an address may change, so this waits for a slider to rest.
-    await sleep(250ms)
-    if state.setup != (setup_in_address() else Setup {}) { update_address() }
+    // The router keeps a dragged slider within a browser's limit on changes of address.
+    if state.setup != (setup_in_address() else Setup {}) { router.replace(address_of(state.setup)) }
+  }
+
+  task follow_history {
+    restart on router.url
+
+    if router.arrival == :back_forward { state.replace_setup(setup_in_address() else Setup {}) }
   }
 }
 
 pub action copy_link() {
   skip if running
 
-  update_address()
-  if await Clipboard.write(browser.window.location.href) {
+  // The address bar can be half a second behind a slider, so the link isn't read from there.
+  here = browser.window.location
+  if await Clipboard.write("{here.origin}{here.pathname}{address_of(state.setup)}") {
     toasts.show("The link to this night is copied.", kind: :success)
   } else {
     toasts.show("This browser wouldn't copy it. The link is in the address bar.", kind: :warning)

@@ -44,6 +44,33 @@ test "the address can change in the middle of an entry without disturbing it" {
   expect tab.value("Stored warmth") == "7.5"
 }
 
+test "Back finds the figures again when examples are chosen by keyboard alone" {
+  tab = open_tab("/")
+  tab.press_in("Cold snap", "enter")
+  for (heat_loss, example) in [("310", "Stone house"), ("320", "Drafty cabin")] {
+    enter(tab, "Heat loss", heat_loss)
+    tab.press_in(example, "enter")
+  }
+
+  tab.back()
+  tab.press_in("Winter night", "enter")
+  for heat_loss in ["320", "310"] {
+    tab.back()
+    expect tab.value("Heat loss") == heat_loss
+  }
+}
+
+test "Back in the middle of an entry ends it, so that the box shows the figure that's in use" {
+  tab = open_tab("/")
+  enter(tab, "Heat loss", "310")
+  tab.click("Drafty cabin")
+  tab.type("Heat loss", "450")
+  tab.back()
+  expect tab.value("Heat loss") == "310"
+  tab.type("Heat loss", "x")
+  expect tab.is_visible("Enter 20 to 2000 W/°C. It's still 310.")
+}
+
 test "a damaged link says so, and the page still works" {
   tab = open_tab("/?night=metric.1440.late")
   expect tab.is_visible("That link is damaged, so this is the opening example.")
@@ -91,7 +118,7 @@ test "a reload changes nothing, and Back undoes any press that replaces the form
       :start(minute) => tab.type("Start warming up", "{minute}")
       :units(units) => tab.click(units.label)
       :example(example) => expect_back_to_undo(tab, example.title)
-      :undo => if tab.count("Undo") == 1 { expect_back_to_undo(tab, "Undo") }
+      :undo => if tab.count(css(".toast")) == 1 { expect_back_to_undo(tab, "Undo") }
       :pause => wait(1m)
       :reload => {
         before = choices(tab)

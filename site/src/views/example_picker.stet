@@ -1,18 +1,20 @@
 import widgets/toasts
+import ../address
 import ../examples { Example, example_with }
+import ../setup { Setup }
 import ../state
 
 live current = example_with(state.scenario)
 
-// An example overwrites the form, so figures that someone entered can be brought back.
+// An example overwrites the form, so someone who had entered figures is told how to get them back.
 action load(example: Example) {
   overlap if running
 
   (before, had_own_figures) = (state.setup, @current is none)
-  state.replace_setup(example.setup(state.units))
-  if had_own_figures
-      and await toasts.show_with_button("The example replaced your figures.", "Undo") {
-    state.replace_setup(before)
+  address.step_to(example.setup(state.units))
+  notice = "The example replaced your figures. Your browser's Back button also brings them back."
+  if had_own_figures and await toasts.show_with_button(notice, "Undo") {
+    address.step_to(Setup { ..before, units: state.units })
   }
 }
 

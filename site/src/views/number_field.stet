@@ -1,4 +1,5 @@
 // One number of the scenario, with a box to type it in and a slider to try others.
+import router
 import ../fields { Field }
 import ../state
 import ../units { Scale, number, read_number }
@@ -15,6 +16,13 @@ pub view NumberField(field: Field, hint: Str = "") {
   live stored = field.value_in(state.scenario)
   live scale = state.units.scale(field.measure)
   live shown = @scale.rounded(@stored)
+
+  // Back and Forward replace the figures without taking the focus.
+  task end_entry {
+    restart on router.url
+
+    if router.arrival == :back_forward { @draft = none }
+  }
 
   // Each key takes effect at once. If the page waited for the focus to leave, it could shift under
   // the very click that took the focus.
