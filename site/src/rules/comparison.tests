@@ -46,6 +46,14 @@ test "a backup that runs alike in both plans isn't blamed for a cent of rounding
   expect pair.ledger().morning_backup == 0
 }
 
+test "a pump that works a little harder isn't credited with a cent of rounding" {
+  // Toward dawn the pump is all but flat out in both plans.
+  scenario = Scenario { outdoor_at_wake_up: celsius(-12), outdoor_later: celsius(-12) }
+  pair = against_steady(scenario, Plan { setting: 1755, start: 452 }) else panic("level")
+  expect pair.trial.pump_electricity_from(452) > pair.steady.pump_electricity_from(452)
+  expect pair.ledger().morning_pump == 0
+}
+
 test "each part of the difference is what its own minutes cost, but for rounding" (
   price: Price,
   depth: u8,
