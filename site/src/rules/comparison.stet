@@ -90,16 +90,27 @@ pub proof fn less_never_costs_more(thrifty: Comparison, other: Comparison) {
 // The extra cost in three parts: before the warm-up starts, and then from each heater.
 pub data Ledger { overnight: Int, morning_pump: Int, morning_backup: Int }
 
+// The cents are less than one away from what the electricity costs. So they're never of the
+// opposite sign, and are zero if it is.
+spec fn is_within_a_cent(cents: Int, joules: Int, price: Price) -> Bool {
+  (cents * 36_000_000 - joules * price).abs() < 36_000_000
+}
+
 pub fn Comparison.ledger(self) -> Ledger {
   claim result.overnight + result.morning_pump + result.morning_backup == @extra_cents()
 
-  // A heater that did just the same in both plans is never blamed or credited.
+  // Each part is what its own minutes and heaters add, and so is the morning as a whole.
   spec from = @trial.plan.start
-  claim if @trial.pump_electricity_from(from) == @steady.pump_electricity_from(from) {
-    result.morning_pump == 0
-  }
-
-  claim if @trial.backup_from(from) == @steady.backup_from(from) { result.morning_backup == 0 }
+  spec price = @trial.scenario.price
+  spec pump = @trial.minutes[from..].sum(it => it.pump_electricity)
+    - @steady.minutes[from..].sum(it => it.pump_electricity)
+  spec backup = @trial.minutes[from..].sum(it => it.backup_heat)
+    - @steady.minutes[from..].sum(it => it.backup_heat)
+  spec before = @trial.electricity - @steady.electricity - pump - backup
+  claim is_within_a_cent(result.overnight, before, price)
+  claim is_within_a_cent(result.morning_pump, pump, price)
+  claim is_within_a_cent(result.morning_backup, backup, price)
+  claim is_within_a_cent(result.morning_pump + result.morning_backup, pump + backup, price)
 
   // Running totals are rounded, and not the parts, so that the parts add up to the cent.
   start = @trial.plan.start
