@@ -65,9 +65,10 @@ and about the figures that are handed to the views, and not about how those are 
 12. No heat appears or vanishes, and neither heater gives more than it can. The pump's electricity
     is its heat over its COP. The weather passes through the three temperatures. Unless it's shut
     off, the pump meets both of its ratings, and it's never better than the better of them.
-13. Rounding to cents never turns a loss into a saving, and the three parts of the difference add up
-    to it exactly. A heater that used the same in both plans, from the warm-up on, has a part of
-    zero.
+13. Rounding to cents never turns a loss into a saving. The three parts of the difference add up to
+    it exactly, and each is less than a cent from what its own electricity costs. So a heater that
+    used more is never credited, one that used less is never blamed, and one that used the same has
+    a part of zero.
 
 Working out the night, the plan, its bills, the advice and the better idea is proved to finish
 without a crash. For the rest, such as the verdict's words, the three parts and the chart's marks,
@@ -82,7 +83,7 @@ from the same house as the page's other figures, and both thermostats' advice fr
   output and COP away from its two ratings. The tests compare them with exponential curves worked
   out by hand, and whole nights' modes with a plain model. The proofs above take this model as
   given, along with what a plan tells the thermostat in each minute.
-- The size of each of the difference's three parts, and the balance point.
+- The balance point.
 - The wiring in site/src/state.stet and the views: that each rule is given what was entered, that
   each button calls its rule, and that each figure is printed in the right place. The page tests
   press the buttons, and read back the figures and the curves.

@@ -112,23 +112,26 @@ pub fn Comparison.ledger(self) -> Ledger {
   claim is_within_a_cent(result.morning_backup, backup, price)
   claim is_within_a_cent(result.morning_pump + result.morning_backup, pump + backup, price)
 
-  // Running totals are rounded, and not the parts, so that the parts add up to the cent.
   start = @trial.plan.start
-  overnight = @cents(@trial.electricity_before(start)) - @cents(@steady.electricity_before(start))
-  with_pump = @cents(@trial.electricity - @trial.backup_from(start))
-    - @cents(@steady.electricity - @steady.backup_from(start))
+  extra = @trial.electricity - @steady.electricity
+  extra_pump = @trial.pump_electricity_from(start) - @steady.pump_electricity_from(start)
+  extra_backup = @trial.backup_from(start) - @steady.backup_from(start)
+  extra_morning = extra_pump + extra_backup
+  (overnight, morning) =
+    divide(@extra_cents(), extra - extra_morning, extra_morning, @trial.scenario.price)
+  (morning_pump, morning_backup) = divide(morning, extra_pump, extra_backup, @trial.scenario.price)
+  Ledger { overnight, morning_pump, morning_backup }
+}
 
-  morning = @extra_cents() - overnight
-  is_pump_alike = @trial.pump_electricity_from(start) == @steady.pump_electricity_from(start)
-  is_backup_alike = @trial.backup_from(start) == @steady.backup_from(start)
-  match (is_pump_alike, is_backup_alike) {
-    (true, true) => Ledger { overnight: @extra_cents(), morning_pump: 0, morning_backup: 0 }
-    (true, false) => Ledger { overnight, morning_pump: 0, morning_backup: morning }
-    (false, true) => Ledger { overnight, morning_pump: morning, morning_backup: 0 }
-    (false, false) => Ledger {
-      overnight,
-      morning_pump: with_pump - overnight,
-      morning_backup: @extra_cents() - with_pump,
-    }
-  }
+// Divides a rounded cost between two amounts of electricity. Each takes half of the rounding error,
+// and is then rounded itself, which leaves both less than a cent out.
+fn divide(cents: Int, first: Int, second: Int, price: Price) -> (Int, Int) {
+  proved require is_within_a_cent(cents, first + second, price)
+  claim result.0 + result.1 == cents
+  claim is_within_a_cent(result.0, first, price) and is_within_a_cent(result.1, second, price)
+
+  cent = 10 * joules_per_kwh
+  error = cents * cent - (first + second) * price
+  share = (2 * first * price + error + cent).floor_div(2 * cent)
+  (share, cents - share)
 }

@@ -80,7 +80,6 @@ test "each part of the difference is what its own minutes cost, but for rounding
     (ledger.morning_pump, pump),
     (ledger.morning_backup, backup),
   ] {
-    // Each is made of four totals, which are each rounded by up to half a cent.
-    expect F64(cents).is_near(F64(joules) / 3_600_000.0 * F64(price) / 10.0, 2.0)
+    expect F64(cents).is_near(F64(joules) / 3_600_000.0 * F64(price) / 10.0, 1.0)
   }
 }

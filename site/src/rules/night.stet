@@ -140,10 +140,6 @@ pub fn Run.room_at(self, minute: Int) -> Room {
   if minute == 0 { Room { warmth: @warmth_at_bedtime } } else { @minutes[minute - 1].room_after() }
 }
 
-pub fn Run.electricity_before(self, end: Int) -> Int {
-  @minutes[..end].sum(minute => minute.electricity())
-}
-
 pub fn Run.pump_electricity_from(self, start: Int) -> Int {
   @minutes[start..].sum(minute => minute.pump_electricity)
 }

@@ -19,7 +19,9 @@ test "the parts lead from the steady bill to the plan's" {
 test "a pump that's flat out in both plans adds nothing" {
   tab = open_tab("/")
   tab.click("Cold snap")
-  expect text_of(tab, "#ledger dd") == "$12.49 | −$3.81 | $0.00 | +$5.77 | $14.45"
+
+  // The parts are −$3.814 and +$5.778, and have to add up to the $1.96 between the rounded bills.
+  expect text_of(tab, "#ledger dd") == "$12.49 | −$3.82 | $0.00 | +$5.78 | $14.45"
 }
 
 test "the running cost dips while the house coasts, and ends at the verdict's figure" {
