@@ -80,6 +80,20 @@ test "an earlier start that beats the recommendation is acknowledged" {
     == "Your own plan, with its earlier start, costs $0.10 less than this."
 }
 
+// The cold stops the pump for the last few minutes before wake-up, and the thermostat is patient.
+const late_cutoff = "/?night=metric.1440.latest.pump_first.600.1110.3200.3000.0.-900.-630"
+  + ".15000.38000.10000.25000.-810.10000.90.1800.540.250"
+
+test "a cheaper plan that starts after the recommended one isn't said to start earlier" {
+  tab = open_tab(late_cutoff)
+  tab.type("Night setting", "3")
+  tab.type("Start warming up", "170")
+  expect (text_of(tab, ".advice dd"), shown_plan(tab))
+    == ("14.5 °C | 00:35 | $0.27", "15.5 °C | 00:50")
+  expect text_of(tab, ".idea")
+    == "Your own plan warms up sooner than it has to, and costs $0.03 less than this."
+}
+
 test "nothing is recommended when no plan is warm at wake-up" {
   tab = open_tab("/")
   enter(tab, "Heat loss", "2000")
