@@ -94,6 +94,38 @@ test "a cheaper plan that starts after the recommended one isn't said to start e
     == "Your own plan warms up sooner than it has to, and costs $0.03 less than this."
 }
 
+fn cents_in(tab: BrowserTab, selector: Str) -> Int {
+  text_of(tab, selector).replace("$", "").replace(".", "").to_int() else panic("that isn't money")
+}
+
+test "all that's said of someone's own plan can be read off the rest of the page" {
+  set_time_limit(120s)
+  tab = open_tab(late_cutoff)
+  best_bill = cents_in(tab, "#settings tr:has(.badge) td:nth-child(5)")
+  var praised = 0
+  for setting in 0..12 {
+    tab.type("Night setting", "{setting}")
+    for start in 110..=290 by 30 {
+      tab.type("Start warming up", "{start}")
+      idea = text_of(tab, ".idea")
+      if tab.count(css(".late")) == 1 or cents_in(tab, "#ledger .total dd") >= best_bill {
+        expect not idea.contains("own plan")
+        continue
+      }
+
+      less = money(best_bill - cents_in(tab, "#ledger .total dd"))
+      expect idea
+        == "Your own plan warms up sooner than it has to, and costs {less} less than this."
+      tab.click("As late as possible")
+      expect (tab.value("Start warming up").to_int() else 0) > start
+        and tab.count(css(".late")) == 0
+      praised += 1
+    }
+  }
+
+  expect praised > 1
+}
+
 test "nothing is recommended when no plan is warm at wake-up" {
   tab = open_tab("/")
   enter(tab, "Heat loss", "2000")
