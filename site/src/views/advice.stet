@@ -51,7 +51,7 @@ view BetterIdea(idea: Idea) {
   <p class="muted idea">
     match idea {
       :own_plan(cents_less) => {
-        "Your own plan, with its earlier start, costs {money(cents_less)} less than this."
+        "Your own plan warms up sooner than it has to, and costs {money(cents_less)} less than this."
       }
       :other_thermostat(offer) => <OtherThermostat offer={offer}/>
       :no_lower_setting => "No lower setting costs less, if it's warmed up as late as possible."

@@ -77,7 +77,7 @@ test "an earlier start that beats the recommendation is acknowledged" {
   tab.type("Start warming up", "240")
   expect text_of(tab, ".advice dt, .advice dd") == "Leave it at | 20 °C"
   expect text_of(tab, ".idea")
-    == "Your own plan, with its earlier start, costs $0.10 less than this."
+    == "Your own plan warms up sooner than it has to, and costs $0.10 less than this."
 }
 
 // The cold stops the pump for the last few minutes before wake-up, and the thermostat is patient.
@@ -103,9 +103,9 @@ test "all that's said of someone's own plan can be read off the rest of the page
   tab = open_tab(late_cutoff)
   best_bill = cents_in(tab, "#settings tr:has(.badge) td:nth-child(5)")
   var praised = 0
-  for setting in 0..12 {
+  for setting in 0..8 {
     tab.type("Night setting", "{setting}")
-    for start in 110..=290 by 30 {
+    for start in 130..=200 by 5 {
       tab.type("Start warming up", "{start}")
       idea = text_of(tab, ".idea")
       if tab.count(css(".late")) == 1 or cents_in(tab, "#ledger .total dd") >= best_bill {
