@@ -66,3 +66,18 @@ test "a saving too small to change the bill isn't called one" {
   expect headline(tab) == "Turning down to 19.5 °C costs the same"
   expect text_of(tab, ".advice dd") == "19.5 °C | 05:54 | under 1¢"
 }
+
+test "a house that cools although it's never turned down isn't said to stay warm" {
+  // Holding 20 °C takes 7.5 kW at bedtime, 2.5 kW from wake-up on, and $5.00 in all. The pump gives
+  // 6 kW, so it's about 0.75 kW short for 2.5 hours. That's 0.3 °C, which saves 2 cents of leaks.
+  tab = open_paper_night()
+  for label in ["Output when mild", "Output when cold"] { enter(tab, label, "6") }
+  for label in ["At wake-up", "Three hours later"] { enter(tab, label, "10") }
+  enter(tab, "At bedtime", "-10")
+  enter(tab, "Backup output", "0")
+  turn_down_to(tab, 20)
+  expect headline(tab) == "Left at 20 °C, the house still cools by 0.3 °C"
+  expect text_of(tab, ".reason")
+    == "The heaters can't keep up for part of the night. This plan never turns down, and its bill "
+      + "of $4.98 is the one that the others are compared with."
+}
