@@ -29,14 +29,7 @@ pub fn verdict_on(outcome: Outcome, units: Units) -> Verdict {
   }
 
   pair = outcome.comparison else return unfair(outcome, units)
-  if outcome.is_steady() {
-    comfort = units.temperature(outcome.scenario.comfort)
-    return Verdict {
-      tone: :neutral,
-      headline: "Staying at {comfort} all night costs {money(pair.steady_cents())}",
-      reason: "This plan never turns down. It's the bill that the others are compared with.",
-    }
-  }
+  if outcome.is_steady() { return holding_steady(pair, units) }
 
   extra = pair.extra_cents()
   setting = units.temperature(pair.trial.plan.setting)
@@ -51,6 +44,25 @@ pub fn verdict_on(outcome: Outcome, units: Units) -> Verdict {
   }
 
   Verdict { tone, headline, reason: explain(pair, time_of(outcome, pair.trial.plan.start, units)) }
+}
+
+fn holding_steady(pair: Comparison, units: Units) -> Verdict {
+  (comfort, bill) = (units.temperature(pair.steady.scenario.comfort), money(pair.steady_cents()))
+  dip = pair.steady.scenario.comfort - pair.steady.coolest()
+  if dip > 0 {
+    return Verdict {
+      tone: :neutral,
+      headline: "Left at {comfort}, the house still cools by {gap_text(dip, units)}",
+      reason: "The heaters can't keep up for part of the night. This plan never turns down, and its "
+        + "bill of {bill} is the one that the others are compared with.",
+    }
+  }
+
+  Verdict {
+    tone: :neutral,
+    headline: "Staying at {comfort} all night costs {bill}",
+    reason: "This plan never turns down. It's the bill that the others are compared with.",
+  }
 }
 
 fn explain(pair: Comparison, start_time: Str) -> Text {

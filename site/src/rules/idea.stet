@@ -62,7 +62,8 @@ spec fn own_margin(advice: Advice, own: Outcome) -> Int {
   best.pair.trial_cents() - pair.trial_cents()
 }
 
-// The page says that such a plan "warms up sooner than it has to". At its latest start, it never wins.
+// The page says that such a plan "warms up sooner than it has to". At its latest start, it never
+// wins.
 pub proof fn only_an_earlier_start_wins(advice: Advice, own: Outcome) {
   require own.scenario == advice.scenario, is_latest_start(own.scenario, own.trial.plan)
   require is_on_offer(advice.scenario, advice.step, own.trial.plan.setting)

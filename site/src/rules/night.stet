@@ -140,6 +140,12 @@ pub fn Run.room_at(self, minute: Int) -> Room {
   if minute == 0 { Room { warmth: @warmth_at_bedtime } } else { @minutes[minute - 1].room_after() }
 }
 
+// The coolest that the house gets, in ticks.
+pub fn Run.coolest(self) -> Int {
+  least = @minutes.map(minute => minute.warmth_after).min() else panic("a night has minutes")
+  @scenario.temperature_of(least)
+}
+
 pub fn Run.pump_electricity_from(self, start: Int) -> Int {
   @minutes[start..].sum(minute => minute.pump_electricity)
 }

@@ -22,11 +22,10 @@ const columns = [
 
 fn row_for(pair: Comparison) -> Row {
   run = pair.trial
-  coolest = run.minutes.map(minute => minute.warmth_after).min() else run.warmth_at_bedtime
   Row {
     setting: run.plan.setting,
     start: run.plan.start,
-    coolest: state.scenario.temperature_of(coolest),
+    coolest: run.coolest(),
     backup: run.minutes.count(minute => minute.backup_heat > 0),
     bill: pair.trial_cents(),
     extra: pair.extra_cents(),
