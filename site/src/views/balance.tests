@@ -1,5 +1,5 @@
 import test_tabs { css, open_tab }
-import ./helpers { enter, percent, read_curve, text_of }
+import ./helpers { enter, open_paper_night, percent, read_curve, text_of }
 
 with test_tabs
 
@@ -34,6 +34,18 @@ test "a pump that falls short, or has stopped, is described" {
   expect text_of(tab, ".finding")
     == "At tonight's low of −15 °C the pump gives nothing. "
       + "It can hold the house alone down to −5 °C outdoors."
+}
+
+test "tonight's low is the figure that was entered, even if it comes last" {
+  tab = open_tab("/")
+  enter(tab, "Three hours later", "-20")
+  expect text_of(tab, ".finding").starts_with("At tonight's low of −20 °C")
+}
+
+test "a night whose weather never changes is still marked" {
+  tab = open_paper_night()
+  expect ["x", "width"].map(name => tab.attribute(css("rect.tonight"), name) else "")
+    == ["398", "4"]
 }
 
 test "the chart follows the units" {
