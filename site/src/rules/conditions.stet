@@ -19,6 +19,17 @@ pub fn outdoor_at(scenario: Scenario, minute: Int) -> Outdoor {
   }
 }
 
+// The coldest and the mildest that it gets outdoors.
+pub fn outdoor_range(scenario: Scenario) -> (Outdoor, Outdoor) {
+  spec end = scenario.end_minute()
+  claim every minute in 0..=end { result.0 <= outdoor_at(scenario, minute) <= result.1 }
+  claim any minute in 0..=end { outdoor_at(scenario, minute) == result.0 }
+  claim any minute in 0..=end { outdoor_at(scenario, minute) == result.1 }
+
+  tonight = List.filled_by(scenario.end_minute(), minute => outdoor_at(scenario, minute))
+  (tonight.min() else panic("a night has minutes"), tonight.max() else panic("a night has minutes"))
+}
+
 pub fn conditions_at(scenario: Scenario, minute: Int) -> Conditions {
   require 0 <= minute <= scenario.end_minute()
 

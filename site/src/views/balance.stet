@@ -1,7 +1,7 @@
 // Why the cold matters: the house needs more heat just as the pump has less to give.
 import ../axis { Axis, axis_over }
 import ../rules/balance { balance_point, heat_needed }
-import ../rules/conditions { conditions_in }
+import ../rules/conditions { conditions_in, outdoor_range }
 import ../rules/scenario { Outdoor, coldest_outdoor, cop_of_one, mildest_outdoor }
 import ../series { highest }
 import ../state
@@ -12,9 +12,8 @@ import ./plot { Caption, Drawing, Key, Plot }
 const ticks_apart = 9
 const width = (mildest_outdoor - coldest_outdoor) / ticks_apart
 
-live tonight = state.night.conditions.map(now => Int(now.outdoor))
-live coldest = @tonight.min() else panic("a night has minutes")
-live mildest = @tonight.max() else panic("a night has minutes")
+live coldest = outdoor_range(state.scenario).0
+live mildest = outdoor_range(state.scenario).1
 live heat_scale = state.units.scale(:pump_heat)
 
 fn x_of(outdoor: Int) -> F64 { F64(outdoor - coldest_outdoor) / F64(ticks_apart) }

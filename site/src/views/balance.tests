@@ -1,7 +1,11 @@
-import test_tabs { css, open_tab }
+import test_tabs { BrowserTab, css, open_tab }
 import ./helpers { enter, open_paper_night, percent, read_curve, text_of }
 
 with test_tabs
+
+fn mark(tab: BrowserTab) -> List<Text> {
+  ["x", "width"].map(name => tab.attribute(css("rect.tonight"), name) else "")
+}
 
 test "the curves cross at the balance point" {
   tab = open_tab("/")
@@ -19,8 +23,7 @@ test "the curves cross at the balance point" {
     expect read_curve(tab, "#curves", ".indoor", x).is_near(needed, 0.01)
   }
 
-  expect ["x", "width"].map(name => tab.attribute(css("rect.tonight"), name) else "")
-    == ["400", "50"]
+  expect mark(tab) == ["400", "50"]
   expect text_of(tab, ".degrees span") == "−40° | −30° | −20° | −10° | 0° | 10°"
   expect percent(tab, ".degrees span:nth-child(5)", "left").is_near(100.0 * 40.0 / 55.0, 0.01)
 }
@@ -44,8 +47,22 @@ test "tonight's low is the figure that was entered, even if it comes last" {
 
 test "a night whose weather never changes is still marked" {
   tab = open_paper_night()
-  expect ["x", "width"].map(name => tab.attribute(css("rect.tonight"), name) else "")
-    == ["398", "4"]
+  expect mark(tab) == ["398", "4"]
+}
+
+test "tonight's mark can always be seen, and covers the night's weather and little more" {
+  tab = open_tab("/")
+  for bedtime in [-40, -3, 15] {
+    enter(tab, "At bedtime", "{bedtime}")
+    for (wake_up, later) in [(-40, -40), (-3, -3), (15, 15), (-3, 15), (15, -40)] {
+      enter(tab, "At wake-up", "{wake_up}")
+      enter(tab, "Three hours later", "{later}")
+      [x, span] = mark(tab).filter_map(text => text.to_float()) else panic("it's drawn")
+      (from, to) = (x / 10.0 - 40.0, (x + span) / 10.0 - 40.0)
+      (low, high) = (F64(min(bedtime, min(wake_up, later))), F64(max(bedtime, max(wake_up, later))))
+      expect span >= 2.0 and low - 0.5 < from <= low and high <= to < high + 0.5
+    }
+  }
 }
 
 test "the chart follows the units" {
