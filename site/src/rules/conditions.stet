@@ -26,8 +26,11 @@ pub fn outdoor_range(scenario: Scenario) -> (Outdoor, Outdoor) {
   claim any minute in 0..=end { outdoor_at(scenario, minute) == result.0 }
   claim any minute in 0..=end { outdoor_at(scenario, minute) == result.1 }
 
-  tonight = List.filled_by(scenario.end_minute(), minute => outdoor_at(scenario, minute))
-  (tonight.min() else panic("a night has minutes"), tonight.max() else panic("a night has minutes"))
+  (first, second, third) =
+    (scenario.outdoor_at_bedtime, scenario.outdoor_at_wake_up, scenario.outdoor_later)
+  prove outdoor_at(scenario, 0) == first and outdoor_at(scenario, end) == third
+  prove outdoor_at(scenario, scenario.wake_minute()) == second
+  (min(first, min(second, third)), max(first, max(second, third)))
 }
 
 pub fn conditions_at(scenario: Scenario, minute: Int) -> Conditions {

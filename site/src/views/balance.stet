@@ -52,16 +52,19 @@ view Curves() {
   <Plot id="curves" axis={@axis}>
     view tick(heat) { "{number(heat)}" }
     <Drawing width={width} label="Heat needed and heat available, by the outdoor temperature">
-      <rect
-        class="tonight"
-        x={x_of(@coldest)}
-        width={x_of(@mildest) - x_of(@coldest)}
-        height="100"
-      />
+      <Tonight/>
       <path class="line indoor" d={@axis.line(@needed)}/>
       <path class="line mode-pump" d={@axis.line(@given)}/>
     </Drawing>
   </Plot>
+}
+
+// The mark keeps some width, so that it can be seen when the weather doesn't change.
+view Tonight() {
+  (from, to) = (x_of(@coldest), x_of(@mildest))
+  span = max(to - from, 4.0)
+
+  <rect class="tonight" x={(from + to - span) / 2.0} width={span} height="100"/>
 }
 
 view Degrees() {
