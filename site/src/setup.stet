@@ -22,6 +22,11 @@ pub fn Setup.settings(self) -> List<Temperature> { night_settings(@scenario, @un
 pub fn Setup.nearest_setting(self) -> Temperature {
   claim is_on_offer(@scenario, @units.click, result)
   claim if is_on_offer(@scenario, @units.click, @setting) { result == @setting }
+  claim every other: Temperature {
+    if is_on_offer(@scenario, @units.click, other) {
+      (result - @setting).abs() <= (other - @setting).abs()
+    }
+  }
 
   @settings().min_by(offered => (offered - @setting).abs()) else panic("there's always a setting")
 }

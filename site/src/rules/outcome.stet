@@ -30,7 +30,13 @@ pub fn outcome_of(night: Night, plan: Plan) -> Outcome {
 
 // Warming up from bedtime on is the same as never turning down.
 pub fn Outcome.is_steady(self) -> Bool {
+  spec plan = @trial.plan
   claim if result { @trial.electricity == @steady.electricity }
+  claim if plan.start >= 0 {
+    result == every minute in 0..@scenario.end_minute() {
+      plan.setting_at(@scenario, minute) == @scenario.comfort
+    }
+  }
 
   proof never_turning_down_is_steady(@scenario, @trial.plan, @scenario.end_minute())
   @trial.plan.setting == @scenario.comfort or @trial.plan.start == 0

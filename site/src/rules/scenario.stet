@@ -72,7 +72,12 @@ pub data Scenario {
 }
 
 // The rules count minutes from bedtime.
-pub fn Scenario.wake_minute(self) -> Int { @wake_up - @bedtime }
+pub fn Scenario.wake_minute(self) -> Int {
+  // Every claim about being warm in time rests on this being the time that was entered.
+  claim @bedtime + result == @wake_up
+
+  @wake_up - @bedtime
+}
 
 pub fn Scenario.end_minute(self) -> Int { @wake_minute() + morning_minutes }
 
