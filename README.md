@@ -4,6 +4,18 @@ A thermostat calculator that shows whether a cooler night saves money, once the 
 a heat pump's costly backup heater are counted. It runs in the browser, with no server. It's written
 in Stet, whose pages are experimental, and it has only been tried in Chromium.
 
+## An open question
+
+**Should "cheapest" count plans that warm up sooner than they have to?** The brief asks for "the
+cheapest night setting and the latest time to start warming up", so today each setting is judged at
+its latest start. Where the pump runs short or shuts off before dawn, an earlier start can cost
+less, and the page may say "Leave it" although a setback would save. It mentions such a plan only
+if you find one with the slider.
+
+An earlier start had the lower bill on 10 of 300 made-up ordinary nights, by 4 cents at most, and on
+none of the five examples. With a pump that shuts off before wake-up, the gap reached 59 cents. The
+alternative is to try every start, and to give the cheapest as well as the latest.
+
 ## Using it
 
 Pick an example, or enter a house's heat loss and stored warmth, the weather and a heat pump's
@@ -63,8 +75,9 @@ and about the figures that are handed to the views, and not about how those are 
     while the backup could give more. The stretches that the chart marks are just the minutes in
     which it ran, and "Backup joins" is the first of them.
 12. No heat appears or vanishes, and neither heater gives more than it can. The pump's electricity
-    is its heat over its COP. The weather passes through the three temperatures. Unless it's shut
-    off, the pump meets both of its ratings, and it's never better than the better of them.
+    is its heat over its COP. The weather passes through the three temperatures, and never goes
+    beyond them. Unless it's shut off, the pump meets both of its ratings, and it's never better
+    than the better of them.
 13. Rounding to cents never turns a loss into a saving. The three parts of the difference add up to
     it exactly, and each is less than a cent from what its own electricity costs. So a heater that
     used more is never credited, one that used less is never blamed, and one that used the same has
@@ -79,15 +92,15 @@ from the same house as the page's other figures, and both thermostats' advice fr
 
 **These are only tested:**
 
-- The physics: how fast heat leaks, the weather between the three temperatures, and the pump's
-  output and COP away from its two ratings. The tests compare them with exponential curves worked
-  out by hand, and whole nights' modes with a plain model. The proofs above take this model as
-  given, along with what a plan tells the thermostat in each minute.
-- The balance point.
+- The physics: how fast heat leaks, that the weather changes evenly, and the pump's output and COP
+  away from its two ratings. The tests compare them with exponential curves worked out by hand, and
+  whole nights' modes with a plain model. The proofs above take this model as given, along with
+  what a plan tells the thermostat in each minute.
+- The balance point, and the coolest that the house gets.
 - The wiring in site/src/state.stet and the views: that each rule is given what was entered, that
   each button calls its rule, and that each figure is printed in the right place. The page tests
   press the buttons, and read back the figures and the curves.
-- All that's drawn or worded, the unit conversions, the form and the links.
+- All that's drawn or worded, the unit conversions, the form, the links, and Back and Undo.
 
 ## What was decided
 
@@ -96,9 +109,7 @@ The brief leaves these open.
 - **A night runs from bedtime until three hours after wake-up.** That gives a late plan time to pay
   for catching up. If it's still cold then, or the heaters can't hold the house even without a
   setback, no saving is shown at all.
-- **"Cheapest" is among plans that warm up as late as possible.** An earlier start can be cheaper,
-  as when the cold will stop the pump before dawn. The page doesn't search for those, but says so if
-  you find one with the slider.
+- **"Cheapest" is among plans that warm up as late as possible,** as the open question explains.
 - **There are two thermostats.** Both call the backup when the pump gives no more than leaks out, or
   nothing at all. "Rush the warm-up" also calls it when the room is more than a set gap below its
   setting. Once called, it stays on until the pump alone can bring the room to its setting within
@@ -108,6 +119,8 @@ The brief leaves these open.
 - **Electricity has one price,** in dollars. Settings are 0.5 °C or 1 °F apart, so the two scales
   can get slightly different advice. A click that's less than 0.1 °F under the wake-up temperature
   isn't offered, since the two could read the same.
+- **A comma in a number is a decimal mark.** So a heat loss of "1,200" is refused, and has to be
+  typed as "1200".
 
 ## The code
 

@@ -80,7 +80,7 @@ test "an earlier start that beats the recommendation is acknowledged" {
     == "Your own plan warms up sooner than it has to, and costs $0.10 less than this."
 }
 
-// The cold stops the pump for the last few minutes before wake-up, and the thermostat is patient.
+// The cold stops the pump about 50 minutes before wake-up, and the thermostat is patient.
 const late_cutoff = "/?night=metric.1440.latest.pump_first.600.1110.3200.3000.0.-900.-630"
   + ".15000.38000.10000.25000.-810.10000.90.1800.540.250"
 
