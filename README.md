@@ -4,18 +4,6 @@ A thermostat calculator that shows whether a cooler night saves money, once the 
 a heat pump's costly backup heater are counted. It runs in the browser, with no server. It's written
 in Stet, whose pages are experimental, and it has only been tried in Chromium.
 
-## An open question
-
-**Should "cheapest" count plans that warm up sooner than they have to?** The brief asks for "the
-cheapest night setting and the latest time to start warming up", so today each setting is judged at
-its latest start. Where the pump runs short or shuts off before dawn, an earlier start can cost
-less, and the page may say "Leave it" although a setback would save. It mentions such a plan only
-if you find one with the slider.
-
-An earlier start had the lower bill on 10 of 300 made-up ordinary nights, by 4 cents at most, and on
-none of the five examples. With a pump that shuts off before wake-up, the gap reached 59 cents. The
-alternative is to try every start, and to give the cheapest as well as the latest.
-
 ## Using it
 
 Pick an example, or enter a house's heat loss and stored warmth, the weather and a heat pump's
@@ -36,6 +24,23 @@ To work on it, you need Stet and Node 22.15 or later, and Chromium for some of t
     stet test           # runs the tests
     stet prove          # proves the claims
     stet release        # writes the site to site/dist
+
+## Prices and advice
+
+- **The price can change up to four times,** on different quarter hours from 19:00 to 12:45. A change
+  holds from its own minute until the next, and "Electricity price" holds before the first. Prices
+  follow the clock: a change at or before bedtime sets the opening price, and one at or after the
+  night's end does nothing. Adding a change alters no bill until it's edited.
+- **A bill** is each minute's electricity at that minute's price, added up and rounded once.
+- **The recommendation** is the plan with the lowest cost before rounding, of every setting on offer
+  with every start from bedtime to wake-up, that's warm at wake-up and ends level. A tie goes to the
+  warmer setting, and then to the later start. If it doesn't save a cent, the advice is to leave the
+  thermostat alone. If its start isn't the setting's latest, that's given too, with its bill.
+- **Each row of the table** has a setting's latest start and its cheapest, and can plot either.
+- **When the price varies during the night,** the charts show each period and its price, and "Where
+  the money goes" lists each period's kWh. The verdict says when less electricity costs more, or
+  more costs less.
+- Links, reloads, Back, Undo and a switch of units keep the changes. An older link opens with none.
 
 ## The rules, and what's proved
 
@@ -109,14 +114,13 @@ The brief leaves these open.
 - **A night runs from bedtime until three hours after wake-up.** That gives a late plan time to pay
   for catching up. If it's still cold then, or the heaters can't hold the house even without a
   setback, no saving is shown at all.
-- **"Cheapest" is among plans that warm up as late as possible,** as the open question explains.
 - **There are two thermostats.** Both call the backup when the pump gives no more than leaks out, or
   nothing at all. "Rush the warm-up" also calls it when the room is more than a set gap below its
   setting. Once called, it stays on until the pump alone can bring the room to its setting within
   the minute.
 - **The house is one store of heat,** with no sun, wind or warmth from people. The pump can run at
   any share of its output, at the same COP. So it explains an effect, and doesn't predict a bill.
-- **Electricity has one price,** in dollars. Settings are 0.5 °C or 1 °F apart, so the two scales
+- **Prices are in dollars.** Settings are 0.5 °C or 1 °F apart, so the two scales
   can get slightly different advice. A click that's less than 0.1 °F under the wake-up temperature
   isn't offered, since the two could read the same.
 - **A comma in a number is a decimal mark.** So a heat loss of "1,200" is refused, and has to be
