@@ -1,7 +1,9 @@
 // A setup as a line of text for the page's address. Links outlive versions of the page, so the
-// order and the units of these parts mustn't change.
+// order and the units of these parts mustn't change. The price changes come last, so that a link
+// from before there were any still opens.
 import ./fields { Field }
 import ./rules/scenario { Bedtime, Recovery, Scenario, Temperature, WakeUp }
+import ./rules/scenario { ChangeTime, Price, PriceChange, PriceChanges }
 import ./setup { Setup }
 import ./units { Units }
 
@@ -9,8 +11,9 @@ pub fn write(setup: Setup) -> Text {
   scenario = setup.scenario
   start = if setup.start_time is some(time) { "{time}" } else { "latest" }
   numbers = Field.all.map(field => "{field.value_in(scenario)}").join(".")
+  changes = scenario.price_changes.map(change => ".{change.time}.{change.price}").join("")
   "{setup.units.name}.{setup.setting}.{start}.{scenario.recovery.name}."
-    + "{scenario.bedtime}.{scenario.wake_up}.{numbers}"
+    + "{scenario.bedtime}.{scenario.wake_up}.{numbers}{changes}"
 }
 
 // A link with anything missing or out of range is turned down whole.
@@ -18,12 +21,13 @@ pub fn read(text: Str) -> Setup? {
   parts = text.split('.').list()
   [units, setting, start, recovery, bedtime, wake_up, ..] = parts else return none
   numbers = parts[6..]
-  if numbers.size != Field.all.size { return none }
+  if numbers.size < Field.all.size { return none }
 
   var scenario = Scenario {
     recovery: try Recovery.from_name(recovery),
     bedtime: try Bedtime.of(try bedtime.to_int()),
     wake_up: try WakeUp.of(try wake_up.to_int()),
+    price_changes: try read_changes(numbers[Field.all.size..]),
   }
 
   for index, field in Field.all {
@@ -36,4 +40,17 @@ pub fn read(text: Str) -> Setup? {
     setting: try Temperature.of(try setting.to_int()),
     start_time: if start == "latest" { none } else { try start.to_int() },
   }
+}
+
+fn read_changes(numbers: [Str]) -> PriceChanges? {
+  var changes = List<PriceChange>()
+  for pair in numbers.chunks(2) {
+    [time, price] = pair else return none
+    changes.push(PriceChange {
+      time: try ChangeTime.of(try time.to_int()),
+      price: try Price.of(try price.to_int()),
+    })
+  }
+
+  PriceChanges.of(changes)
 }

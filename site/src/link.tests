@@ -15,3 +15,32 @@ test "a damaged link is turned down" {
   )
   expect read(opening_link.replace(good, bad)) is none
 }
+
+test "price changes follow the rest, and a link from before them has none" {
+  price_changes: PriceChanges = [
+    PriceChange { time: 420, price: 10 },
+    PriceChange { time: 435, price: 2000 },
+    PriceChange { time: 1020, price: 350 },
+    PriceChange { time: 1485, price: 120 },
+  ]
+  setup = Setup { scenario: Scenario { price_changes } }
+  expect write(setup) == "{opening_link}.420.10.435.2000.1020.350.1485.120"
+  expect read(write(setup)) == setup
+  expect read(opening_link) == Setup {}
+}
+
+test "a link is turned down if the form couldn't have made its price changes" {
+  changes = each(
+    "1020",
+    "1020.350.1260",
+    "1020.9",
+    "1020.2001",
+    "1025.350",
+    "405.350",
+    "1500.350",
+    "1020.350.1020.120",
+    "1260.120.1020.350",
+    "420.10.435.10.450.10.465.10.480.10",
+  )
+  expect read("{opening_link}.{changes}") is none
+}

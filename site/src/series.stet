@@ -1,7 +1,7 @@
 // A run's numbers, a minute at a time, in the units that the charts show.
-import ./rules/comparison { Comparison, joules_per_kwh }
+import ./rules/comparison { Comparison, cost_of_a_cent, joules_per_kwh }
 import ./rules/night { Night, Plan, Run }
-import ./rules/scenario { Price, Scenario }
+import ./rules/scenario { Scenario }
 import ./units { Units }
 
 // The temperature as each minute begins, and at the end.
@@ -33,14 +33,10 @@ pub fn pump_power(run: Run) -> List<F64> {
 pub fn kilowatt_hours(joules: Int) -> F64 { F64(joules) / F64(joules_per_kwh) }
 
 // How many dollars the plan has spent beyond holding steady, as each minute begins and at the end.
-pub fn running_extra_cost(pair: Comparison, price: Price) -> List<F64> {
-  var joules = 0, dollars: List<F64> = [0.0]
-  for index, minute in pair.trial.minutes {
-    joules += minute.electricity() - pair.steady.minutes[index].electricity()
-    dollars.push(kilowatt_hours(joules) * F64(price) / 1000.0)
-  }
-
-  dollars
+pub fn running_extra_cost(pair: Comparison) -> List<F64> {
+  List.filled_by(pair.trial.costs.size, minute => {
+    F64(pair.trial.costs[minute] - pair.steady.costs[minute]) / F64(100 * cost_of_a_cent)
+  })
 }
 
 pub fn lowest(values: [F64]) -> F64 { values.min() else panic("a series has values") }

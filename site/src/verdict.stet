@@ -1,6 +1,6 @@
 // Says in words how a plan turned out.
 import ./rules/comparison { Comparison }
-import ./rules/night { ends_as_it_began, full_use, is_warm_at_wake_up, steady_plan }
+import ./rules/night { ends_as_it_began, full_cost, is_warm_at_wake_up, steady_plan }
 import ./rules/outcome { Outcome }
 import ./rules/scenario { Recovery }
 import ./rules/thermostat { Mode }
@@ -17,7 +17,7 @@ pub fn verdict_on(outcome: Outcome, units: Units) -> Verdict {
   claim if result.tone == :saving {
     is_warm_at_wake_up(scenario, plan)
       and ends_as_it_began(scenario, plan)
-      and full_use(scenario, plan) < full_use(scenario, steady_plan(scenario))
+      and full_cost(scenario, plan) < full_cost(scenario, steady_plan(scenario))
   }
 
   // Every setback that changes the bill is shown as what it is.

@@ -1,6 +1,6 @@
 // Finds the cheapest night setting.
 import ./comparison { Comparison, can_be_compared, compare }
-import ./night { Night, Plan, ends_as_it_began, full_use, is_warm_at_wake_up, steady_plan }
+import ./night { Night, Plan, ends_as_it_began, full_cost, is_warm_at_wake_up, steady_plan }
 import ./scenario { Scenario, Temperature }
 import ./settings { Step, is_on_offer, night_settings }
 import ./steady { is_setback, never_turning_down_is_steady, rejoins_steady, steady_is_warmest }
@@ -54,8 +54,8 @@ pub type Offer { pub readonly pair: Comparison }
   // A plan that misses the wake-up temperature is never recommended.
   claim is_warm_at_wake_up(@pair.trial.scenario, @pair.trial.plan)
   claim is_candidate(@pair.trial.scenario, @pair.trial.plan)
-  // It's either to leave the thermostat alone, or a setback that really uses less than that.
-  claim @pair.trial.plan == @pair.steady.plan or @pair.trial.electricity < @pair.steady.electricity
+  // It's either to leave the thermostat alone, or a setback that really costs less than that.
+  claim @pair.trial.plan == @pair.steady.plan or @pair.trial.cost() < @pair.steady.cost()
 
 pub fn Offer.plan(self) -> Plan { @pair.trial.plan }
 
@@ -86,7 +86,7 @@ pub type Advice {
   }
   claim (@cheapest is not none) == can_hold_steady(@scenario)
   claim @candidates.is_empty() == (@cheapest is none)
-  // The recommendation is the row that uses least, and a tie goes to the warmer setting.
+  // The recommendation is the row that costs least, and a tie goes to the warmer setting.
   claim if @cheapest is some(best) {
     @candidates.has(best.pair) and every pair in @candidates { is_no_worse(best.pair, pair) }
   }
@@ -106,8 +106,8 @@ spec fn is_in_order(rows: [Comparison]) -> Bool {
 }
 
 spec fn is_no_worse(best: Comparison, other: Comparison) -> Bool {
-  best.trial.electricity < other.trial.electricity
-    or (best.trial.electricity == other.trial.electricity
+  best.trial.cost() < other.trial.cost()
+    or (best.trial.cost() == other.trial.cost()
       and best.trial.plan.setting >= other.trial.plan.setting)
 }
 
@@ -128,17 +128,16 @@ pub fn advise(night: Night, step: Step) -> Advice {
   }
 
   // The first row is holding steady, and the first of several that tie wins.
-  cheapest = candidates.min_by(pair => pair.trial.electricity).map(pair => Offer { pair })
+  cheapest = candidates.min_by(pair => pair.trial.cost()).map(pair => Offer { pair })
   Advice { scenario: night.scenario, step, candidates, cheapest }
 }
 
-// If any plan is in the running, it has a row, and the recommendation uses no more than it does.
+// If any plan is in the running, it has a row, and the recommendation costs no more than it does.
 pub proof fn no_candidate_is_passed_over(advice: Advice, plan: Plan) {
   require is_on_offer(advice.scenario, advice.step, plan.setting),
     is_candidate(advice.scenario, plan)
   claim any pair in advice.candidates { pair.trial.plan == plan }
-  claim advice.cheapest is some(best)
-    and best.pair.trial.electricity <= full_use(advice.scenario, plan)
+  claim advice.cheapest is some(best) and best.pair.trial.cost() <= full_cost(advice.scenario, plan)
 
   works_only_if_steady_does(advice.scenario, plan)
 }

@@ -1,21 +1,24 @@
 // Sets a plan's bill beside the bill for holding steady. Every saving on the page comes from here.
-import ./night { Plan, Run, ends_as_it_began, full_use, heat_in, leak_in, steady_plan }
-import ./scenario { Price, Scenario }
+import ./night { Plan, Run, ends_as_it_began, full_cost, heat_in, leak_in, steady_plan }
+import ./night { backup_cost_in, heaters_share_the_cost, pump_cost_in }
+import ./scenario { Scenario }
 
 pub const joules_per_kwh = 3_600_000
 
-// What some electricity costs, to the nearest cent.
-pub fn cents_for(joules: Int, price: Price) -> Int {
-  claim if joules >= 0 {
-    (result * 10 * joules_per_kwh - joules * price).abs() <= 5 * joules_per_kwh
-  }
+// A cost is joules times tenths of a cent for each kWh.
+pub const cost_of_a_cent = 10 * joules_per_kwh
 
-  (joules * price + 5 * joules_per_kwh) / (10 * joules_per_kwh)
+// A cost to the nearest cent.
+fn cents_for(cost: Int) -> Int {
+  claim if cost >= 0 { (result * cost_of_a_cent - cost).abs() <= cost_of_a_cent / 2 }
+
+  (cost + cost_of_a_cent / 2) / cost_of_a_cent
 }
 
-// This is what a plan's whole night costs at the price that was entered, to the nearest cent.
+// This is what a plan's whole night costs at the prices that were entered, to the nearest cent.
+// Half a cent rounds up.
 pub spec fn is_bill_for(scenario: Scenario, plan: Plan, cents: Int) -> Bool {
-  (cents * 36_000_000 - full_use(scenario, plan) * scenario.price).abs() <= 18_000_000
+  -18_000_000 < cents * 36_000_000 - full_cost(scenario, plan) <= 18_000_000
 }
 
 // The two runs are of one house and night, and the first never turns down.
@@ -51,20 +54,18 @@ pub proof fn nothing_is_borrowed(pair: Comparison) {
   claim heat_in(pair.steady.minutes) == leak_in(pair.steady.minutes)
 }
 
-fn Comparison.cents(self, joules: Int) -> Int { cents_for(joules, @trial.scenario.price) }
-
 pub fn Comparison.steady_cents(self) -> Int {
   claim never panics
   claim is_bill_for(@trial.scenario, steady_plan(@trial.scenario), result)
 
-  @cents(@steady.electricity)
+  cents_for(@steady.cost())
 }
 
 pub fn Comparison.trial_cents(self) -> Int {
   claim never panics
   claim is_bill_for(@trial.scenario, @trial.plan, result)
 
-  @cents(@trial.electricity)
+  cents_for(@trial.cost())
 }
 
 // What the plan adds to the bill. A saving is negative.
@@ -73,16 +74,15 @@ pub fn Comparison.extra_cents(self) -> Int {
   claim is_bill_for(@trial.scenario, @trial.plan, @steady_cents() + result)
 
   // Rounding never turns a loss into a saving, or a saving into a loss.
-  claim if result < 0 { @trial.electricity < @steady.electricity }
-  claim if result > 0 { @trial.electricity > @steady.electricity }
+  claim if result < 0 { @trial.cost() < @steady.cost() }
+  claim if result > 0 { @trial.cost() > @steady.cost() }
 
   @trial_cents() - @steady_cents()
 }
 
-// So the plan that uses least has the lowest bill.
+// So the plan that costs least before rounding has the lowest bill.
 pub proof fn less_never_costs_more(thrifty: Comparison, other: Comparison) {
-  require thrifty.trial.scenario.price == other.trial.scenario.price
-  claim if thrifty.trial.electricity <= other.trial.electricity {
+  claim if thrifty.trial.cost() <= other.trial.cost() {
     thrifty.trial_cents() <= other.trial_cents()
   }
 }
@@ -90,10 +90,10 @@ pub proof fn less_never_costs_more(thrifty: Comparison, other: Comparison) {
 // The extra cost in three parts: before the warm-up starts, and then from each heater.
 pub data Ledger { overnight: Int, morning_pump: Int, morning_backup: Int }
 
-// The cents are less than one away from what the electricity costs. So they're never of the
-// opposite sign, and are zero if it is.
-spec fn is_within_a_cent(cents: Int, joules: Int, price: Price) -> Bool {
-  (cents * 36_000_000 - joules * price).abs() < 36_000_000
+// The cents are less than one away from the cost. So they're never of the opposite sign, and are
+// zero if it is.
+spec fn is_within_a_cent(cents: Int, cost: Int) -> Bool {
+  (cents * 36_000_000 - cost).abs() < 36_000_000
 }
 
 pub fn Comparison.ledger(self) -> Ledger {
@@ -101,37 +101,34 @@ pub fn Comparison.ledger(self) -> Ledger {
 
   // Each part is what its own minutes and heaters add, and so is the morning as a whole.
   spec from = @trial.plan.start
-  spec price = @trial.scenario.price
-  spec pump = @trial.minutes[from..].sum(it => it.pump_electricity)
-    - @steady.minutes[from..].sum(it => it.pump_electricity)
-  spec backup = @trial.minutes[from..].sum(it => it.backup_heat)
-    - @steady.minutes[from..].sum(it => it.backup_heat)
-  spec before = @trial.electricity - @steady.electricity - pump - backup
-  claim is_within_a_cent(result.overnight, before, price)
-  claim is_within_a_cent(result.morning_pump, pump, price)
-  claim is_within_a_cent(result.morning_backup, backup, price)
-  claim is_within_a_cent(result.morning_pump + result.morning_backup, pump + backup, price)
+  spec end = @trial.minutes.size
+  spec pump = pump_cost_in(@trial, from, end) - pump_cost_in(@steady, from, end)
+  spec backup = backup_cost_in(@trial, from, end) - backup_cost_in(@steady, from, end)
+  spec before = @trial.cost() - @steady.cost() - pump - backup
+  claim is_within_a_cent(result.overnight, before)
+  claim is_within_a_cent(result.morning_pump, pump)
+  claim is_within_a_cent(result.morning_backup, backup)
+  claim is_within_a_cent(result.morning_pump + result.morning_backup, pump + backup)
 
   start = @trial.plan.start
-  extra = @trial.electricity - @steady.electricity
-  extra_pump = @trial.pump_electricity_from(start) - @steady.pump_electricity_from(start)
-  extra_backup = @trial.backup_from(start) - @steady.backup_from(start)
-  extra_morning = extra_pump + extra_backup
-  (overnight, morning) =
-    divide(@extra_cents(), extra - extra_morning, extra_morning, @trial.scenario.price)
-  (morning_pump, morning_backup) = divide(morning, extra_pump, extra_backup, @trial.scenario.price)
+  extra_overnight = @trial.costs[start] - @steady.costs[start]
+  extra_morning = @trial.cost() - @steady.cost() - extra_overnight
+  extra_backup = @trial.backup_cost_from(start) - @steady.backup_cost_from(start)
+  proof heaters_share_the_cost(@trial, start, end)
+  proof heaters_share_the_cost(@steady, start, end)
+  (overnight, morning) = divide(@extra_cents(), extra_overnight, extra_morning)
+  (morning_pump, morning_backup) = divide(morning, extra_morning - extra_backup, extra_backup)
   Ledger { overnight, morning_pump, morning_backup }
 }
 
-// Divides a rounded cost between two amounts of electricity. Each takes half of the rounding error,
-// and is then rounded itself, which leaves both less than a cent out.
-fn divide(cents: Int, first: Int, second: Int, price: Price) -> (Int, Int) {
-  proved require is_within_a_cent(cents, first + second, price)
+// Divides a rounded amount between the two costs that make it up. Each takes half of the rounding
+// error, and is then rounded itself, which leaves both less than a cent out.
+fn divide(cents: Int, first: Int, second: Int) -> (Int, Int) {
+  proved require is_within_a_cent(cents, first + second)
   claim result.0 + result.1 == cents
-  claim is_within_a_cent(result.0, first, price) and is_within_a_cent(result.1, second, price)
+  claim is_within_a_cent(result.0, first) and is_within_a_cent(result.1, second)
 
-  cent = 10 * joules_per_kwh
-  error = cents * cent - (first + second) * price
-  share = (2 * first * price + error + cent).floor_div(2 * cent)
+  error = cents * cost_of_a_cent - (first + second)
+  share = (2 * first + error + cost_of_a_cent).floor_div(2 * cost_of_a_cent)
   (share, cents - share)
 }

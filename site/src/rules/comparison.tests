@@ -1,6 +1,8 @@
-import ./helpers { celsius, paper_night }
+import ./helpers {
+  DrawnChanges, at, celsius, paper_night, plain_prices, with_changes, with_drawn_changes,
+}
 import ./night { Night, Plan }
-import ./scenario { Scenario }
+import ./scenario { Price, Scenario }
 
 fn against_steady(scenario: Scenario, plan: Plan) -> Comparison? {
   night = Night(scenario)
@@ -42,7 +44,7 @@ test "a backup that runs alike in both plans isn't blamed for a cent of rounding
   price = each(200, 250, 300)
   scenario = Scenario { ..patient_night, outdoor_later: -360, pump_cutoff: -180, price }
   pair = against_steady(scenario, Plan { setting: 1755, start: 300 }) else panic("level")
-  expect pair.trial.backup_from(300) == pair.steady.backup_from(300) > 0
+  expect pair.trial.backup_cost_from(300) == pair.steady.backup_cost_from(300) > 0
   expect pair.ledger().morning_backup == 0
 }
 
@@ -50,36 +52,76 @@ test "a pump that works a little harder isn't credited with a cent of rounding" 
   // Toward dawn the pump is all but flat out in both plans.
   scenario = Scenario { outdoor_at_wake_up: celsius(-12), outdoor_later: celsius(-12) }
   pair = against_steady(scenario, Plan { setting: 1755, start: 452 }) else panic("level")
-  expect pair.trial.pump_electricity_from(452) > pair.steady.pump_electricity_from(452)
+  expect pair.trial.minutes[452..].sum(it => it.pump_electricity)
+    > pair.steady.minutes[452..].sum(it => it.pump_electricity)
   expect pair.ledger().morning_pump == 0
 }
 
 test "each part of the difference is what its own minutes cost, but for rounding" (
   price: Price,
+  changes: DrawnChanges,
   depth: u8,
   start: u8,
 ) {
   // The pump can't keep up toward dawn, so both plans use both heaters.
-  scenario = Scenario { ..paper_night, outdoor_at_wake_up: -1800, cold_output: 8000, price }
+  cold = Scenario { ..paper_night, outdoor_at_wake_up: -1800, cold_output: 8000, price }
+  scenario = with_drawn_changes(cold, changes)
+  prices = plain_prices(scenario)
   plan = Plan { setting: 1800 - Int(depth), start: Int(start) * 2 }
   pair = against_steady(scenario, plan) else panic("level")
   var overnight = 0, pump = 0, backup = 0
   for index, minute in pair.trial.minutes {
     steady = pair.steady.minutes[index]
     if index < plan.start {
-      overnight += minute.electricity() - steady.electricity()
+      overnight += (minute.electricity() - steady.electricity()) * prices[index]
     } else {
-      pump += minute.pump_electricity - steady.pump_electricity
-      backup += minute.backup_heat - steady.backup_heat
+      pump += (minute.pump_electricity - steady.pump_electricity) * prices[index]
+      backup += (minute.backup_heat - steady.backup_heat) * prices[index]
     }
   }
 
   ledger = pair.ledger()
-  for (cents, joules) in [
+  for (cents, cost) in [
     (ledger.overnight, overnight),
     (ledger.morning_pump, pump),
     (ledger.morning_backup, backup),
   ] {
-    expect F64(cents).is_near(F64(joules) / 3_600_000.0 * F64(price) / 10.0, 1.0)
+    expect F64(cents).is_near(F64(cost) / 3_600_000.0 / 10.0, 1.0)
+  }
+}
+
+fn steady_bill(changes: [(Int, Int)]) -> Int {
+  plan = Plan { setting: celsius(20), start: 510 }
+  against_steady(with_changes(paper_night, changes), plan)?.steady_cents() else panic("level")
+}
+
+test "a change holds from its own minute until the next, and follows the clock" {
+  // Holding steady takes 2 kW from 22:00 to 09:30, at $0.25 until the first change.
+  expect steady_bill([(at(5), 1000), (at(9), 100)]) == 14 * 25 + 8 * 100 + 10
+  expect steady_bill([(at(19), 2000), (at(22), 100)]) == 23 * 10
+  expect steady_bill([(at(22, minute: 15), 100)]) == 238
+  expect steady_bill([(at(9, minute: 15), 1250)]) == 575 + 50
+  expect steady_bill([(at(9, minute: 30), 2000), (at(12, minute: 45), 10)]) == 575
+}
+
+test "a bill is rounded once, and not for each price" {
+  // These cost 46.4, 56.4, 13.2 and 3.2 cents.
+  expect steady_bill([(at(22), 116), (at(0), 47), (at(6), 22), (at(9), 32)]) == 119
+}
+
+test "both bills charge every minute once, at its own price" (
+  scenario: Scenario,
+  changes: DrawnChanges,
+  depth: u8,
+  start: u8,
+) {
+  priced = with_drawn_changes(scenario, changes)
+  plan = Plan { setting: scenario.comfort - Int(depth), start: Int(start) }
+  pair = against_steady(priced, plan) else return
+  prices = plain_prices(priced)
+  for (run, cents) in [(pair.steady, pair.steady_cents()), (pair.trial, pair.trial_cents())] {
+    var cost = 0
+    for index, minute in run.minutes { cost += minute.electricity() * prices[index] }
+    expect cents == (cost + 18_000_000) / 36_000_000
   }
 }

@@ -1,4 +1,4 @@
-import ./scenario { Scenario }
+import ./scenario { PriceChange, Scenario }
 
 // A night that can be worked out on paper. It's 0 °C throughout, from 22:00 to wake-up at 06:30.
 // The house loses 250 W/°C and stores 6 kWh/°C, so its time constant is 24 hours. The pump gives
@@ -23,3 +23,38 @@ pub const paper_night = Scenario {
 }
 
 pub fn celsius(degrees: Int) -> Int { degrees * 90 }
+
+// A time on the 24-hour clock, in minutes since the noon before the night.
+pub fn at(hour: Int, minute: Int = 0) -> Int {
+  (if hour > 12 { hour - 12 } else { hour + 12 }) * 60 + minute
+}
+
+// Each change is a time and a price.
+pub fn with_changes(scenario: Scenario, changes: [(Int, Int)]) -> Scenario {
+  Scenario {
+    ..scenario,
+    price_changes: changes.map(((time, price)) => PriceChange { time, price }),
+  }
+}
+
+// Few generated lists would be in time order, so these are put in order by `with_drawn_changes`.
+pub type DrawnChanges = List<PriceChange> where it.size <= 4
+
+pub fn with_drawn_changes(scenario: Scenario, drawn: DrawnChanges) -> Scenario {
+  prices = Map.of(drawn, change => (Int(change.time), Int(change.price)))
+  with_changes(scenario, prices.map((time, price) => (time, price)).sorted())
+}
+
+// Each minute's price, found by walking the clock from noon as the ticket tells it.
+pub fn plain_prices(scenario: Scenario) -> List<Int> {
+  var price: Int = scenario.price, prices = List<Int>()
+  for time in 0..scenario.wake_up + 180 {
+    for change in scenario.price_changes {
+      if change.time == time { price = change.price }
+    }
+
+    if time >= scenario.bedtime { prices.push(price) }
+  }
+
+  prices
+}

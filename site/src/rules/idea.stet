@@ -27,7 +27,7 @@ pub fn better_idea(advice: Advice, own: Outcome, other: Advice) -> Idea? {
     other.cheapest == offer
       and advice.cheapest is some(best)
       and offer.pair.trial_cents() < best.pair.trial_cents()
-      and offer.pair.steady.electricity == best.pair.steady.electricity
+      and offer.pair.steady.cost() == best.pair.steady.cost()
       and offer.saved_cents() > best.saved_cents()
   }
 
@@ -38,7 +38,7 @@ pub fn better_idea(advice: Advice, own: Outcome, other: Advice) -> Idea? {
   }
 
   claim if result is some(:no_lower_setting) {
-    every pair in advice.candidates { pair.trial.electricity >= pair.steady.electricity }
+    every pair in advice.candidates { pair.trial.cost() >= pair.steady.cost() }
   }
 
   proof steady_ignores_recovery(advice.scenario, other.scenario, advice.scenario.end_minute())

@@ -1,6 +1,6 @@
 // Follows a plan through the night, a minute at a time.
 import ./conditions { Conditions, conditions_at }
-import ./scenario { Scenario, Temperature, Warmth }
+import ./scenario { Price, Scenario, Temperature, Warmth }
 import ./thermostat { Minute, Mode, Room, heat_for_a_minute, most_heat_in_a_minute }
 
 // Turn down to `setting` at bedtime, and back up `start` minutes later.
@@ -53,9 +53,51 @@ pub spec fn full_use(scenario: Scenario, plan: Plan) -> Int {
   electricity_under(scenario, plan, scenario.end_minute())
 }
 
-// A scenario with each minute's conditions worked out, since every plan meets the same ones.
-pub type Night { pub readonly scenario: Scenario, pub readonly conditions: List<Conditions> }
-  claim @conditions.size == @scenario.end_minute()
+// What a plan's first `end` minutes cost, with each minute's electricity at that minute's price. A
+// cost is joules times a Price, so nothing is rounded until it becomes a bill.
+pub spec fn cost_under(scenario: Scenario, plan: Plan, end: Int) -> Int {
+  if end <= 0 or end > scenario.end_minute() { return 0 }
+  last = minute_under(scenario, plan, end - 1)
+  price = scenario.price_at(scenario.bedtime + end - 1)
+  cost_under(scenario, plan, end - 1) + (last.pump_electricity + last.backup_heat) * price
+}
+
+pub spec fn full_cost(scenario: Scenario, plan: Plan) -> Int {
+  cost_under(scenario, plan, scenario.end_minute())
+}
+
+// A minute costs no more than this, with both heaters flat out at the highest price.
+pub const most_cost_in_a_minute = most_heat_in_a_minute * 2000
+
+// No electricity is free or charged twice: if the night's prices are all between two others, so is
+// what each joule costs.
+pub proof fn cost_is_between(scenario: Scenario, plan: Plan, low: Price, high: Price, end: Int) {
+  require 0 <= end <= scenario.end_minute()
+  require every minute in 0..end { low <= scenario.price_at(scenario.bedtime + minute) <= high }
+
+  spec use = electricity_under(scenario, plan, end)
+  claim use * low <= cost_under(scenario, plan, end) <= use * high
+
+  if end > 0 { cost_is_between(scenario, plan, low, high, end - 1) }
+}
+
+// With no changes, a plan's cost is all its electricity at the one price.
+pub proof fn one_price_is_charged_throughout(scenario: Scenario, plan: Plan) {
+  require scenario.price_changes.is_empty()
+  claim full_cost(scenario, plan) == full_use(scenario, plan) * scenario.price
+
+  cost_is_between(scenario, plan, scenario.price, scenario.price, scenario.end_minute())
+}
+
+// A scenario with each minute's conditions and price worked out, since every plan meets the same
+// ones.
+pub type Night {
+  pub readonly scenario: Scenario,
+  pub readonly conditions: List<Conditions>,
+  pub readonly prices: List<Price>,
+}
+  claim @conditions.size == @prices.size == @scenario.end_minute()
+  claim every minute, price in @prices { price == @scenario.price_at(@scenario.bedtime + minute) }
   claim every minute, now in @conditions { now == conditions_at(@scenario, minute) }
 
 pub fn Night.new(scenario: Scenario) -> Night {
@@ -64,7 +106,8 @@ pub fn Night.new(scenario: Scenario) -> Night {
   claim result.scenario == scenario
 
   conditions = List.filled_by(scenario.end_minute(), minute => conditions_at(scenario, minute))
-  Night { scenario, conditions }
+  prices = List.filled_by(scenario.end_minute(), minute => scenario.price_in(minute))
+  Night { scenario, conditions, prices }
 }
 
 pub fn Night.wake_minute(self) -> Int { @scenario.wake_minute() }
@@ -83,6 +126,8 @@ pub type Run {
   pub readonly minutes: List<Minute>,
   pub readonly warmth_at_end: Warmth,
   pub readonly electricity: Int,
+  // The cost so far as each minute begins, and at the very end.
+  pub readonly costs: List<Int>,
 }
   // Wherever a run is shown or compared, it's just what its plan does in its scenario.
   claim @warmth_at_bedtime == @scenario.comfortable_warmth()
@@ -91,6 +136,9 @@ pub type Run {
   claim @warmth_at_end == room_under(@scenario, @plan, @scenario.end_minute()).warmth
   claim @electricity == full_use(@scenario, @plan)
   claim 0 <= @electricity <= @minutes.size * most_heat_in_a_minute
+  claim @costs.size == @minutes.size + 1
+  claim every minute, cost in @costs { cost == cost_under(@scenario, @plan, minute) }
+  claim every minute, cost in @costs { 0 <= cost <= minute * most_cost_in_a_minute }
   // The house ends with what it began with, plus what the heaters gave, less what leaked.
   claim @warmth_at_end == @warmth_at_bedtime + heat_in(@minutes) - leak_in(@minutes)
   claim @electricity == @minutes.sum(it => it.pump_electricity + it.backup_heat)
@@ -106,6 +154,7 @@ pub fn Night.run(self, plan: Plan) -> Run {
 
   warmth_at_bedtime = @scenario.comfortable_warmth()
   var room = Room { warmth: warmth_at_bedtime }, minutes = List<Minute>(), electricity = 0
+  var costs: List<Int> = [0]
   for index in 0..@conditions.size {
     invariant minutes.size == index and room == room_under(@scenario, plan, index)
 
@@ -113,10 +162,14 @@ pub fn Night.run(self, plan: Plan) -> Run {
     invariant room.warmth == warmth_at_bedtime + heat_in(minutes) - leak_in(minutes)
     invariant electricity == electricity_under(@scenario, plan, index)
     invariant 0 <= electricity <= index * most_heat_in_a_minute
+    invariant costs.size == index + 1
+    invariant every done, cost in costs { cost == cost_under(@scenario, plan, done) }
+    invariant every done, cost in costs { 0 <= cost <= done * most_cost_in_a_minute }
 
     minute = @live_through(index, room, plan.setting_at(@scenario, index))
     room = minute.room_after()
     electricity += minute.electricity()
+    costs.push(costs[index] + minute.electricity() * @prices[index])
     minutes.push(minute)
   }
 
@@ -127,6 +180,7 @@ pub fn Night.run(self, plan: Plan) -> Run {
     minutes,
     warmth_at_end: room.warmth,
     electricity,
+    costs,
   }
 }
 
@@ -140,18 +194,52 @@ pub fn Run.room_at(self, minute: Int) -> Room {
   if minute == 0 { Room { warmth: @warmth_at_bedtime } } else { @minutes[minute - 1].room_after() }
 }
 
+pub fn Run.cost(self) -> Int {
+  claim result == full_cost(@scenario, @plan)
+
+  @costs[@minutes.size]
+}
+
 // The coolest that the house gets, in ticks.
 pub fn Run.coolest(self) -> Int {
   least = @minutes.map(minute => minute.warmth_after).min() else panic("a night has minutes")
   @scenario.temperature_of(least)
 }
 
-pub fn Run.pump_electricity_from(self, start: Int) -> Int {
-  @minutes[start..].sum(minute => minute.pump_electricity)
+// What the backup heater costs from a minute on.
+pub fn Run.backup_cost_from(self, start: Int) -> Int {
+  require 0 <= start <= @minutes.size
+  claim result == backup_cost_in(self, start, @minutes.size)
+
+  var cost = 0
+  for minute in start..@minutes.size {
+    invariant cost == backup_cost_in(self, start, minute)
+
+    cost += @minutes[minute].backup_heat * @scenario.price_in(minute)
+  }
+
+  cost
 }
 
-pub fn Run.backup_from(self, start: Int) -> Int {
-  @minutes[start..].sum(minute => minute.backup_heat)
+// What each heater costs from the minute `from` until just before the minute `to`.
+pub spec fn pump_cost_in(run: Run, from: Int, to: Int) -> Int {
+  if to <= from or not 0 < to <= run.minutes.size { return 0 }
+  price = run.scenario.price_at(run.scenario.bedtime + to - 1)
+  pump_cost_in(run, from, to - 1) + run.minutes[to - 1].pump_electricity * price
+}
+
+pub spec fn backup_cost_in(run: Run, from: Int, to: Int) -> Int {
+  if to <= from or not 0 < to <= run.minutes.size { return 0 }
+  price = run.scenario.price_at(run.scenario.bedtime + to - 1)
+  backup_cost_in(run, from, to - 1) + run.minutes[to - 1].backup_heat * price
+}
+
+pub proof fn heaters_share_the_cost(run: Run, from: Int, to: Int) {
+  require 0 <= from <= to <= run.minutes.size
+  claim pump_cost_in(run, from, to) + backup_cost_in(run, from, to)
+    == run.costs[to] - run.costs[from]
+
+  if to > from { heaters_share_the_cost(run, from, to - 1) }
 }
 
 pub fn Run.minutes_in(self, mode: Mode) -> Int { @minutes.count(minute => minute.mode == mode) }

@@ -31,7 +31,10 @@ pub fn outcome_of(night: Night, plan: Plan) -> Outcome {
 // Warming up from bedtime on is the same as never turning down.
 pub fn Outcome.is_steady(self) -> Bool {
   spec plan = @trial.plan
-  claim if result { @trial.electricity == @steady.electricity }
+  claim if result {
+    @trial.electricity == @steady.electricity and @trial.cost() == @steady.cost()
+  }
+
   claim if plan.start >= 0 {
     result == every minute in 0..@scenario.end_minute() {
       plan.setting_at(@scenario, minute) == @scenario.comfort

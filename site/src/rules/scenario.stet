@@ -47,6 +47,32 @@ pub type Output = Int where 0 <= it <= 40_000           // Watts of heat.
 pub type Cop = Int where cop_of_one <= it <= 7 * cop_of_one
 pub type Price = Int where 10 <= it <= 2000  // Tenths of a cent for each kWh.
 
+// The price can change from the first bedtime until the last quarter hour of the longest night.
+pub const first_price_change = first_bedtime
+pub const last_price_change = last_wake_up + morning_minutes - schedule_step
+pub const most_price_changes = 4
+
+pub type ChangeTime = Int
+  where first_price_change <= it <= last_price_change and it % schedule_step == 0
+
+pub data PriceChange { time: ChangeTime, price: Price }
+
+pub type PriceChanges = List<PriceChange>
+  where it.size <= most_price_changes and is_in_time_order(it)
+
+// No two changes share a time, either.
+pub fn is_in_time_order(changes: [PriceChange]) -> Bool {
+  claim result == every later in 0..changes.size {
+    every earlier in 0..later { changes[earlier].time < changes[later].time }
+  }
+
+  for index in 1..changes.size {
+    if changes[index - 1].time >= changes[index].time { return false }
+  }
+
+  true
+}
+
 // What the thermostat does about the backup heater when the room is well below its setting.
 pub type Recovery = rush | pump_first
 
@@ -68,7 +94,9 @@ pub data Scenario {
   deepest_setback: Setback = 6 * ticks_per_celsius,
   bedtime: Bedtime = 10 * 60,
   wake_up: WakeUp = 18 * 60 + 30,
+  // This holds until the first change.
   price: Price = 250,
+  price_changes: PriceChanges = [],
 }
 
 // The rules count minutes from bedtime.
@@ -80,6 +108,28 @@ pub fn Scenario.wake_minute(self) -> Int {
 }
 
 pub fn Scenario.end_minute(self) -> Int { @wake_minute() + morning_minutes }
+
+// The price that's in force at a time on the clock, whatever the schedule.
+pub fn Scenario.price_at(self, time: Int) -> Price {
+  spec changes = @price_changes
+  claim if every change in changes { time < change.time } { result == @price }
+
+  // A change holds from its own minute until the next change.
+  claim every index, change in changes {
+    if change.time <= time and (index == changes.size - 1 or time < changes[index + 1].time) {
+      result == change.price
+    }
+  }
+
+  @price_changes.last_where(change => change.time <= time)?.price else @price
+}
+
+pub fn Scenario.price_in(self, minute: Int) -> Price {
+  require 0 <= minute < @end_minute()
+  claim result == @price_at(@bedtime + minute)
+
+  @price_at(@bedtime + minute)
+}
 
 pub fn Scenario.with_other_thermostat(self) -> Scenario {
   claim result.recovery != @recovery and result == Scenario { ..self, recovery: result.recovery }

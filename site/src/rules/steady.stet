@@ -1,8 +1,8 @@
 // Why holding steady is a fair plan to compare with. These are proofs, and none of it runs.
 import ./conditions { Conditions, conditions_at }
 import ./night {
-  Plan, electricity_under, ends_as_it_began, is_warm_at_wake_up, minute_under, room_under,
-  steady_plan,
+  Plan, cost_under, electricity_under, ends_as_it_began, is_warm_at_wake_up, minute_under,
+  room_under, steady_plan,
 }
 import ./scenario { Scenario, Temperature }
 import ./thermostat { Room, heat_for_a_minute }
@@ -74,6 +74,7 @@ pub proof fn steady_ignores_recovery(scenario: Scenario, other: Scenario, minute
   spec plan = steady_plan(scenario)
   claim room_under(other, plan, minute) == room_under(scenario, plan, minute)
   claim electricity_under(other, plan, minute) == electricity_under(scenario, plan, minute)
+  claim cost_under(other, plan, minute) == cost_under(scenario, plan, minute)
 
   if minute > 0 {
     steady_ignores_recovery(scenario, other, minute - 1)
@@ -89,6 +90,7 @@ pub proof fn never_turning_down_is_steady(scenario: Scenario, plan: Plan, minute
   claim if plan.start == 0 or plan.setting == scenario.comfort {
     room_under(scenario, plan, minute) == room_under(scenario, steady, minute)
       and electricity_under(scenario, plan, minute) == electricity_under(scenario, steady, minute)
+      and cost_under(scenario, plan, minute) == cost_under(scenario, steady, minute)
   }
 
   if minute > 0 { never_turning_down_is_steady(scenario, plan, minute - 1) }

@@ -27,7 +27,7 @@ pub view Ledger() {
 }
 
 view Meter(pair: Comparison) {
-  live dollars = series.running_extra_cost(pair, state.scenario.price)
+  live dollars = series.running_extra_cost(pair)
   live axis = axis_over(lowest(@dollars), highest(@dollars), 4, 0.01)
   live end = pair.trial.minutes.size
 
