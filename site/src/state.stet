@@ -6,7 +6,8 @@ import ./rules/advice { Offer, advise }
 import ./rules/idea { better_idea }
 import ./rules/night { Night }
 import ./rules/outcome { outcome_of }
-import ./rules/scenario { Bedtime, Recovery, Scenario, Temperature, WakeUp }
+import ./rules/price_changes { with_one_added, with_one_moved }
+import ./rules/scenario { Bedtime, ChangeTime, Price, Recovery, Scenario, Temperature, WakeUp }
 import ./setup { Setup }
 import ./units { Units }
 
@@ -42,15 +43,22 @@ pub fn show_latest_plan(setting: Temperature) { @setup = @setup.with_latest_plan
 
 pub fn show(offer: Offer) { @setup = @setup.showing(offer) }
 
-// Returns false, and changes nothing, if the number is out of the field's range.
-pub fn enter(field: Field, typed: F64) -> Bool {
-  store(field, @units.scale(field.measure).stored(typed) else return false)
+pub fn store(field: Field, stored: Int) {
+  @setup.scenario = field.set_in(@scenario, stored) else panic("the form checks the range")
 }
 
-pub fn store(field: Field, stored: Int) -> Bool {
-  @setup.scenario = field.set_in(@scenario, stored) else return false
-  true
+pub fn add_price_change() { @setup.scenario.price_changes = with_one_added(@scenario) }
+
+// Nothing happens if another change has that time.
+pub fn move_price_change(index: Int, time: ChangeTime) {
+  @setup.scenario.price_changes = with_one_moved(@scenario.price_changes, index, time) else return
 }
+
+pub fn reprice_change(index: Int, price: Price) {
+  @setup.scenario.price_changes[index].price = price
+}
+
+pub fn remove_price_change(index: Int) { _ = @setup.scenario.price_changes.remove(index) }
 
 pub fn choose_bedtime(time: Bedtime) { @setup.scenario.bedtime = time }
 

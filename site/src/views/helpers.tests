@@ -51,3 +51,15 @@ fn leading_number(label: Str) -> F64 {
   digits = label.replace("−", "-").replace("$", "").replace("°", "").cut(' ').0.to_float()
   digits else panic("{label} isn't a number")
 }
+
+// Adds a change after the others. Its time is as the page shows it.
+pub fn add_change(tab: BrowserTab, time: Str, price: Str) {
+  tab.click("Add a price change")
+  tab.type("Change {tab.count(css(".change"))} at", time)
+  enter(tab, "Price from {time}", price)
+}
+
+// Each change's label and price, as they're listed.
+pub fn listed_changes(tab: BrowserTab) -> List<Text> {
+  tab.texts(css(".change .field label")).map(label => "{label}: {tab.value(label)}")
+}

@@ -6,6 +6,7 @@ import ../state
 import ../verdict { recovery_name }
 import ./number_field { NumberField }
 import ./plan { PinnedVerdict }
+import ./price_changes { PriceChanges }
 
 pub view Inputs() {
   <aside id="inputs" aria-label="The house and the night">
@@ -110,6 +111,7 @@ view Schedule() {
     <NumberField field={:comfort} hint="The evening ends at this temperature too."/>
     <NumberField field={:deepest_setback}/>
     <NumberField field={:price}/>
+    <PriceChanges/>
   </Group>
 }
 

@@ -8,14 +8,32 @@ import ../units { Scale, number, read_number }
 data Draft { text: Text, before: Int }
 
 pub view NumberField(field: Field, hint: Str = "") {
+  <NumberEntry
+    name={field.name}
+    label={field.label}
+    field={field}
+    stored={field.value_in(state.scenario)}
+    hint={hint}
+    on.store={state.store(field, value)}
+  />
+}
+
+// A number that has the units and the limits of `field`. Only one that's in range is stored.
+pub view NumberEntry(
+  name: Str,
+  label: Str,
+  field: Field,
+  stored: Int,
+  hint: Str = "",
+  on.store: Int,
+) {
   var draft: Draft? = none
 
   // The complaint about a refused entry lasts as long as the value that was kept in its place.
   var kept: Int? = none
 
-  live stored = field.value_in(state.scenario)
   live scale = state.units.scale(field.measure)
-  live shown = @scale.rounded(@stored)
+  live shown = @scale.rounded(stored)
 
   // Back and Forward replace the figures without taking the focus.
   task end_entry {
@@ -24,45 +42,53 @@ pub view NumberField(field: Field, hint: Str = "") {
     if router.arrival == :back_forward { @draft = none }
   }
 
+  fn enter(typed: F64) -> Bool {
+    wanted = @scale.stored(typed) else return false
+    is_in_range = field.low <= wanted <= field.high
+    if is_in_range { on.store(wanted) }
+    is_in_range
+  }
+
   // Each key takes effect at once. If the page waited for the focus to leave, it could shift under
   // the very click that took the focus.
   fn type_in(text: Str) {
-    before = @draft?.before else @stored
+    before = @draft?.before else stored
     @draft = Draft { text, before }
-    if read_number(text) is some(typed) and state.enter(field, typed) {
+    if read_number(text) is some(typed) and enter(typed) {
       @kept = none
     } else {
       // On the way to a refused 3000 came an accepted 300, which nobody meant.
-      _ = state.store(field, before)
+      on.store(before)
       @kept = before
     }
   }
 
   <div class="field">
-    <label for="field-{field.name}">{field.label}</label>
+    <label for="field-{name}">{label}</label>
     <div class="input">
       <input
-        id="field-{field.name}"
+        id="field-{name}"
         autocomplete="off"
-        aria-describedby="unit-{field.name} note-{field.name}"
+        aria-describedby="unit-{name} note-{name}"
         value={@draft?.text else "{@shown}"}
         on.input={type_in(value)}
         on.keydown.enter={@draft = none}
         on.blur={@draft = none}
       />
-      <span id="unit-{field.name}">{@scale.unit}</span>
+      <span id="unit-{name}">{@scale.unit}</span>
     </div>
     <Slider
+      label={label}
       field={field}
       scale={@scale}
       shown={@shown}
       on.slide={
         (@draft, @kept) = (none, none)
-        _ = state.enter(field, value)
+        _ = enter(value)
       }
     />
-    <small id="note-{field.name}" aria-live="polite">
-      if @kept == @stored {
+    <small id="note-{name}" aria-live="polite">
+      if @kept == stored {
         <span class="complaint danger">{complaint(field, @scale, @shown)}</span>
       } else {
         {hint}
@@ -71,13 +97,13 @@ pub view NumberField(field: Field, hint: Str = "") {
   </div>
 }
 
-view Slider(field: Field, scale: Scale, shown: F64, on.slide: F64) {
+view Slider(label: Str, field: Field, scale: Scale, shown: F64, on.slide: F64) {
   (least, most) = scale.typed_limits(field.low, field.usual_high)
 
   <input
     type="range"
     key={scale.unit}
-    aria-label="{field.label} slider"
+    aria-label="{label} slider"
     aria-valuetext="{number(shown)} {scale.unit}"
     min={(least / scale.step).ceil() * scale.step}
     max={most}
