@@ -1,6 +1,7 @@
 // Everything that someone has chosen on the page.
-import ./rules/advice { Advice, Offer }
+import ./rules/advice { Advice, Offer, Row, no_candidate_is_passed_over }
 import ./rules/night { Night, Plan }
+import ./rules/outcome { Outcome }
 import ./rules/scenario { Scenario, Temperature, ticks_per_celsius }
 import ./rules/settings { is_on_offer, night_settings }
 import ./rules/steady { is_setback }
@@ -53,26 +54,36 @@ pub fn Setup.plan(self, night: Night) -> Plan {
   Plan { setting, start }
 }
 
-// What a row of the table does when it's chosen.
+// What a row of the table does when its setting is chosen.
 pub fn Setup.with_latest_plan(self, setting: Temperature) -> Setup {
   Setup { ..self, setting, start_time: none }
 }
 
+// What its cheapest start does. That's only pinned if it isn't the latest.
+pub fn Setup.with_cheapest_plan(self, row: Row) -> Setup {
+  plan = row.cheapest.trial.plan
+  if plan == row.latest.trial.plan { return @with_latest_plan(plan.setting) }
+  Setup { ..self, setting: plan.setting, start_time: @scenario.bedtime + plan.start }
+}
+
 // What "Show it" and "Try that" do.
 pub fn Setup.showing(self, offer: Offer) -> Setup {
-  scenario = Scenario { ..@scenario, recovery: offer.pair.trial.scenario.recovery }
-  Setup { ..self, scenario }.with_latest_plan(offer.plan().setting)
+  scenario = Scenario { ..@scenario, recovery: offer.scenario().recovery }
+  Setup { ..self, scenario }.with_cheapest_plan(offer.row)
 }
 
 // Whatever was on the sliders, the page then plots the very plan that the row named.
-pub proof fn a_row_plots_its_plan(setup: Setup, advice: Advice, night: Night, row: Int) {
+pub proof fn a_row_plots_its_plans(setup: Setup, advice: Advice, night: Night, row: Row) {
   require advice.scenario == setup.scenario, advice.step == setup.units.click
-  require night.scenario == advice.scenario, 0 <= row < advice.candidates.size
+  require night.scenario == advice.scenario, advice.rows.has(row)
 
-  spec named = advice.candidates[row].trial.plan
-  spec shown = setup.with_latest_plan(named.setting)
-  claim shown.scenario == night.scenario and shown.units == setup.units
-  claim shown.plan(night) == named
+  spec latest = setup.with_latest_plan(row.setting())
+  claim latest.scenario == night.scenario and latest.units == setup.units
+  claim latest.plan(night) == row.latest.trial.plan
+
+  spec cheapest = setup.with_cheapest_plan(row)
+  claim cheapest.scenario == night.scenario and cheapest.units == setup.units
+  claim cheapest.plan(night) == row.cheapest.trial.plan
 }
 
 // So it does for either thermostat's recommendation, and with that thermostat.
@@ -84,6 +95,25 @@ pub proof fn an_offer_plots_its_plan(setup: Setup, advice: Advice, night: Night,
     advice.cheapest == offer
 
   spec shown = setup.showing(offer)
-  claim shown.scenario == offer.pair.trial.scenario == night.scenario and shown.units == setup.units
+  claim shown.scenario == offer.scenario() == night.scenario and shown.units == setup.units
   claim shown.plan(night) == offer.plan()
+}
+
+// Nobody can find a plan on the sliders that's warm at wake-up, ends level and has a lower bill.
+pub proof fn the_sliders_never_beat_the_advice(
+  setup: Setup,
+  advice: Advice,
+  night: Night,
+  own: Outcome,
+) {
+  require advice.scenario == setup.scenario, advice.step == setup.units.click
+  require night.scenario == setup.scenario, own.scenario == setup.scenario
+  require own.trial.plan == setup.plan(night)
+  claim if own.is_on_time and own.comparison is some(pair) {
+    advice.cheapest is some(best) and best.cents() <= pair.trial_cents()
+  }
+
+  if own.is_on_time and own.comparison is some(pair) {
+    no_candidate_is_passed_over(advice, own.trial.plan, pair.trial_cents())
+  }
 }

@@ -22,7 +22,7 @@ pub live outcome = outcome_of(@night, @plan)
 pub live advice = advise(@night, @units.click)
 
 live other_advice = advise(Night(@scenario.with_other_thermostat()), @units.click)
-pub live idea = better_idea(@advice, @outcome, @other_advice)
+pub live idea = better_idea(@advice, @other_advice)
 
 pub fn setup_in_address() -> Setup? { link.read(try router.query("night")) }
 

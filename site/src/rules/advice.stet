@@ -1,15 +1,11 @@
-// Finds the cheapest night setting.
-import ./comparison { Comparison, can_be_compared, compare }
-import ./night { Night, Plan, ends_as_it_began, full_cost, is_warm_at_wake_up, steady_plan }
+// Finds the cheapest night setting, and the cheapest start.
+import ./comparison { Comparison, can_be_compared, compare, is_bill_for }
+import ./night { Night, Plan, Run, ends_as_it_began, is_warm_at_wake_up, steady_plan }
 import ./scenario { Scenario, Temperature }
 import ./settings { Step, is_on_offer, night_settings }
+import ./starts { Starts, is_cheapest_start, is_no_worse, try_every_start }
 import ./steady { is_setback, never_turning_down_is_steady, rejoins_steady, steady_is_warmest }
-import ./warm_up { is_latest_start, latest_start }
-
-// A plan is in the running if it warms up as late as it can, and can be compared fairly.
-pub spec fn is_candidate(scenario: Scenario, plan: Plan) -> Bool {
-  is_latest_start(scenario, plan) and can_be_compared(scenario, plan)
-}
+import ./warm_up { is_latest_start }
 
 // The plan is warm at wake-up, and back where it began by the end.
 pub spec fn works(scenario: Scenario, plan: Plan) -> Bool {
@@ -28,87 +24,122 @@ pub proof fn works_only_if_steady_does(scenario: Scenario, plan: Plan) {
   if is_warm_at_wake_up(scenario, plan) { rejoins_steady(scenario, plan, scenario.end_minute()) }
 }
 
-// How a setting does with its latest start.
-fn try_setting(night: Night, setting: Temperature) -> Comparison? {
-  proved require setting <= night.scenario.comfort
-  claim (result is not none) == can_hold_steady(night.scenario)
-  claim if result is some(pair) {
-    pair.trial.scenario == night.scenario
-      and pair.trial.plan.setting == setting
-      and is_candidate(night.scenario, pair.trial.plan)
-  }
+// A plan is in the running if its setting is on offer, it starts by wake-up, and it works.
+pub spec fn is_candidate(scenario: Scenario, step: Step, plan: Plan) -> Bool {
+  is_on_offer(scenario, step, plan.setting)
+    and 0 <= plan.start <= scenario.wake_minute()
+    and works(scenario, plan)
+}
 
-  // Starting at once is holding steady, so if that's warm at wake-up, there's a latest start.
+// How one setting does with its latest start, and with its cheapest. Both are warm at wake-up.
+pub type Row { pub readonly latest: Comparison, pub readonly cheapest: Comparison }
+  claim @cheapest.trial.scenario == @latest.trial.scenario
+  claim @cheapest.trial.plan.setting == @latest.trial.plan.setting
+  claim is_latest_start(@latest.trial.scenario, @latest.trial.plan)
+  claim is_cheapest_start(@cheapest.trial.scenario, @cheapest.trial.plan)
+  claim @cheapest.trial.cost() <= @cheapest.steady.cost()
+
+pub fn Row.setting(self) -> Temperature { @latest.trial.plan.setting }
+
+pub fn Row.saves_a_cent(self) -> Bool {
+  claim result == (@cheapest.trial_cents() < @cheapest.steady_cents())
+
+  @cheapest.extra_cents() < 0
+}
+
+fn row_from(night: Night, steady: Run, starts: Starts) -> Row {
+  spec setting = starts.cooling.plan.setting
+  proved require steady.scenario == night.scenario == starts.cooling.scenario
+  proved require steady.plan == steady_plan(night.scenario) and can_hold_steady(night.scenario)
+  proved require setting <= night.scenario.comfort
+  claim result.latest.trial.scenario == night.scenario and result.setting() == setting
+
+  // Starting at once is holding steady, so there's a start that's warm at wake-up.
   proof never_turning_down_is_steady(
     night.scenario,
     Plan { setting, start: 0 },
     night.wake_minute(),
   )
-  plan = Plan { setting, start: try latest_start(night, setting) }
-  proof works_only_if_steady_does(night.scenario, plan)
-  compare(night.steady_run(), night.run(plan))
+  proof never_turning_down_is_steady(
+    night.scenario,
+    Plan { setting, start: 0 },
+    night.scenario.end_minute(),
+  )
+  (latest, cheapest) = (starts.latest(), starts.cheapest())
+  proof works_only_if_steady_does(night.scenario, latest)
+  proof works_only_if_steady_does(night.scenario, cheapest)
+  Row {
+    latest: compare(steady, night.run(latest)) else panic("it ends as holding steady does"),
+    cheapest: compare(steady, night.run(cheapest)) else panic("it ends as holding steady does"),
+  }
 }
 
-// A plan that the page may put forward. Nothing else can be recommended.
-pub type Offer { pub readonly pair: Comparison }
+// A plan that the page may put forward, which is a row's cheapest. Nothing else can be recommended.
+pub type Offer { pub readonly row: Row }
   // A plan that misses the wake-up temperature is never recommended.
-  claim is_warm_at_wake_up(@pair.trial.scenario, @pair.trial.plan)
-  claim is_candidate(@pair.trial.scenario, @pair.trial.plan)
-  // It's either to leave the thermostat alone, or a setback that really costs less than that.
-  claim @pair.trial.plan == @pair.steady.plan or @pair.trial.cost() < @pair.steady.cost()
+  claim works(@row.cheapest.trial.scenario, @row.cheapest.trial.plan)
+  // It's either to leave the thermostat alone, or a setback with a lower bill than that.
+  claim @row.cheapest.trial.plan == @row.cheapest.steady.plan or @row.saves_a_cent()
 
-pub fn Offer.plan(self) -> Plan { @pair.trial.plan }
+pub fn Offer.scenario(self) -> read Scenario { @row.cheapest.trial.scenario }
 
-pub fn Offer.is_steady(self) -> Bool { @plan() == @pair.steady.plan }
+pub fn Offer.plan(self) -> Plan { @row.cheapest.trial.plan }
+
+pub fn Offer.cents(self) -> Int { @row.cheapest.trial_cents() }
+
+pub fn Offer.is_steady(self) -> Bool { @plan() == @row.cheapest.steady.plan }
+
+pub fn Offer.starts_latest(self) -> Bool {
+  claim result == is_latest_start(@scenario(), @plan())
+
+  @plan() == @row.latest.trial.plan
+}
 
 // The page prints this without a sign.
 pub fn Offer.saved_cents(self) -> Int {
   claim never panics
-  claim result >= 0 and result == @pair.steady_cents() - @pair.trial_cents()
+  claim result == @row.cheapest.steady_cents() - @cents()
+  claim if @is_steady() { result == 0 } else { result > 0 }
 
-  -@pair.extra_cents()
+  -@row.cheapest.extra_cents()
 }
 
 pub type Advice {
   pub readonly scenario: Scenario,
   pub readonly step: Step,
-  pub readonly candidates: List<Comparison>,
+  pub readonly rows: List<Row>,
   pub readonly cheapest: Offer?,
 }
-  // Each row of the table is a setting on offer, and is warm at wake-up with its latest start.
-  claim every pair in @candidates { is_row(@scenario, @step, pair) }
+  // Each row of the table is a setting on offer.
+  claim every row in @rows { is_row(@scenario, @step, row) }
   // Unless the heaters can't hold the house at all, every setting has one row, the warmest first.
-  claim is_in_order(@candidates)
+  claim is_in_order(@rows)
   claim every setting: Temperature {
     if can_hold_steady(@scenario) and is_on_offer(@scenario, @step, setting) {
-      any pair in @candidates { pair.trial.plan.setting == setting }
+      any row in @rows { row.setting() == setting }
     }
   }
   claim (@cheapest is not none) == can_hold_steady(@scenario)
-  claim @candidates.is_empty() == (@cheapest is none)
-  // The recommendation is the row that costs least, and a tie goes to the warmer setting.
+  claim @rows.is_empty() == (@cheapest is none)
+  // The recommendation is the best of the rows, or to leave it if none of them saves a cent.
   claim if @cheapest is some(best) {
-    @candidates.has(best.pair) and every pair in @candidates { is_no_worse(best.pair, pair) }
-  }
-
-pub spec fn is_row(scenario: Scenario, step: Step, pair: Comparison) -> Bool {
-  pair.trial.scenario == scenario
-    and is_on_offer(scenario, step, pair.trial.plan.setting)
-    and is_candidate(scenario, pair.trial.plan)
-}
-
-spec fn is_in_order(rows: [Comparison]) -> Bool {
-  every later in 0..rows.size {
-    every earlier in 0..later {
-      rows[earlier].trial.plan.setting > rows[later].trial.plan.setting
+    @rows.has(best.row) and every row in @rows {
+      if best.is_steady() {
+        not row.saves_a_cent()
+      } else {
+        is_no_worse(@scenario, best.plan(), row.cheapest.trial.plan)
+      }
     }
   }
+
+pub spec fn is_row(scenario: Scenario, step: Step, row: Row) -> Bool {
+  row.latest.trial.scenario == scenario and is_on_offer(scenario, step, row.setting())
 }
 
-spec fn is_no_worse(best: Comparison, other: Comparison) -> Bool {
-  best.trial.cost() < other.trial.cost()
-    or (best.trial.cost() == other.trial.cost()
-      and best.trial.plan.setting >= other.trial.plan.setting)
+spec fn is_in_order(rows: [Row]) -> Bool {
+  every later in 0..rows.size {
+    every earlier in 0..later { rows[earlier].setting() > rows[later].setting() }
+  }
 }
 
 pub fn advise(night: Night, step: Step) -> Advice {
@@ -116,28 +147,41 @@ pub fn advise(night: Night, step: Step) -> Advice {
   claim terminates
   claim result.scenario == night.scenario and result.step == step
 
+  steady = night.steady_run()
+  warm = night.scenario.comfortable_warmth()
+  if steady.room_at(night.wake_minute()).warmth < warm or steady.warmth_at_end != warm {
+    return Advice { scenario: night.scenario, step, rows: [], cheapest: none }
+  }
+
   settings = night_settings(night.scenario, step)
-  var candidates = List<Comparison>()
+  var rows = List<Row>(), previous: Starts? = none
   for at, setting in settings {
-    invariant candidates.size == if can_hold_steady(night.scenario) { at } else { 0 }
-    invariant every index, pair in candidates {
-      pair.trial.plan.setting == settings[index] and is_row(night.scenario, step, pair)
+    invariant rows.size == at
+    invariant every index, row in rows {
+      row.setting() == settings[index] and is_row(night.scenario, step, row)
     }
 
-    if try_setting(night, setting) is some(pair) { candidates.push(pair) }
+    invariant if previous is some(starts) { starts.cooling.scenario == night.scenario }
+
+    starts = try_every_start(night, steady, setting, previous)
+    rows.push(row_from(night, steady, starts))
+    previous = starts
   }
 
   // The first row is holding steady, and the first of several that tie wins.
-  cheapest = candidates.min_by(pair => pair.trial.cost()).map(pair => Offer { pair })
-  Advice { scenario: night.scenario, step, candidates, cheapest }
+  best = rows.min_by(row => row.cheapest.trial.cost()) else panic("there's always a setting")
+  cheapest = Offer { row: if best.saves_a_cent() { best } else { rows[0] } }
+  Advice { scenario: night.scenario, step, rows, cheapest }
 }
 
-// If any plan is in the running, it has a row, and the recommendation costs no more than it does.
-pub proof fn no_candidate_is_passed_over(advice: Advice, plan: Plan) {
-  require is_on_offer(advice.scenario, advice.step, plan.setting),
-    is_candidate(advice.scenario, plan)
-  claim any pair in advice.candidates { pair.trial.plan == plan }
-  claim advice.cheapest is some(best) and best.pair.trial.cost() <= full_cost(advice.scenario, plan)
+// If any plan is in the running, there's a recommendation, and that plan doesn't have a lower bill.
+// Unless the advice is to leave it, the plan doesn't beat it before rounding or in a tie, either.
+pub proof fn no_candidate_is_passed_over(advice: Advice, plan: Plan, cents: Int) {
+  require is_candidate(advice.scenario, advice.step, plan),
+    is_bill_for(advice.scenario, plan, cents)
+  claim advice.cheapest is some(best) and best.cents() <= cents
+  claim advice.cheapest is some(best)
+    and (best.is_steady() or is_no_worse(advice.scenario, best.plan(), plan))
 
   works_only_if_steady_does(advice.scenario, plan)
 }

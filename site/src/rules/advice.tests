@@ -1,4 +1,7 @@
-import ./helpers { celsius, paper_night }
+import ./helpers {
+  DrawnChanges, at, celsius, paper_night, plain_prices, with_changes, with_drawn_changes,
+}
+import ./scenario { PriceChange, Recovery }
 
 fn best_plan(scenario: Scenario) -> Plan? { advise(Night(scenario), 45).cheapest?.plan() }
 
@@ -26,7 +29,7 @@ test "in any house, the recommended plan is warm at wake-up and costs no more th
 ) {
   set_time_limit(120s)
   night = Night(scenario)
-  best = advise(night, 180).cheapest?.pair else return
+  best = advise(night, 180).cheapest?.row.cheapest else return
   expect best.trial.room_at(night.wake_minute()).warmth == night.scenario.comfortable_warmth()
   expect best.extra_cents() <= 0
 }
@@ -46,5 +49,91 @@ test "a house that's cold at wake-up even when held steady gets no advice, thoug
   expect steady.room_at(510).warmth < dip.comfortable_warmth()
   expect steady.warmth_at_end == dip.comfortable_warmth()
   advice = advise(Night(dip), 45)
-  expect advice.cheapest is none and advice.candidates.is_empty()
+  expect advice.cheapest is none and advice.rows.is_empty()
+}
+
+// Follows every start of a setting through the whole night, and lists the cost of each that works.
+fn plain_costs(night: Night, setting: Int) -> List<(Int, Plan)> {
+  (prices, warm) = (plain_prices(night.scenario), night.scenario.comfortable_warmth())
+  var found = List<(Int, Plan)>()
+  for start in 0..=night.wake_minute() {
+    run = night.run(Plan { setting, start })
+    if run.room_at(night.wake_minute()).warmth < warm or run.warmth_at_end != warm { continue }
+    var cost = 0
+    for index, minute in run.minutes { cost += minute.electricity() * prices[index] }
+    found.push((cost, run.plan))
+  }
+
+  found
+}
+
+fn plain_winner(plans: [(Int, Plan)]) -> (Int, Plan)? {
+  plans.min_by(((cost, plan)) => (cost, -plan.setting, -plan.start))
+}
+
+fn plain_cents(cost: Int) -> Int { (cost + 18_000_000) / 36_000_000 }
+
+fn expect_plain_advice(scenario: Scenario, step: Step) {
+  (night, steady) =
+    (Night(scenario), Plan { setting: scenario.comfort, start: scenario.wake_minute() })
+  advice = advise(night, step)
+  by_setting = night_settings(scenario, step).map(setting => plain_costs(night, setting))
+  (cost, winner) = plain_winner(by_setting.flat_map(plans => plans)) else {
+    expect advice.cheapest is none and advice.rows.is_empty()
+    return
+  }
+
+  steady_cents = plain_cents(by_setting[0][0].0)
+  expect advice.cheapest?.plan() == if plain_cents(cost) == steady_cents { steady } else { winner }
+  expect advice.cheapest?.saved_cents() == steady_cents - plain_cents(cost)
+  expect advice.rows.size == by_setting.size
+  for index, row in advice.rows {
+    expect (row.latest.trial.cost(), row.latest.trial.plan) == by_setting[index].last()
+    expect (row.cheapest.trial.cost(), row.cheapest.trial.plan) == plain_winner(by_setting[index])
+    expect row.saves_a_cent() == (plain_cents(row.cheapest.trial.cost()) < steady_cents)
+  }
+}
+
+type Kilowatts = Int where 0 <= it <= 12
+type Weather = Int where -12 <= it <= 8
+type KilowattHours = Int where 1 <= it <= 6
+
+// The night is the shortest, since the plain search is slow. The heaters often only just cope.
+test "the advice and every row are what trying every plan in full finds" (
+  pump: Kilowatts,
+  backup: Kilowatts,
+  dawn: Weather,
+  cutoff: Weather,
+  storage: KilowattHours,
+  recovery: Recovery,
+  changes: DrawnChanges,
+) {
+  set_time_limit(120s)
+  scenario = Scenario {
+    heat_storage: storage * 1000,
+    outdoor_at_wake_up: celsius(dawn),
+    mild_output: 12_000,
+    cold_output: pump * 1000,
+    pump_cutoff: celsius(cutoff - 8),
+    backup_output: backup * 1000,
+    recovery,
+    deepest_setback: celsius(4),
+    bedtime: at(1),
+    wake_up: at(4),
+  }
+
+  // The changes are squeezed into this night's six hours.
+  squeezed = changes.map(change => PriceChange { ..change, time: at(1) + change.time % 360 })
+  expect_plain_advice(with_drawn_changes(scenario, squeezed), 90)
+}
+
+test "so they are on whole nights, with a peak, a cheap dawn and a pump that stops" {
+  set_time_limit(120s)
+  scenario = each(
+    with_changes(Scenario { price: 120 }, [(at(5), 350), (at(9), 120)]),
+    with_changes(Scenario { price: 400 }, [(at(4), 50)]),
+    Scenario { pump_cutoff: celsius(1) },
+    Scenario { price: 10 },
+  )
+  expect_plain_advice(Scenario { ..scenario, recovery: each(Recovery.all) }, 90)
 }

@@ -80,13 +80,6 @@ pub fn Comparison.extra_cents(self) -> Int {
   @trial_cents() - @steady_cents()
 }
 
-// So the plan that costs least before rounding has the lowest bill.
-pub proof fn less_never_costs_more(thrifty: Comparison, other: Comparison) {
-  claim if thrifty.trial.cost() <= other.trial.cost() {
-    thrifty.trial_cents() <= other.trial_cents()
-  }
-}
-
 // The extra cost in three parts: before the warm-up starts, and then from each heater.
 pub data Ledger { overnight: Int, morning_pump: Int, morning_backup: Int }
 

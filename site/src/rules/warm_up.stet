@@ -1,5 +1,5 @@
 // Finds the latest time to start warming up.
-import ./night { Night, Plan, is_warm_at_wake_up, room_under }
+import ./night { Night, Plan, cost_under, is_warm_at_wake_up, room_under }
 import ./scenario { Scenario, Temperature }
 import ./thermostat { Room }
 
@@ -52,10 +52,12 @@ fn warm_up(night: Night, plan: Plan, room_at_start: Room) -> Room {
   room
 }
 
-proof fn alike_until_start(scenario: Scenario, setting: Temperature, start: Int, minute: Int) {
+pub proof fn alike_until_start(scenario: Scenario, setting: Temperature, start: Int, minute: Int) {
   require 0 <= minute <= start <= scenario.wake_minute()
   claim room_under(scenario, Plan { setting, start }, minute)
     == room_under(scenario, Plan { setting, start: scenario.wake_minute() }, minute)
+  claim cost_under(scenario, Plan { setting, start }, minute)
+    == cost_under(scenario, Plan { setting, start: scenario.wake_minute() }, minute)
 
   if minute > 0 { alike_until_start(scenario, setting, start, minute - 1) }
 }

@@ -28,4 +28,4 @@ dd {
 }
 
 .saving { color: var(--saving); }
-.idea { font-size: 0.85rem; }
+.latest, .idea { font-size: 0.85rem; }

@@ -1,6 +1,6 @@
 // The recommended plan.
 import icons { Icon }
-import ../rules/advice { Offer }
+import ../rules/advice { Offer, Row }
 import ../rules/idea { Idea }
 import ../state
 import ../units { money }
@@ -11,6 +11,7 @@ pub view Recommendation() {
     <h2 id="advice-title"><Icon name={icons.piggy_bank}/>"Cheapest night setting"</h2>
     if state.advice.cheapest is some(best) {
       <Cheapest best={best}/>
+      if not best.starts_latest() { <LatestStart row={best.row}/> }
       if state.idea is some(idea) { <BetterIdea idea={idea}/> }
     } else {
       <p class="muted none">
@@ -34,7 +35,7 @@ view Cheapest(best: Offer) {
       </div>
       if not is_steady {
         <div><dt>"Warm up from"</dt><dd>{state.clock(plan.start)}</dd></div>
-        <div><dt>"To save"</dt><dd class="saving">{saving(best)}</dd></div>
+        <div><dt>"To save"</dt><dd class="saving">{money(best.saved_cents())}</dd></div>
       }
     </dl>
     <button class="primary small" disabled={state.plan == plan} on.click={state.show(best)}>
@@ -43,24 +44,26 @@ view Cheapest(best: Offer) {
   </div>
 }
 
-fn saving(offer: Offer) -> Text {
-  if offer.saved_cents() == 0 { "under 1¢" } else { money(offer.saved_cents()) }
+view LatestStart(row: Row) {
+  <p class="latest">
+    "The bill is {money(row.cheapest.trial_cents())}. With the latest start, "
+    "{state.clock(row.latest.trial.plan.start)}, it would be {money(row.latest.trial_cents())}."
+  </p>
 }
 
 view BetterIdea(idea: Idea) {
   <p class="muted idea">
     match idea {
-      :own_plan(cents_less) => {
-        "Your own plan warms up sooner than it has to, and costs {money(cents_less)} less than this."
-      }
       :other_thermostat(offer) => <OtherThermostat offer={offer}/>
-      :no_lower_setting => "No lower setting costs less, if it's warmed up as late as possible."
+      :no_lower_setting => "No lower setting saves a cent, whenever it starts warming up."
     }
   </p>
 }
 
 view OtherThermostat(offer: Offer) {
-  "With “{recovery_name(offer.pair.trial.scenario.recovery)}”, "
-  "{state.units.temperature(offer.plan().setting)} would save {saving(offer)}. "
+  "With “{recovery_name(offer.scenario().recovery)}”, "
+  "{state.units.temperature(offer.plan().setting)} would save {money(offer.saved_cents())}"
+  if not offer.starts_latest() { ", warming up from {state.clock(offer.plan().start)}" }
+  ". "
   <button class="link" on.click={state.show(offer)}>"Try that"</button>
 }

@@ -1,9 +1,13 @@
 import test_tabs { BrowserTab, css, open_tab }
 import ../examples { Example }
 import ../units { Units }
-import ./helpers { enter, headline, open_paper_night, shown_plan, text_of, turn_down_to }
+import ./helpers {
+  add_change, enter, headline, open_paper_night, shown_plan, text_of, turn_down_to,
+}
 
 with test_tabs
+
+fn advice_in(tab: BrowserTab) -> Text { text_of(tab, ".advice dd, .latest") }
 
 test "the cheapest plan is given, and one press shows it, even over a pinned start" {
   tab = open_paper_night()
@@ -64,66 +68,50 @@ test "when neither thermostat can save, the page says that nothing lower costs l
   tab = open_tab("/")
   tab.click("Cold snap")
   expect text_of(tab, ".advice dt, .advice dd") == "Leave it at | 20 °C"
-  expect text_of(tab, ".idea")
-    == "No lower setting costs less, if it's warmed up as late as possible."
+  expect text_of(tab, ".idea") == "No lower setting saves a cent, whenever it starts warming up."
 }
 
-test "an earlier start that beats the recommendation is acknowledged" {
+test "a start that's over before the pump stops is recommended" {
   // The pump stops at 04:01, so a setback only pays if it's over by then.
   tab = open_paper_night()
   for label in ["At wake-up", "Three hours later"] { enter(tab, label, "-8.5") }
   enter(tab, "Shuts off below", "-6")
   turn_down_to(tab, 19)
   tab.type("Start warming up", "240")
-  expect text_of(tab, ".advice dt, .advice dd") == "Leave it at | 20 °C"
-  expect text_of(tab, ".idea")
-    == "Your own plan warms up sooner than it has to, and costs $0.10 less than this."
+  expect headline(tab) == "Turning down to 19 °C saves $0.10"
+  expect advice_in(tab)
+    == "19 °C | 02:26 | $0.11 | The bill is $12.92. With the latest start, 04:38, it would be $13.70."
 }
 
 // The cold stops the pump about 50 minutes before wake-up, and the thermostat is patient.
 const late_cutoff = "/?night=metric.1440.latest.pump_first.600.1110.3200.3000.0.-900.-630"
   + ".15000.38000.10000.25000.-810.10000.90.1800.540.250"
 
-test "a cheaper plan that starts after the recommended one isn't said to start earlier" {
+test "the cheapest start is found though the pump stops before wake-up" {
   tab = open_tab(late_cutoff)
-  tab.type("Night setting", "3")
-  tab.type("Start warming up", "170")
-  expect (text_of(tab, ".advice dd"), shown_plan(tab))
-    == ("14.5 °C | 00:35 | $0.27", "15.5 °C | 00:50")
-  expect text_of(tab, ".idea")
-    == "Your own plan warms up sooner than it has to, and costs $0.03 less than this."
+  expect advice_in(tab)
+    == "15 °C | 00:34 | $0.30 | The bill is $11.24. With the latest start, 00:42, it would be $11.28."
 }
 
 fn cents_in(tab: BrowserTab, selector: Str) -> Int {
   text_of(tab, selector).replace("$", "").replace(".", "").to_int() else panic("that isn't money")
 }
 
-test "all that's said of someone's own plan can be read off the rest of the page" {
+test "no plan on the sliders that's warm in time has a lower bill than the recommended one" {
   set_time_limit(120s)
   tab = open_tab(late_cutoff)
-  best_bill = cents_in(tab, "#settings tr:has(.badge) td:nth-child(5)")
-  var praised = 0
+  tab.click("Show it")
+  best_bill = cents_in(tab, "#ledger .total dd")
+  var bills = List<Int>()
   for setting in 0..8 {
     tab.type("Night setting", "{setting}")
     for start in 130..=200 by 5 {
       tab.type("Start warming up", "{start}")
-      idea = text_of(tab, ".idea")
-      if tab.count(css(".late")) == 1 or cents_in(tab, "#ledger .total dd") >= best_bill {
-        expect not idea.contains("own plan")
-        continue
-      }
-
-      less = money(best_bill - cents_in(tab, "#ledger .total dd"))
-      expect idea
-        == "Your own plan warms up sooner than it has to, and costs {less} less than this."
-      tab.click("As late as possible")
-      expect (tab.value("Start warming up").to_int() else 0) > start
-        and tab.count(css(".late")) == 0
-      praised += 1
+      if tab.count(css(".late")) == 0 { bills.push(cents_in(tab, "#ledger .total dd")) }
     }
   }
 
-  expect praised > 1
+  expect bills.min() == best_bill
 }
 
 test "nothing is recommended when no plan is warm at wake-up" {
@@ -167,4 +155,79 @@ test "Try that plots the plan that it named, on either scale and over a pinned s
   expect shown_plan(tab) == "{setting} | {start}"
   expect headline(tab) == "Turning down to {setting} saves {saving}"
   expect tab.is_disabled("Shown") and text_of(tab, ".idea") == ""
+}
+
+test "the latest start isn't given twice, and a saving that rounds away isn't advised" {
+  tab = open_tab("/")
+  expect advice_in(tab) == "19 °C | 05:21 | $0.09"
+  enter(tab, "Electricity price", "0.01")
+  turn_down_to(tab, 19)
+  expect (shown_plan(tab), text_of(tab, "#ledger .total dd")) == ("19 °C | 05:21", "$0.15")
+  expect text_of(tab, ".advice dt, .advice dd, .latest") == "Leave it at | 20 °C"
+  tab.click("Show it")
+  expect headline(tab) == "Staying at 20 °C all night costs $0.15"
+}
+
+fn open_morning_peak() -> BrowserTab {
+  tab = open_tab("/")
+  enter(tab, "Electricity price", "0.12")
+  add_change(tab, "05:00", "0.35")
+  add_change(tab, "09:00", "0.12")
+  tab
+}
+
+test "with a morning peak, the advice is an earlier start, and both buttons plot their own" {
+  tab = open_morning_peak()
+  expect advice_in(tab)
+    == "19 °C | 03:57 | $0.03 | The bill is $3.18. With the latest start, 05:21, it would be $3.58."
+  tab.click("Show it")
+  expect (shown_plan(tab), text_of(tab, "#ledger .total dd")) == ("19 °C | 03:57", "$3.18")
+  expect tab.is_disabled("Shown") and not tab.is_checked("As late as possible")
+  expect text_of(tab, ".idea")
+    == "With “Heat pump first”, 17 °C would save $0.06, warming up from 02:21. Try that"
+  tab.click("Try that")
+  expect (shown_plan(tab), headline(tab)) == ("17 °C | 02:21", "Turning down to 17 °C saves $0.06")
+}
+
+test "the peak stays where it is when bedtime moves" {
+  tab = open_morning_peak()
+  tab.type("Bedtime", "23:00")
+  tab.click("Show it")
+  expect shown_plan(tab) == "19 °C | 03:57"
+  expect text_of(tab, "#ledger dl > :is(:first-child, .total) dd") == "$3.05 | $3.02"
+}
+
+test "when it's cheap from 04:00, the warmest of the settings that tie is recommended" {
+  tab = open_tab("/")
+  enter(tab, "Electricity price", "0.4")
+  add_change(tab, "04:00", "0.05")
+  expect advice_in(tab)
+    == "16 °C | 04:00 | $2.14 | The bill is $1.22. With the latest start, 04:58, it would be $1.25."
+  tab.click("Show it")
+  expect text_of(tab, "h2.tone-saving").ends_with("saves $2.14")
+  expect text_of(tab, "#ledger dl > :is(:first-child, .total) dd") == "$3.36 | $1.22"
+}
+
+test "when it's cheap from wake-up, waiting for that is cheaper, but is no success" {
+  tab = open_tab("/")
+  enter(tab, "Electricity price", "0.4")
+  add_change(tab, "06:30", "0.05")
+  turn_down_to(tab, 19)
+  tab.type("Start warming up", "510")
+  expect text_of(tab, "#ledger dl > :is(:first-child, .total) dd") == "$4.67 | $3.85"
+  expect headline(tab) == "At 19 °C you save $0.82, but wake up cold"
+  expect tab.count(css("h2.tone-saving")) == 0
+  expect advice_in(tab) == "19 °C | 05:21 | $0.14"
+}
+
+test "an old link opens with one price, and gets the cheapest start" {
+  tab = open_tab(
+    "/?night=metric.1440.latest.rush.600.1110.2500.6000.450.0.270.12000.38000.8000.25000.90"
+      + ".10000.90.1800.540.250"
+  )
+  expect (tab.value("Electricity price"), tab.value("Shuts off below")) == ("0.25", "1")
+  expect tab.count(css(".change, .toast")) == 0
+  expect advice_in(tab)
+    == "19 °C | 03:47 | $0.07 | The bill is $6.01. With the latest start, 05:20, it would be $6.98."
+  expect text_of(tab, "#ledger dl > :first-child dd") == "$6.08"
 }

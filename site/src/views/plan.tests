@@ -64,7 +64,7 @@ test "a saving too small to change the bill isn't called one" {
   enter(tab, "Electricity price", "0.01")
   enter(tab, "Turn down by at most", "0.6")
   expect headline(tab) == "Turning down to 19.5 °C costs the same"
-  expect text_of(tab, ".advice dd") == "19.5 °C | 05:54 | under 1¢"
+  expect text_of(tab, ".advice dt, .advice dd") == "Leave it at | 20 °C"
 }
 
 test "a house that cools although it's never turned down isn't said to stay warm" {

@@ -32,7 +32,7 @@ fn row_for(pair: Comparison) -> Row {
   }
 }
 
-live rows = state.advice.candidates.map(pair => row_for(pair))
+live rows = state.advice.rows.map(row => row_for(row.latest))
 
 // The bars share one scale, which always has zero on it.
 live bar_axis = Axis {
