@@ -12,7 +12,7 @@ test "nothing is cut off on a phone, a tablet or a laptop" {
   set_time_limit(120s)
   tab = open_tab("/")
   tab.click("°F")
-  for width in [360, 768, 1024, 1280] {
+  for width in [360, 640, 768, 1024, 1280] {
     tab.resize(width, 800)
     expect not tab.overflows_horizontally(css("html"))
     (panel, amount) = (
@@ -20,14 +20,18 @@ test "nothing is cut off on a phone, a tablet or a laptop" {
       tab.bounding_box(css("#settings tr:has([aria-current=true]) .difference span")),
     )
     expect amount.x + amount.width < panel.x + panel.width
+    expect tab.bounding_box(css("#settings table")).width
+      <= tab.bounding_box(css("#settings hgroup")).width + 1.0
   }
 }
 
 test "a phone's table has a heading for each column that's left, and doesn't scroll sideways" {
   tab = open_tab("/")
   tab.resize(360, 800)
-  expect tab.texts(css("#settings th")) == ["Setting", "Start", "Against steady"]
-  expect tab.texts(css("#settings tr:has([aria-current=true]) td")) == ["16 °C", "04:58", "+$2.39"]
+  expect tab.texts(css("#settings th"))
+    == ["Setting", "Latest start", "Against steady", "Cheapest start"]
+  expect tab.texts(css("#settings tr:has([aria-current=true]) td"))
+    == ["16 °C", "04:58 $6.24", "+$2.39", "16 °C, 23:36 $3.84"]
   (panel, table) = (tab.bounding_box(css("#settings")), tab.bounding_box(css("#settings table")))
   expect table.width < panel.width
 }

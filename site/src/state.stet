@@ -41,6 +41,11 @@ pub fn start_as_late_as_possible() { @setup.start_time = none }
 
 pub fn show_latest_plan(setting: Temperature) { @setup = @setup.with_latest_plan(setting) }
 
+pub fn show_cheapest_plan(setting: Temperature) {
+  row = @advice.rows.first_where(row => row.setting() == setting) else panic("it's in the table")
+  @setup = @setup.with_cheapest_plan(row)
+}
+
 pub fn show(offer: Offer) { @setup = @setup.showing(offer) }
 
 pub fn store(field: Field, stored: Int) {

@@ -28,4 +28,4 @@ dd {
 }
 
 .saving { color: var(--saving); }
-.latest, .idea { font-size: 0.85rem; }
+.latest, .idea { margin: 0; font-size: 0.85rem; }

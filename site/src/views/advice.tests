@@ -21,7 +21,8 @@ test "the cheapest plan is given, and one press shows it, even over a pinned sta
 test "the recommended setting with a start that's a minute late isn't called the shown plan" {
   tab = open_paper_night()
   turn_down_to(tab, 19)
-  expect tab.is_disabled("Shown") and text_of(tab, "#settings [aria-current=true]") == "19 °C"
+  expect tab.is_disabled("Shown")
+    and text_of(tab, "#settings [aria-current=true]") == "19 °C | 19 °C, 05:19 $5.57 Cheapest"
   tab.type("Start warming up", "440")
   expect tab.count(css(".late")) == 1 and tab.count(css("#settings [aria-current=true]")) == 0
   tab.click("Show it")

@@ -1,27 +1,41 @@
-// Every night setting side by side, each with its latest start.
+// Every night setting side by side, each with its latest start and its cheapest.
 import fields { Fields }
 import extra/data_table
 import ../axis { Axis }
-import ../rules/comparison { Comparison }
+import ../rules/advice
+import ../rules/night { Plan }
 import ../rules/scenario { Temperature }
 import ../state
 import ../units { duration, money, signed_money }
 
 // The table sorts by these numbers, and `Cell` puts them in words.
-data Row { setting: Temperature, start: Int, coolest: Int, backup: Int, bill: Int, extra: Int }
+data Row {
+  setting: Temperature,
+  start: Int,
+  coolest: Int,
+  backup: Int,
+  bill: Int,
+  extra: Int,
+  // This is none if the setting turns down, and no start saves a cent.
+  cheapest_start: Int?,
+  cheapest_bill: Int,
+}
+
 Row is Fields
 
 const columns = [
   data_table.column("setting", "Setting", cell_class: "setting"),
-  data_table.column("start", "Start"),
+  data_table.column("start", "Latest start"),
   data_table.column("coolest", "Coolest"),
   data_table.column("backup", "Backup runs"),
   data_table.column("bill", "Bill"),
   data_table.column("extra", "Against steady"),
+  data_table.column("cheapest_start", "Cheapest start", cell_class: "cheapest"),
 ]
 
-fn row_for(pair: Comparison) -> Row {
-  run = pair.trial
+fn row_for(found: advice.Row) -> Row {
+  (pair, run) = (found.latest, found.latest.trial)
+  has_cheapest = found.saves_a_cent() or run.plan == pair.steady.plan
   Row {
     setting: run.plan.setting,
     start: run.plan.start,
@@ -29,10 +43,12 @@ fn row_for(pair: Comparison) -> Row {
     backup: run.minutes.count(minute => minute.backup_heat > 0),
     bill: pair.trial_cents(),
     extra: pair.extra_cents(),
+    cheapest_start: if has_cheapest { found.cheapest.trial.plan.start } else { none },
+    cheapest_bill: found.cheapest.trial_cents(),
   }
 }
 
-live rows = state.advice.rows.map(row => row_for(row.latest))
+live rows = state.advice.rows.map(row => row_for(row))
 
 // The bars share one scale, which always has zero on it.
 live bar_axis = Axis {
@@ -49,7 +65,8 @@ pub view SettingsTable() {
     <hgroup>
       <h2>"Every night setting"</h2>
       <p>
-        "Each starts warming up as late as it can and still be warm in time. Choose one to plot it."
+        "The figures and the bar are for the latest start that's warm in time. Choose a setting to "
+        "plot that, or its cheapest start to plot that instead."
       </p>
     </hgroup>
     if @rows.is_empty() {
@@ -65,16 +82,24 @@ pub view SettingsTable() {
 view Cell(row: Row, field: Str) {
   match field {
     "setting" => <SettingButton row={row}/>
-    "start" => if row.setting == state.scenario.comfort {
-      "steady"
-    } else {
-      {state.clock(row.start)}
+    "start" => {
+      {start_text(row.setting, row.start)}
+      <span class="narrow-bill">" {money(row.bill)}"</span>
     }
     "coolest" => "{state.units.temperature(row.coolest)}"
     "backup" => if row.backup == 0 { "no" } else { {duration(row.backup)} }
     "bill" => "{money(row.bill)}"
-    else => <Bar cents={row.extra}/>
+    "extra" => <Bar cents={row.extra}/>
+    else => if row.cheapest_start is some(start) {
+      <CheapestButton plan={Plan { setting: row.setting, start }} bill={row.cheapest_bill}/>
+    } else {
+      <span class="muted no-saving">"No start saves a cent"</span>
+    }
   }
+}
+
+fn start_text(setting: Temperature, start: Int) -> Text {
+  if setting == state.scenario.comfort { "steady" } else { state.clock(start) }
 }
 
 view SettingButton(row: Row) {
@@ -87,10 +112,24 @@ view SettingButton(row: Row) {
   >
     {state.units.temperature(row.setting)}
   </button>
-  if state.advice.cheapest?.plan().setting == row.setting {
+}
+
+// The badge is inside the button, so that pressing it plots the plan that it marks.
+view CheapestButton(plan: Plan, bill: Int) {
+  <button
+    class="plain cheapest-plan"
+    aria-current={state.plan == plan}
+    on.click={state.show_cheapest_plan(plan.setting)}
+  >
+    <span class="sr-only">"{state.units.temperature(plan.setting)}, "</span>
+    <span class="time">{start_text(plan.setting, plan.start)}</span>
     " "
-    <span class="badge success">"Cheapest"</span>
-  }
+    <span>{money(bill)}</span>
+    if state.advice.cheapest?.plan() == plan {
+      " "
+      <span class="badge success">"Cheapest"</span>
+    }
+  </button>
 }
 
 view Bar(cents: Int) {

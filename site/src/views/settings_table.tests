@@ -1,19 +1,23 @@
 import test_tabs { BrowserTab, css, open_tab }
-import ./helpers { enter, headline, open_paper_night, percent, shown_plan, text_of }
+import ./helpers { add_change, enter, headline, open_paper_night, percent, shown_plan, text_of }
 
 with test_tabs
 
 fn row(nth: Int) -> Text { "#settings tbody tr:nth-child({nth} of :has(.row-link))" }
 
-fn cells(tab: BrowserTab, nth: Int) -> Text { text_of(tab, "{row(nth)} td") }
+fn cells(tab: BrowserTab, nth: Int) -> Text { text_of(tab, "{row(nth)} td:not(.cheapest)") }
+
+fn cheapest(tab: BrowserTab, nth: Int) -> Text { text_of(tab, "{row(nth)} .cheapest") }
 
 test "each setting has its start, its low point, its backup and its bill" {
   tab = open_paper_night()
   expect tab.count(css("#settings .row-link")) == 13
   expect cells(tab, 1) == "20 °C | steady | 20 °C | no | $5.75 | $0.00"
-  expect cells(tab, 3) == "19 °C Cheapest | 05:19 | 19 °C | no | $5.57 | −$0.18"
+  expect cells(tab, 3) == "19 °C | 05:19 | 19 °C | no | $5.57 | −$0.18"
   expect cells(tab, 5) == "18 °C | 05:42 | 18 °C | 47 min | $6.58 | +$0.83"
   expect cells(tab, 13) == "14 °C | 04:38 | 15.2 °C | 1 h 52 min | $8.00 | +$2.25"
+  expect [1, 3, 5].map(nth => cheapest(tab, nth))
+    == ["20 °C, steady $5.75", "19 °C, 05:19 $5.57 Cheapest", "18 °C, 23:13 $5.72"]
   expect tab.count(css("#settings .badge")) == 1
 }
 
@@ -57,4 +61,36 @@ test "a wake-up temperature that's a hair above a click has one row, even if it'
   expect text_of(tab, "#settings .row-link") == "66 °F | 65 °F | 64 °F"
   enter(tab, "Turn down by at most", "1")
   expect (text_of(tab, "#settings .row-link"), shown_plan(tab)) == ("66 °F", "66 °F | 6:30 am")
+}
+
+test "as the page opens, a deep setting loses at its latest start and saves at its cheapest" {
+  tab = open_tab("/")
+  expect cells(tab, 9) == "16 °C | 04:58 | 16 °C | 1 h 32 min | $6.24 | +$2.39"
+  expect cheapest(tab, 9) == "16 °C, 23:36 $3.84"
+}
+
+test "in the cold snap no start saves a cent, and holding steady is marked" {
+  tab = open_tab("/")
+  tab.click("Cold snap")
+  expect cheapest(tab, 1) == "20 °C, steady $12.49 Cheapest"
+  for nth in 2..=13 { expect cheapest(tab, nth) == "No start saves a cent" }
+  expect text_of(tab, "{row(9)} td:is(:nth-child(2), :nth-child(5))") == "04:42 | $14.45"
+}
+
+test "a row plots either of its plans, and the mark is on the one that's recommended" {
+  tab = open_tab("/")
+  enter(tab, "Electricity price", "0.12")
+  add_change(tab, "05:00", "0.35")
+  add_change(tab, "09:00", "0.12")
+
+  // This is in Chromium, where the link that covers the row could take the press.
+  tab.resize(each(360, 1280), 800)
+  tab.click(css("#settings .badge"))
+  expect (shown_plan(tab), headline(tab)) == ("19 °C | 03:57", "Turning down to 19 °C saves $0.03")
+  expect text_of(tab, "#settings [aria-current=true]") == "19 °C, 03:57 $3.18 Cheapest"
+  tab.click("19 °C")
+  expect (shown_plan(tab), text_of(tab, "#settings [aria-current=true]"))
+    == ("19 °C | 05:21", "19 °C")
+  tab.click(css("{row(9)} .cheapest-plan"))
+  expect (shown_plan(tab), text_of(tab, "#ledger .total dd")) == ("16 °C | 23:36", "$3.20")
 }
