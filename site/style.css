@@ -11,6 +11,7 @@
   --saving: light-dark(#17794a, #6fe0a5);
   --cold: light-dark(#3d55c4, #a9bcff);
   --setting: light-dark(#7a45c9, #b28cf5);
+  --price: light-dark(#b83280, #f58fc6);
   --idle: light-dark(#d8dce6, #39425e);
   --rule: light-dark(#0000001f, #ffffff17);
   --panel: light-dark(#fff, #141b31);

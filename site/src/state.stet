@@ -6,6 +6,7 @@ import ./rules/advice { Offer, advise }
 import ./rules/idea { better_idea }
 import ./rules/night { Night }
 import ./rules/outcome { outcome_of }
+import ./rules/periods { periods_of }
 import ./rules/price_changes { with_one_added, with_one_moved }
 import ./rules/scenario { Bedtime, ChangeTime, Price, Recovery, Scenario, Temperature, WakeUp }
 import ./setup { Setup }
@@ -17,6 +18,8 @@ pub live scenario = @setup.scenario
 pub live units = @setup.units
 pub live settings = @setup.settings()
 pub live night = Night(@scenario)
+pub live periods = periods_of(@night)
+pub live does_price_vary = @periods.size > 1
 pub live plan = @setup.plan(@night)
 pub live outcome = outcome_of(@night, @plan)
 pub live advice = advise(@night, @units.click)

@@ -85,6 +85,11 @@ pub fn money(cents: Int) -> Text {
   "${(cents.abs() / 100).with_commas()}.{(cents.abs() % 100).zero_pad(2)}"
 }
 
+// A price for each kWh, with its tenth of a cent if it has one.
+pub fn price_text(tenths: Int) -> Text {
+  if tenths % 10 == 0 { money(tenths / 10) } else { "{money(tenths / 10)}{tenths % 10}" }
+}
+
 pub fn signed_money(cents: Int) -> Text {
   sign = if cents > 0 { "+" } else if cents < 0 { "−" } else { "" }
   "{sign}{money(cents)}"

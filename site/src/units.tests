@@ -33,3 +33,4 @@ test "the clock passes midnight" {
 
 expect [5, -130, 0, 123_456].map(signed_money) == ["+$0.05", "−$1.30", "$0.00", "+$1,234.56"]
 expect [0, 48, 120, 138].map(duration) == ["0 min", "48 min", "2 h", "2 h 18 min"]
+expect [10, 120, 125, 2000].map(price_text) == ["$0.01", "$0.12", "$0.125", "$2.00"]

@@ -131,7 +131,10 @@ fn open_with_pinned_start(example: Example, units: Units) -> BrowserTab {
 }
 
 test "on either scale, Show it plots the setting, the start and the saving that the card gave" {
-  tab = open_with_pinned_start(each(Example.winter, :patient, :cabin), each(Units.all))
+  tab = open_with_pinned_start(
+    each(Example.winter, :patient, :morning_peak, :cabin),
+    each(Units.all),
+  )
   [setting, start, saving] = tab.texts(css(".advice dd")) else panic("it's a setback")
   tab.click("Show it")
   expect shown_plan(tab) == "{setting} | {start}"
@@ -171,9 +174,7 @@ test "the latest start isn't given twice, and a saving that rounds away isn't ad
 
 fn open_morning_peak() -> BrowserTab {
   tab = open_tab("/")
-  enter(tab, "Electricity price", "0.12")
-  add_change(tab, "05:00", "0.35")
-  add_change(tab, "09:00", "0.12")
+  tab.click("Morning peak")
   tab
 }
 

@@ -1,5 +1,5 @@
 import test_tabs { css, open_tab, wait }
-import ./helpers { enter, headline, shown_plan, text_of }
+import ./helpers { enter, headline, listed_changes, shown_plan, text_of }
 
 with test_tabs
 
@@ -7,6 +7,7 @@ test "each example shows what its lesson says" {
   tab = open_tab("/")
   for (title, verdict, backup) in [
     ("Patient thermostat", "16 °C saves $0.17", ""),
+    ("Morning peak", "19 °C costs $0.37 more", ""),
     // The exact crossing is at 01:49. The weather moves in steps of 1/90 °C, which takes until
     // 01:51.
     ("Cold snap", "16 °C costs $1.96 more", "Backup joins at 01:51"),
@@ -17,6 +18,12 @@ test "each example shows what its lesson says" {
     tab.click(title)
     expect text_of(tab, ".examples [aria-pressed=true]") == title
     expect (headline(tab), text_of(tab, ".joins")) == ("Turning down to {verdict}", backup)
+    expect listed_changes(tab)
+      == if title == "Morning peak" {
+        ["Price from 05:00: 0.35", "Price from 09:00: 0.12"]
+      } else {
+        []
+      }
   }
 
   expect tab.count(css(".toast")) == 0

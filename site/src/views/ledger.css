@@ -17,3 +17,8 @@ dt, dd { margin: 0; font: inherit; color: inherit; }
 dd { font-variant-numeric: tabular-nums; }
 .part { padding-inline-start: 1rem; color: var(--muted-foreground); }
 .total { padding-top: 0.35rem; border-top: 1px solid var(--rule); font-weight: 600; }
+
+.strip { margin-top: 0.6rem; }
+section { --row-background: var(--panel); }
+section :global(:is(th, td)) { padding: 0.3rem 0.3rem; height: auto; }
+section :global(td.times) { white-space: normal; }

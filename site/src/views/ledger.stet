@@ -1,9 +1,12 @@
 // Where the money went: the running difference from holding steady, and its three parts.
+import fields { Fields }
+import extra/data_table
 import ../axis { axis_over }
 import ../rules/comparison { Comparison }
 import ../series { highest, kilowatt_hours, lowest }
 import ../state
-import ../units { money, signed_money }
+import ../units { money, price_text, signed_money }
+import ./periods { PriceLines, PriceStrip, times_of }
 import ./plot { Drawing, Plot }
 
 pub view Ledger() {
@@ -18,6 +21,7 @@ pub view Ledger() {
     if state.outcome.comparison is some(pair) {
       <Meter pair={pair}/>
       <Parts pair={pair}/>
+      if state.does_price_vary { <UseByPeriod pair={pair}/> }
     } else {
       <p class="empty">
         "The house doesn't end as warm as it began, so the bills aren't compared."
@@ -45,9 +49,11 @@ view Meter(pair: Comparison) {
         <clipPath id="ahead"><rect width={@end} y={zero} height="100"/></clipPath>
         <path class="behind" d={area} clip-path="url(#behind)"/>
         <path class="ahead" d={area} clip-path="url(#ahead)"/>
+        <PriceLines/>
         <path class="line indoor" d={@axis.line(@dollars)}/>
       </Drawing>
     </Plot>
+    if state.does_price_vary { <div class="strip"><PriceStrip/></div> }
     <div class="ends"><span>{state.clock(0)}</span><span>{state.clock(@end)}</span></div>
   </div>
 }
@@ -62,7 +68,7 @@ view Parts(pair: Comparison) {
 
   <dl>
     <Line
-      label="Holding steady, {kilowatt_hours(pair.steady.electricity).to_fixed(1)} kWh"
+      label="Holding steady, {energy(pair.steady.electricity)}"
       amount={money(pair.steady_cents())}
     />
     <Line class="part" label="Both heaters, up to {start}" amount={signed_money(ledger.overnight)}/>
@@ -74,10 +80,35 @@ view Parts(pair: Comparison) {
     />
     <Line
       class="total"
-      label="Your plan, {kilowatt_hours(pair.trial.electricity).to_fixed(1)} kWh"
+      label="Your plan, {energy(pair.trial.electricity)}"
       amount={money(pair.trial_cents())}
     />
   </dl>
 }
 
 view Line(label: Str, amount: Str, ...div) {<div ...><dt>{label}</dt><dd>{amount}</dd></div>}
+
+data Use { times: Text, price: Text, plan: Text, steady: Text }
+Use is Fields
+
+const columns = [
+  data_table.column("times", "Period", sortable: false, cell_class: "times"),
+  data_table.column("price", "Price", sortable: false, numeric: true),
+  data_table.column("plan", "Your plan", sortable: false, numeric: true),
+  data_table.column("steady", "Steady", sortable: false, numeric: true),
+]
+
+view UseByPeriod(pair: Comparison) {
+  live rows = state.periods.map(period => Use {
+    times: times_of(period),
+    price: price_text(period.price),
+    plan: energy(period.electricity_of(pair.trial)),
+    steady: energy(period.electricity_of(pair.steady)),
+  })
+
+  live table = data_table.table(@rows, row => row.times, columns)
+
+  <data_table.Table table={@table} label="Electricity used in each period" cards={false}/>
+}
+
+fn energy(joules: Int) -> Text { "{kilowatt_hours(joules).to_fixed(1)} kWh" }

@@ -8,6 +8,7 @@ import ../series { highest, lowest }
 import ../state
 import ../units { duration, number }
 import ../verdict { mode_name }
+import ./periods { PriceLegend, PriceLines, PriceStrip }
 import ./plot { Caption, Drawing, Key, Plot }
 
 live end = state.scenario.end_minute()
@@ -23,6 +24,10 @@ pub view NightChart() {
       <Temperature/>
       <Power/>
       <Hours/>
+      if state.does_price_vary {
+        <PriceLegend/>
+        <PriceStrip/>
+      }
     </div>
     <Modes/>
   </div>
@@ -98,12 +103,14 @@ view BackupFlag(spell: Spell) {
   </span>
 }
 
-// What's behind each plot: the daylight after wake-up, and a glow wherever the backup runs.
+// What's behind each plot: the daylight after wake-up, a glow wherever the backup runs, and a line
+// wherever the price changes.
 view Backdrop() {
   <rect class="morning" x={@wake} width={@end - @wake} height="100"/>
   for spell in @backup {
     <rect class="backup-on" x={spell.from} width={spell.to - spell.from} height="100"/>
   }
+  <PriceLines/>
   <line class="wake-line" x1={@wake} x2={@wake} y1="0" y2="100"/>
 }
 

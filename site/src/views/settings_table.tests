@@ -1,5 +1,5 @@
 import test_tabs { BrowserTab, css, open_tab }
-import ./helpers { add_change, enter, headline, open_paper_night, percent, shown_plan, text_of }
+import ./helpers { enter, headline, open_paper_night, percent, shown_plan, text_of }
 
 with test_tabs
 
@@ -79,9 +79,7 @@ test "in the cold snap no start saves a cent, and holding steady is marked" {
 
 test "a row plots either of its plans, and the mark is on the one that's recommended" {
   tab = open_tab("/")
-  enter(tab, "Electricity price", "0.12")
-  add_change(tab, "05:00", "0.35")
-  add_change(tab, "09:00", "0.12")
+  tab.click("Morning peak")
 
   // This is in Chromium, where the link that covers the row could take the press.
   tab.resize(each(360, 1280), 800)

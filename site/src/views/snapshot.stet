@@ -3,7 +3,7 @@ import icons { Icon }
 import ../cursor
 import ../series { kilowatts }
 import ../state
-import ../units { number }
+import ../units { number, price_text }
 import ../verdict { mode_name }
 import ./house { House }
 
@@ -34,6 +34,11 @@ pub view Snapshot() {
         <Figure label="Electric power">
           "{number(kilowatts(minute.electricity()).round_to(1))} kW"
         </Figure>
+        if state.does_price_vary {
+          <Figure label="Price for each kWh">
+            {price_text(state.night.prices[cursor.minute])}
+          </Figure>
+        }
       </dl>
     </div>
     <PlayButton/>
