@@ -4,11 +4,12 @@ import ./rules/night { ends_as_it_began, full_cost, is_warm_at_wake_up, steady_p
 import ./rules/outcome { Outcome }
 import ./rules/scenario { Recovery }
 import ./rules/thermostat { Mode }
+import ./series { kilowatt_hours }
 import ./units { Units, money }
 
 pub type Tone = saving | loss | neutral
 
-pub data Verdict { tone: Tone, headline: Text, reason: Text }
+pub data Verdict { tone: Tone, headline: Text, reason: Text, surprise: Text? = none }
 
 pub fn verdict_on(outcome: Outcome, units: Units) -> Verdict {
   // Only a plan that's fairly compared, cheaper and warm in time is shown as a success.
@@ -28,6 +29,9 @@ pub fn verdict_on(outcome: Outcome, units: Units) -> Verdict {
     result.tone == :neutral
   }
 
+  // It says so just when the bill goes one way and the electricity the other.
+  claim (result.surprise is not none) == (outcome.comparison is some(pair) and is_surprising(pair))
+
   pair = outcome.comparison else return unfair(outcome, units)
   if outcome.is_steady() { return holding_steady(pair, units) }
 
@@ -43,7 +47,35 @@ pub fn verdict_on(outcome: Outcome, units: Units) -> Verdict {
     (Tone.neutral, "At {setting} you save {money(extra)}, but wake up cold")
   }
 
-  Verdict { tone, headline, reason: explain(pair, time_of(outcome, pair.trial.plan.start, units)) }
+  reason = explain(pair, time_of(outcome, pair.trial.plan.start, units))
+  Verdict { tone, headline, reason, surprise: surprise_in(pair) }
+}
+
+// Only a price that varies can send the bill one way and the electricity the other.
+fn surprise_in(pair: Comparison) -> Text? {
+  (used, steady, extra) = (pair.trial.electricity, pair.steady.electricity, pair.extra_cents())
+  (amount, bill) = if used < steady and extra > 0 {
+    ("less", "higher")
+  } else if used > steady and extra < 0 {
+    ("more", "lower")
+  } else {
+    return none
+  }
+
+  "It uses {amount} electricity, {one_against_another(used, steady)}, yet its bill is {bill}."
+}
+
+// These have as many decimals as it takes to tell them apart. Seven are enough for one joule.
+fn one_against_another(joules: Int, other_joules: Int) -> Text {
+  (first, second) = (kilowatt_hours(joules), kilowatt_hours(other_joules))
+  var places = 1
+  while places < 7 and first.to_fixed(places) == second.to_fixed(places) { places += 1 }
+  "{first.to_fixed(places)} kWh against {second.to_fixed(places)} kWh"
+}
+
+spec fn is_surprising(pair: Comparison) -> Bool {
+  (pair.trial.electricity - pair.steady.electricity) * (pair.trial_cents() - pair.steady_cents())
+    < 0
 }
 
 fn holding_steady(pair: Comparison, units: Units) -> Verdict {

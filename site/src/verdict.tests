@@ -55,3 +55,9 @@ test "a headline says what the plan's minutes show" (
 
 // A cent buys 144 kJ at the paper night's price.
 fn cents_of(run: Run) -> Int { (run.electricity + 72_000) / 144_000 }
+
+test "two amounts of electricity never read alike" {
+  expect one_against_another(54_200_000, 55_440_000) == "15.1 kWh against 15.4 kWh"
+  expect one_against_another(55_400_000, 55_440_000) == "15.39 kWh against 15.40 kWh"
+  expect one_against_another(3_600_001, 3_600_000) == "1.0000003 kWh against 1.0000000 kWh"
+}

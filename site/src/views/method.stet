@@ -18,10 +18,21 @@ pub view Method() {
         "Every plan runs from bedtime until three hours after wake-up. Two are compared only if both "
         "begin and end at exactly the wake-up temperature, so borrowed warmth is never a saving."
       </Point>
+      <Point title="The bill">
+        "Each minute's electricity is charged at that minute's price, and the total is rounded once. "
+        "A price change holds from its own minute until the next. Prices follow the clock, so a change "
+        "at or before bedtime sets the opening price, and one at or after the night's end does nothing."
+      </Point>
       <Point title="The recommendation">
-        "For each night setting, start times are tried minute by minute to find the latest that's "
-        "warm at wake-up. The one that uses least electricity wins, and a tie goes to the warmer "
-        "setting. A late plan is never recommended."
+        "Every night setting is tried with every start, minute by minute from bedtime to wake-up. Of "
+        "the plans that are warm at wake-up and end level, the lowest cost before rounding wins. A tie "
+        "goes to the warmer setting, and then the later start. If the winner doesn't save a cent, the "
+        "advice is to leave it. A late plan is never recommended."
+      </Point>
+      <Point title="The latest start">
+        "It's the last minute from which a setting is still warm at wake-up. An earlier start can cost "
+        "less, if it warms up before the price rises, before the pump stops, or before the room is "
+        "cold enough to call the backup."
       </Point>
     </div>
   </section>

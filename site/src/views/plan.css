@@ -7,10 +7,13 @@
   align-content: start;
 }
 
+.roomy { min-height: 10rem; }
+
 h2 { font-size: clamp(1.4rem, 5.3cqw, 2.1rem); line-height: 1.15; }
 .tone-saving { color: var(--saving); }
 .tone-loss { color: var(--backup); }
 .reason { color: var(--muted-foreground); max-width: 44rem; }
+.surprise { font-weight: 500; color: var(--foreground); }
 .wake-up { display: flex; gap: 0.5rem; align-items: center; }
 .wake-up :global(svg) { flex: none; color: var(--indoor); }
 .late, .late :global(svg) { color: var(--cold); font-weight: 600; }

@@ -9,9 +9,12 @@ live verdict = verdict_on(state.outcome, state.units)
 live headline = @verdict.headline.replace(" °", "\u{a0}°")
 
 pub view Verdict() {
-  <div class="verdict" role="status">
+  <div class="verdict" class.roomy={state.does_price_vary} role="status">
     <h2 class="tone-{@verdict.tone.name}">{@headline}</h2>
-    <p class="reason">{@verdict.reason}</p>
+    <p class="reason">
+      if @verdict.surprise is some(surprise) { <strong class="surprise">{surprise}</strong> " " }
+      {@verdict.reason}
+    </p>
     <p class="wake-up" class.late={not state.outcome.is_on_time}>
       <Icon name={if state.outcome.is_on_time { icons.sunrise } else { icons.snowflake }}/>
       {wake_up_report(state.outcome, state.units)}

@@ -1,5 +1,7 @@
 import test_tabs { css, open_tab }
-import ./helpers { enter, headline, open_paper_night, shown_plan, text_of, turn_down_to }
+import ./helpers {
+  add_change, enter, headline, open_paper_night, shown_plan, text_of, turn_down_to,
+}
 
 with test_tabs
 
@@ -80,4 +82,28 @@ test "a house that cools although it's never turned down isn't said to stay warm
   expect text_of(tab, ".reason")
     == "The heaters can't keep up for part of the night. This plan never turns down, and its bill "
       + "of $4.98 is the one that the others are compared with."
+}
+
+test "the verdict says when less electricity costs more" {
+  tab = open_tab("/")
+  tab.click("Morning peak")
+  expect text_of(tab, ".surprise")
+    == "It uses less electricity, 15.1 kWh against 15.4 kWh, yet its bill is higher."
+
+  // The first of these uses less and saves, and the second uses more and loses.
+  for button in ["Show it", "16 °C"] {
+    tab.click(button)
+    expect tab.count(css(".surprise")) == 0
+  }
+}
+
+test "the verdict says when more electricity costs less, and it's still a saving" {
+  tab = open_tab("/")
+  enter(tab, "Electricity price", "0.4")
+  add_change(tab, "04:00", "0.05")
+  tab.click("Show it")
+  expect headline(tab) == "Turning down to 16 °C saves $2.14"
+    and tab.count(css("h2.tone-saving")) == 1
+  expect text_of(tab, ".surprise")
+    == "It uses more electricity, 24.4 kWh against 15.4 kWh, yet its bill is lower."
 }
