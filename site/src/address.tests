@@ -68,7 +68,7 @@ test "Back in the middle of an entry ends it, so that the box shows the figure t
   tab.back()
   expect tab.value("Heat loss") == "310"
   tab.type("Heat loss", "x")
-  expect tab.is_visible("Enter 20 to 2000 W/°C. It's still 310.")
+  expect tab.is_visible("Enter 20 to 2000\u{a0}W/°C. It's still 310.")
 }
 
 test "a damaged link says so, and the page still works" {

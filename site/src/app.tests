@@ -49,3 +49,22 @@ test "on a phone, the form is a press away and the verdict stays in sight of it"
   wait(1s)
   expect 0.0 <= tab.bounding_box(css("#temperature")).y < 800.0
 }
+
+test "no line can end between a figure and its unit" {
+  tab = open_tab("/")
+  tab.click("Morning peak")
+  tab.click(each("°C", "°F"))
+  enter(tab, "Heat loss", "0")
+  for start in ["441", "442"] {
+    tab.type("Start warming up", start)
+    words = tab.screen().split(' ').list()
+    units = ["°", "kW", "kBtu", "W/", "Btu", "hours", "min", "am", "pm"]
+    for index in 1..words.size {
+      if words[index - 1].bytes.last()?.is_digit() == true {
+        expect words[index] != "h" and not units.any(unit => words[index].starts_with(unit))
+      }
+    }
+  }
+
+  expect tab.has_text(css(".finding"), "\u{a0}°")
+}

@@ -64,10 +64,13 @@ pub fn Scale.typed_limits(self, low: Int, high: Int) -> (F64, F64) {
   )
 }
 
+// The space between them is one at which a line never ends.
+pub fn with_unit(figure: Str, unit: Str) -> Text { "{figure}\u{a0}{unit}" }
+
 // A stored amount with its unit, such as "19.5 °C".
 pub fn Units.text(self, measure: Measure, stored: Int) -> Text {
   scale = @scale(measure)
-  "{number(scale.rounded(stored))} {scale.unit}"
+  with_unit(number(scale.rounded(stored)), scale.unit)
 }
 
 pub fn Units.temperature(self, ticks: Int) -> Text { @text(:temperature, ticks) }
@@ -100,17 +103,16 @@ pub fn Units.clock(self, since_noon: Int) -> Text {
   (hour, minute) = ((since_noon / 60 + 12) % 24, (since_noon % 60).zero_pad(2))
   match self {
     :metric => "{hour.zero_pad(2)}:{minute}"
-    :us => "{(hour + 11) % 12 + 1}:{minute} {if hour < 12 { "am" } else { "pm" }}"
+    :us => with_unit("{(hour + 11) % 12 + 1}:{minute}", if hour < 12 { "am" } else { "pm" })
   }
 }
 
 // A whole hour, as short as it can be.
-pub fn Units.hour(self, since_noon: Int) -> Text { @clock(since_noon * 60).replace(":00 ", " ") }
+pub fn Units.hour(self, since_noon: Int) -> Text {
+  @clock(since_noon * 60).replace(":00\u{a0}", "\u{a0}")
+}
 
 pub fn duration(minutes: Int) -> Text {
-  match (minutes / 60, minutes % 60) {
-    (0, rest) => "{rest} min"
-    (hours, 0) => "{hours} h"
-    (hours, rest) => "{hours} h {rest} min"
-  }
+  (hours, rest) = (with_unit("{minutes / 60}", "h"), with_unit("{minutes % 60}", "min"))
+  if minutes < 60 { rest } else if minutes % 60 == 0 { hours } else { "{hours} {rest}" }
 }

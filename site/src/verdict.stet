@@ -5,7 +5,7 @@ import ./rules/outcome { Outcome }
 import ./rules/scenario { Recovery }
 import ./rules/thermostat { Mode }
 import ./series { kilowatt_hours }
-import ./units { Units, money }
+import ./units { Units, money, with_unit }
 
 pub type Tone = saving | loss | neutral
 
@@ -70,7 +70,7 @@ fn one_against_another(joules: Int, other_joules: Int) -> Text {
   (first, second) = (kilowatt_hours(joules), kilowatt_hours(other_joules))
   var places = 1
   while places < 7 and first.to_fixed(places) == second.to_fixed(places) { places += 1 }
-  "{first.to_fixed(places)} kWh against {second.to_fixed(places)} kWh"
+  "{with_unit(first.to_fixed(places), "kWh")} against {with_unit(second.to_fixed(places), "kWh")}"
 }
 
 spec fn is_surprising(pair: Comparison) -> Bool {
@@ -154,7 +154,7 @@ pub fn wake_up_report(outcome: Outcome, units: Units) -> Text {
 fn gap_text(ticks: Int, units: Units) -> Text {
   scale = units.scale(:degrees)
   if scale.rounded(ticks) == 0.0 {
-    "less than 0.1 {scale.unit}"
+    "less than {with_unit("0.1", scale.unit)}"
   } else {
     units.text(:degrees, ticks)
   }

@@ -31,17 +31,17 @@ test "a headline says what the plan's minutes show" (
   outcome = outcome_of(Night(scenario), plan)
   is_warm = outcome.trial.minutes.map(it => it.warmth_after == scenario.comfortable_warmth())
   (bill, steady_bill) = (cents_of(outcome.trial), cents_of(outcome.steady))
-  (setting, amount) = ("{20 - depth} °C", money(bill - steady_bill))
+  (setting, amount) = ("{20 - depth}\u{a0}°C", money(bill - steady_bill))
   headline = verdict_on(outcome, :metric).headline
 
   if outcome.steady.warmth_at_end < scenario.comfortable_warmth() {
-    expect headline == "The heaters can't hold 20 °C on this night"
+    expect headline == "The heaters can't hold 20\u{a0}°C on this night"
   } else if not is_warm[689] {
     expect headline == "This plan ends on borrowed warmth"
   } else if is_warm.all(it => it) {
-    expect headline == "Staying at 20 °C all night costs {money(bill)}"
+    expect headline == "Staying at 20\u{a0}°C all night costs {money(bill)}"
   } else if depth == 0 or hour == 0 {
-    expect headline.starts_with("Left at 20 °C, the house still cools by ")
+    expect headline.starts_with("Left at 20\u{a0}°C, the house still cools by ")
   } else if bill > steady_bill {
     expect headline == "Turning down to {setting} costs {amount} more"
   } else if bill == steady_bill {
@@ -57,7 +57,8 @@ test "a headline says what the plan's minutes show" (
 fn cents_of(run: Run) -> Int { (run.electricity + 72_000) / 144_000 }
 
 test "two amounts of electricity never read alike" {
-  expect one_against_another(54_200_000, 55_440_000) == "15.1 kWh against 15.4 kWh"
-  expect one_against_another(55_400_000, 55_440_000) == "15.39 kWh against 15.40 kWh"
-  expect one_against_another(3_600_001, 3_600_000) == "1.0000003 kWh against 1.0000000 kWh"
+  expect one_against_another(54_200_000, 55_440_000) == "15.1\u{a0}kWh against 15.4\u{a0}kWh"
+  expect one_against_another(55_400_000, 55_440_000) == "15.39\u{a0}kWh against 15.40\u{a0}kWh"
+  expect one_against_another(3_600_001, 3_600_000)
+    == "1.0000003\u{a0}kWh against 1.0000000\u{a0}kWh"
 }

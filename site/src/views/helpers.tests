@@ -4,7 +4,7 @@ import test_tabs { BrowserTab, css, open_tab }
 
 pub fn text_of(tab: BrowserTab, selector: Str) -> Text { tab.texts(css(selector)).join(" | ") }
 
-pub fn headline(tab: BrowserTab) -> Text { text_of(tab, ".verdict h2").replace("\u{a0}", " ") }
+pub fn headline(tab: BrowserTab) -> Text { text_of(tab, ".verdict h2") }
 
 // The night setting and the time to start warming up.
 pub fn shown_plan(tab: BrowserTab) -> Text { text_of(tab, ".plan-control strong") }
@@ -61,5 +61,8 @@ pub fn add_change(tab: BrowserTab, time: Str, price: Str) {
 
 // Each change's label and price, as they're listed.
 pub fn listed_changes(tab: BrowserTab) -> List<Text> {
-  tab.texts(css(".change .field label")).map(label => "{label}: {tab.value(label)}")
+  labels = tab.texts(css(".change .field label"))
+  List.filled_by(labels.size, index => "{labels[index]}: {tab.value(css("#field-change-{index}"))}")
 }
+
+pub fn plot_latest_start(tab: BrowserTab, celsius: Int) { tab.click("{celsius}\u{a0}°C") }

@@ -3,6 +3,7 @@ import icons { Drawing, Icon }
 import ../rules/scenario { Recovery, cold_rating_point, mild_rating_point }
 import ../rules/scenario { first_bedtime, first_wake_up, last_bedtime, last_wake_up, schedule_step }
 import ../state
+import ../units { with_unit }
 import ../verdict { recovery_name }
 import ./number_field { NumberField }
 import ./plan { PinnedVerdict }
@@ -37,7 +38,7 @@ view House() {
     <NumberField field={:heat_loss} hint="For each degree that it's colder outdoors."/>
     <NumberField
       field={:heat_storage}
-      hint="That makes its time constant {@hours.to_fixed(1)} hours."
+      hint="That makes its time constant {with_unit(@hours.to_fixed(1), "hours")}."
     />
   </Group>
 }

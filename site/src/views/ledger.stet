@@ -5,7 +5,7 @@ import ../axis { axis_over }
 import ../rules/comparison { Comparison }
 import ../series { highest, kilowatt_hours, lowest }
 import ../state
-import ../units { money, price_text, signed_money }
+import ../units { money, price_text, signed_money, with_unit }
 import ./periods { PriceLines, PriceStrip, times_of }
 import ./plot { Drawing, Plot }
 
@@ -111,4 +111,4 @@ view UseByPeriod(pair: Comparison) {
   <data_table.Table table={@table} label="Electricity used in each period" cards={false}/>
 }
 
-fn energy(joules: Int) -> Text { "{kilowatt_hours(joules).to_fixed(1)} kWh" }
+fn energy(joules: Int) -> Text { with_unit(kilowatt_hours(joules).to_fixed(1), "kWh") }

@@ -6,7 +6,7 @@ import ../rules/spells { Spell, backup_spells, spells_in }
 import ../rules/thermostat { Mode }
 import ../series { highest, lowest }
 import ../state
-import ../units { duration, number }
+import ../units { duration, number, with_unit }
 import ../verdict { mode_name }
 import ./periods { PriceLegend, PriceLines, PriceStrip }
 import ./plot { Caption, Drawing, Key, Plot }
@@ -78,8 +78,11 @@ view Power() {
     <Key class="dashed steady">"Holding steady"</Key>
   </Caption>
   <Plot id="power" axis={@axis}>
-    view tick(kilowatts) { "{number(kilowatts)} kW" }
-    <Drawing width={@end} label="Electric power, which peaks at {highest(@total).to_fixed(1)} kW">
+    view tick(kilowatts) { {with_unit(number(kilowatts), "kW")} }
+    <Drawing
+      width={@end}
+      label="Electric power, which peaks at {with_unit(highest(@total).to_fixed(1), "kW")}"
+    >
       <Backdrop/>
       // The pump is drawn over the total, so what's left showing is the backup.
       if not @backup.is_empty() {

@@ -2,7 +2,7 @@
 import router
 import ../fields { Field }
 import ../state
-import ../units { Scale, number, read_number }
+import ../units { Scale, number, read_number, with_unit }
 
 // What's in the box while it's being typed in, and the stored value from before the first key.
 data Draft { text: Text, before: Int }
@@ -115,5 +115,5 @@ view Slider(label: Str, field: Field, scale: Scale, shown: F64, on.slide: F64) {
 
 fn complaint(field: Field, scale: Scale, kept: F64) -> Text {
   (least, most) = scale.typed_limits(field.low, field.high)
-  "Enter {number(least)} to {number(most)} {scale.unit}. It's still {number(kept)}."
+  "Enter {number(least)} to {with_unit(number(most), scale.unit)}. It's still {number(kept)}."
 }

@@ -5,12 +5,9 @@ import ../verdict { verdict_on, wake_up_report }
 
 live verdict = verdict_on(state.outcome, state.units)
 
-// A temperature isn't split between two lines.
-live headline = @verdict.headline.replace(" °", "\u{a0}°")
-
 pub view Verdict() {
   <div class="verdict" class.roomy={state.does_price_vary} role="status">
-    <h2 class="tone-{@verdict.tone.name}">{@headline}</h2>
+    <h2 class="tone-{@verdict.tone.name}">{@verdict.headline}</h2>
     <p class="reason">
       if @verdict.surprise is some(surprise) { <strong class="surprise">{surprise}</strong> " " }
       {@verdict.reason}
@@ -25,7 +22,7 @@ pub view Verdict() {
 // On a narrow screen the form is far below the charts, so the verdict goes along with it.
 pub view PinnedVerdict() {
   <div class="pinned stacked-only">
-    <strong class="tone-{@verdict.tone.name}">{@headline}</strong>
+    <strong class="tone-{@verdict.tone.name}">{@verdict.headline}</strong>
     <button class="small" on.click={Window.scroll_to("results")}>
       <Icon name={icons.arrow_up}/>"Charts"
     </button>

@@ -91,7 +91,7 @@ test "the verdict says when less electricity costs more" {
     == "It uses less electricity, 15.1 kWh against 15.4 kWh, yet its bill is higher."
 
   // The first of these uses less and saves, and the second uses more and loses.
-  for button in ["Show it", "16 °C"] {
+  for button in ["Show it", "16\u{a0}°C"] {
     tab.click(button)
     expect tab.count(css(".surprise")) == 0
   }

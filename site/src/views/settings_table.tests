@@ -1,5 +1,7 @@
 import test_tabs { BrowserTab, css, open_tab }
-import ./helpers { enter, headline, open_paper_night, percent, shown_plan, text_of }
+import ./helpers {
+  enter, headline, open_paper_night, percent, plot_latest_start, shown_plan, text_of,
+}
 
 with test_tabs
 
@@ -33,7 +35,7 @@ test "choosing a row plots it with its latest start" {
   tab = open_paper_night()
   tab.type("Start warming up", "100")
   expect tab.count(css("#settings [aria-current=true]")) == 0
-  tab.click("18 °C")
+  plot_latest_start(tab, 18)
   expect (shown_plan(tab), headline(tab))
     == ("18 °C | 05:42", "Turning down to 18 °C costs $0.83 more")
   expect text_of(tab, "#settings [aria-current=true]") == "18 °C"
@@ -86,7 +88,7 @@ test "a row plots either of its plans, and the mark is on the one that's recomme
   tab.click(css("#settings .badge"))
   expect (shown_plan(tab), headline(tab)) == ("19 °C | 03:57", "Turning down to 19 °C saves $0.03")
   expect text_of(tab, "#settings [aria-current=true]") == "19 °C, 03:57 $3.18 Cheapest"
-  tab.click("19 °C")
+  plot_latest_start(tab, 19)
   expect (shown_plan(tab), text_of(tab, "#settings [aria-current=true]"))
     == ("19 °C | 05:21", "19 °C")
   tab.click(css("{row(9)} .cheapest-plan"))

@@ -3,7 +3,7 @@ import icons { Icon }
 import ../cursor
 import ../series { kilowatts }
 import ../state
-import ../units { number, price_text }
+import ../units { number, price_text, with_unit }
 import ../verdict { mode_name }
 import ./house { House }
 
@@ -32,7 +32,7 @@ pub view Snapshot() {
         <Figure label="Heat from the pump">{heat(minute.pump_heat)}</Figure>
         <Figure label="Heat from the backup">{heat(minute.backup_heat)}</Figure>
         <Figure label="Electric power">
-          "{number(kilowatts(minute.electricity()).round_to(1))} kW"
+          {with_unit(number(kilowatts(minute.electricity()).round_to(1)), "kW")}
         </Figure>
         if state.does_price_vary {
           <Figure label="Price for each kWh">
