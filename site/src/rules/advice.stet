@@ -38,6 +38,9 @@ pub type Row { pub readonly latest: Comparison, pub readonly cheapest: Compariso
   claim is_latest_start(@latest.trial.scenario, @latest.trial.plan)
   claim is_cheapest_start(@cheapest.trial.scenario, @cheapest.trial.plan)
   claim @cheapest.trial.cost() <= @cheapest.steady.cost()
+  claim if @cheapest.trial.plan.setting == @cheapest.trial.scenario.comfort {
+    @cheapest.trial.plan == @cheapest.steady.plan
+  }
 
 pub fn Row.setting(self) -> Temperature { @latest.trial.plan.setting }
 
@@ -68,6 +71,9 @@ fn row_from(night: Night, steady: Run, starts: Starts) -> Row {
   (latest, cheapest) = (starts.latest(), starts.cheapest())
   proof works_only_if_steady_does(night.scenario, latest)
   proof works_only_if_steady_does(night.scenario, cheapest)
+
+  // Without a setback every start ties, and so the last one wins.
+  proof never_turning_down_is_steady(night.scenario, cheapest, night.scenario.end_minute())
   Row {
     latest: compare(steady, night.run(latest)) else panic("it ends as holding steady does"),
     cheapest: compare(steady, night.run(cheapest)) else panic("it ends as holding steady does"),
@@ -184,4 +190,7 @@ pub proof fn no_candidate_is_passed_over(advice: Advice, plan: Plan, cents: Int)
     and (best.is_steady() or is_no_worse(advice.scenario, best.plan(), plan))
 
   works_only_if_steady_does(advice.scenario, plan)
+  if advice.rows.first_where(row => row.setting() == plan.setting) is some(row) {
+    prove is_no_worse(advice.scenario, row.cheapest.trial.plan, plan)
+  }
 }

@@ -97,7 +97,7 @@ pub fn Comparison.ledger(self) -> Ledger {
   spec end = @trial.minutes.size
   spec pump = pump_cost_in(@trial, from, end) - pump_cost_in(@steady, from, end)
   spec backup = backup_cost_in(@trial, from, end) - backup_cost_in(@steady, from, end)
-  spec before = @trial.cost() - @steady.cost() - pump - backup
+  spec before = @trial.costs[from] - @steady.costs[from]
   claim is_within_a_cent(result.overnight, before)
   claim is_within_a_cent(result.morning_pump, pump)
   claim is_within_a_cent(result.morning_backup, backup)

@@ -89,6 +89,23 @@ pub proof fn one_price_is_charged_throughout(scenario: Scenario, plan: Plan) {
   cost_is_between(scenario, plan, scenario.price, scenario.price, scenario.end_minute())
 }
 
+// Prices change nothing that the house does, and so no latest start.
+pub proof fn prices_only_change_the_bill(
+  scenario: Scenario,
+  other: Scenario,
+  plan: Plan,
+  minute: Int,
+) {
+  require other == Scenario { ..scenario, price: other.price, price_changes: other.price_changes }
+  require 0 <= minute <= scenario.end_minute()
+  claim room_under(other, plan, minute) == room_under(scenario, plan, minute)
+  claim electricity_under(other, plan, minute) == electricity_under(scenario, plan, minute)
+
+  if minute > 0 {
+    prices_only_change_the_bill(scenario, other, plan, minute - 1)
+  }
+}
+
 // A scenario with each minute's conditions and price worked out, since every plan meets the same
 // ones.
 pub type Night {

@@ -126,7 +126,6 @@ pub fn Scenario.price_at(self, time: Int) -> Price {
 
 pub fn Scenario.price_in(self, minute: Int) -> Price {
   require 0 <= minute < @end_minute()
-  claim result == @price_at(@bedtime + minute)
 
   @price_at(@bedtime + minute)
 }
