@@ -107,6 +107,8 @@ pub fn Comparison.ledger(self) -> Ledger {
   extra_overnight = @trial.costs[start] - @steady.costs[start]
   extra_morning = @trial.cost() - @steady.cost() - extra_overnight
   extra_backup = @trial.backup_cost_from(start) - @steady.backup_cost_from(start)
+
+  // In both plans, what the backup doesn't account for is the pump's.
   proof heaters_share_the_cost(@trial, start, end)
   proof heaters_share_the_cost(@steady, start, end)
   (overnight, morning) = divide(@extra_cents(), extra_overnight, extra_morning)

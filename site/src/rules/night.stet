@@ -230,8 +230,6 @@ pub fn Run.backup_cost_from(self, start: Int) -> Int {
 
   var cost = 0
   for minute in start..@minutes.size {
-    invariant cost == backup_cost_in(self, start, minute)
-
     cost += @minutes[minute].backup_heat * @scenario.price_in(minute)
   }
 

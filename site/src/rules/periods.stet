@@ -11,6 +11,7 @@ pub fn periods_of(night: Night) -> List<Period> {
 
   var periods: List<Period> = [Period { from: 0, to: 1, price: night.prices[0] }]
   for minute in 1..night.prices.size {
+    // The periods so far cover just the minutes so far.
     invariant cover(periods, night.prices[..minute])
 
     price = night.prices[minute]
