@@ -12,8 +12,10 @@ ratings, in metric or US units. Then move the **Night setting** and **Start warm
 - The headline says what the plan saves or costs, against leaving the thermostat alone.
 - The charts show the indoor temperature, the power and each minute's heating mode, and mark when
   the backup joins in. Point at a minute to read it, or play the night through.
-- **Cheapest night setting** is the recommendation, with the latest time to start warming up. The
-  table further down has every other setting.
+- **Cheapest night setting** is the recommendation, with its time to start warming up. The table
+  further down has every other setting.
+- If you pay by the time of day, add price changes under **Electricity price**, or try "Morning
+  peak".
 - The address holds all that you entered, so a reload or a copied link shows the same night. It can
   take half a second to catch up with a slider that was dragged.
 - An example replaces the form. Undo, or the browser's Back button at any time, brings it back.
@@ -54,26 +56,32 @@ and about the figures that are handed to the views, and not about how those are 
 2. **Each minute has exactly one heating mode:** off, heat pump, pump and backup, or backup only. It
    names just the heaters that ran, and the four totals add up to the whole night.
 3. **A plan that misses the wake-up temperature is never recommended,** whether as the cheapest
-   setting, as a row of the table, as "Your own plan" or with the other thermostat. Nor is the
-   verdict on such a plan marked as a success.
+   setting, as either start in a row of the table, or with the other thermostat. Nor is the verdict
+   on such a plan marked as a success.
 4. **The verdict is about the plan on the sliders.** Its two bills are that plan's and holding
-   steady's, in the same house, at the price that was entered and to the nearest cent. A setback
-   that's compared is marked as a success just when it's on time and its bill is lower, and as a
-   loss just when its bill is higher.
-5. **The start is the latest.** It's warm at wake-up, and every later minute isn't.
-6. **The table has every setting on offer,** once each and with its latest start. Those are the
-   wake-up temperature and each click below it, down to the deepest setback. The table is empty, and
-   nothing is recommended, only when no setback or steady plan is both warm at wake-up and level at
-   the end.
-7. **The setting is the cheapest.** No row uses less electricity, and a tie goes to the warmer one.
-8. **Following the advice never costs more.** It's either to leave the thermostat alone, or a
-   setback that uses less than that. So the amount under "To save" is never a loss.
-9. **A better idea really is better.** "Your own plan" appears just when yours is on time, ends
-   level and has a lower bill than the recommended one, which a plan with its latest start never
-   has. Failing that, the other thermostat is suggested just when its cheapest plan has a lower
-   bill. Holding steady costs the same with either, so the two savings can be compared.
-10. **"Show it", "Try that" and a row of the table plot the very plan that they name,** whatever was
-    on the sliders.
+   steady's, in the same house. A setback that's compared is marked as a success just when it's on
+   time and its bill is lower, and as a loss just when its bill is higher. It has a remark on the
+   electricity just when that goes one way and the bill the other.
+5. **Every minute's electricity is charged once, at the price in force in that minute,** for the
+   plan and for holding steady alike, and the total is rounded to the nearest cent. With no changes,
+   that's all the electricity at the one price. Prices never alter what the house does under a plan,
+   and so never a latest start. Adding a change alters the price at no time. The changes are always
+   in time order, with no two at one time, and the periods cover the night, each with its own price.
+6. **The table has every setting on offer,** once each. Those are the wake-up temperature and each
+   click below it, down to the deepest setback. A row's latest start is warm at wake-up, and every
+   later minute isn't. No start that's warm at wake-up costs less than its cheapest, or as much and
+   is later. The table is empty, and nothing is recommended, only when no setback or steady plan is
+   both warm at wake-up and level at the end.
+7. **No plan that the sliders can make has a lower bill than the recommended one,** if it's warm at
+   wake-up and ends level. When a setback is recommended, no such plan costs less before rounding
+   either, and a tie goes to the warmer setting and then the later start.
+8. **Following the advice never costs more.** It's either a setback that saves at least a cent, or,
+   if there's none, to leave the thermostat alone.
+9. **A better idea really is better.** The other thermostat is suggested just when its recommended
+   plan has a lower bill. Holding steady costs the same with either, so the two savings can be
+   compared.
+10. **"Show it", "Try that" and both starts in a row of the table plot the very plan that they
+    name,** whatever was on the sliders.
 11. **The backup runs only when the thermostat calls it,** by the rule under "What was decided".
     When it's called, the room reaches its setting in that minute or the backup gives all that it
     has. It never runs while the pump has output to spare, and a room never sinks below its setting
@@ -85,15 +93,16 @@ and about the figures that are handed to the views, and not about how those are 
     than the better of them.
 13. Rounding to cents never turns a loss into a saving. The three parts of the difference add up to
     it exactly, and each is less than a cent from what its own electricity costs. So a heater that
-    used more is never credited, one that used less is never blamed, and one that used the same has
+    cost more is never credited, one that cost less is never blamed, and one that cost the same has
     a part of zero.
 
 Working out the night, the plan, its bills, the advice and the better idea is proved to finish
-without a crash. For the rest, such as the verdict's words, the three parts and the chart's marks,
-the proofs are about calculations that finish, and that they do is only tested.
+without a crash. For the rest, such as the verdict's words, the three parts, the chart's marks and
+editing the price changes, the proofs are about calculations that finish, and that they do is only
+tested.
 
-**This is checked at run time,** on every change: that the plan and the better idea are worked out
-from the same house as the page's other figures, and both thermostats' advice from the same clicks.
+**This is checked at run time,** on every change: that the plan is worked out from the same house as
+the page's other figures, and both thermostats' advice from the same house and the same clicks.
 
 **These are only tested:**
 
@@ -101,7 +110,7 @@ from the same house as the page's other figures, and both thermostats' advice fr
   away from its two ratings. The tests compare them with exponential curves worked out by hand, and
   whole nights' modes with a plain model. The proofs above take this model as given, along with
   what a plan tells the thermostat in each minute.
-- The balance point, and the coolest that the house gets.
+- The balance point, the coolest that the house gets, and the kWh that are used in each period.
 - The wiring in site/src/state.stet and the views: that each rule is given what was entered, that
   each button calls its rule, and that each figure is printed in the right place. The page tests
   press the buttons, and read back the figures and the curves.
@@ -120,18 +129,24 @@ The brief leaves these open.
   the minute.
 - **The house is one store of heat,** with no sun, wind or warmth from people. The pump can run at
   any share of its output, at the same COP. So it explains an effect, and doesn't predict a bill.
-- **Prices are in dollars.** Settings are 0.5 °C or 1 °F apart, so the two scales
-  can get slightly different advice. A click that's less than 0.1 °F under the wake-up temperature
-  isn't offered, since the two could read the same.
+- **Prices are in dollars.** A new change goes an hour after the last one, or after bedtime, and
+  repeats the price in force there. A change that leaves the price as it was begins no period.
+- **Settings are 0.5 °C or 1 °F apart,** so the two scales can get slightly different advice. A click
+  that's less than 0.1 °F under the wake-up temperature isn't offered, since the two could read the
+  same.
+- **"Show it" pins the start** unless it's the latest. A pinned start stays put when the form
+  changes, until "As late as possible" is ticked.
 - **A comma in a number is a decimal mark.** So a heat loss of "1,200" is refused, and has to be
   typed as "1200".
 
 ## The code
 
 - site/src/rules has the model and its claims, in whole numbers, with no vars or views. Read
-  scenario, conditions, thermostat, night, warm_up, comparison, steady, outcome, settings, advice
-  and idea, in that order. The claims about the buttons are in site/src/setup.stet, and those about
-  the verdict in site/src/verdict.stet.
+  scenario, conditions, thermostat, night, warm_up, comparison, steady, outcome, settings, starts,
+  advice and idea, in that order, and then price_changes and periods. The claims about the buttons
+  and the sliders are in site/src/setup.stet, and those about the verdict in site/src/verdict.stet.
+- The search tries up to 21 settings with 901 starts, for each thermostat. It follows a warm-up only
+  until it's over, and shares the starts that come before the house has cooled to a setting.
 - site/src has the page's state, its words, its units and its links, and site/src/views draws them.
 
 The page uses Stet's look, icons, toasts and extra/data_table. It leaves widgets/tooltips, since a

@@ -1,7 +1,9 @@
 import test_tabs { BrowserTab, css, open_tab, wait }
 import ./examples { Example }
 import ./units { Units }
-import ./views/helpers { enter, headline, open_paper_night, shown_plan, turn_down_to }
+import ./views/helpers {
+  enter, headline, listed_changes, open_paper_night, shown_plan, turn_down_to,
+}
 
 with test_tabs
 
@@ -95,6 +97,7 @@ type Steps = List<Step> where it.size <= 8
 fn choices(tab: BrowserTab) -> List<Text> {
   ["Heat loss", "At wake-up", "Electricity price"].map(label => tab.value(label))
     + [shown_plan(tab), headline(tab), "{tab.is_checked("As late as possible")}"]
+    + listed_changes(tab)
 }
 
 fn expect_back_to_undo(tab: BrowserTab, button: Str) {
