@@ -4,8 +4,16 @@ section :global(.setting), section :global(th:first-child) { text-align: start; 
 section :global(th:first-child *) { flex-direction: row; justify-content: start; }
 .narrow-bill { display: none; }
 
-/* The rest of a row plots its latest start, so this cell lies over that link. */
-section :global(td.cheapest) { position: relative; z-index: 1; padding: 0; text-align: start; }
+/* The rest of a row plots its latest start, so this cell lies over that link and its highlight. */
+section :global(td.cheapest) {
+  position: relative;
+  z-index: 1;
+  padding: 0;
+  text-align: start;
+  background: var(--panel);
+  box-shadow: none;
+}
+
 section :global(:is(td, th):last-child) { border-inline-start: 1px solid var(--rule); }
 section :global(th:last-child) { text-align: start; }
 section :global(th:last-child *) { flex-direction: row; justify-content: start; }
