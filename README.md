@@ -4,6 +4,19 @@ A thermostat calculator that shows whether a cooler night saves money, once the 
 a heat pump's costly backup heater are counted. It runs in the browser, with no server. It's written
 in Stet, whose pages are experimental, and it has only been tried in Chromium.
 
+## A question for the owner
+
+**Should a start go to the nearest quarter hour even where that breaks a rule?** The ticket for
+"Start on a quarter hour" asks for the nearest. On some nights that clashes with two rules that must
+always hold, and that it doesn't name. There the page keeps the rules, and gives another quarter hour.
+
+- **A plan that misses the wake-up temperature is never recommended** (rule 3). A latest start that's
+  rounded forward always misses it. "Drafty cabin" is advised to start at 05:23, and 05:30 wakes up
+  cold, so the page says 05:15.
+- **No plan on the sliders has a lower bill than the recommended one** (rule 7, and rule 6 for each
+  row). "Morning peak" is advised to start at 03:57. From 04:00 the warm-up runs into the peak and
+  costs $3.20, while the slider's 03:45 costs $3.18, so the page says 03:45.
+
 ## Using it
 
 Pick an example, or enter a house's heat loss and stored warmth, the weather and a heat pump's
@@ -43,6 +56,24 @@ To work on it, you need Stet and Node 22.15 or later, and Chromium for some of t
   the money goes" lists each period's kWh. The verdict says when less electricity costs more, or
   more costs less.
 - Links, reloads, Back, Undo and a switch of units keep the changes. An older link opens with none.
+
+## Starts on the quarter hour
+
+"Start on a quarter hour" is for thermostats that can't be set to any minute. It's unticked as the
+page opens, and in an older link. While it's ticked:
+
+- **Every start that the page names or plots is on a quarter hour,** and every figure is for the
+  start that's shown with it. "Every start" in this file then means every quarter hour.
+- **A start that the page works out** is the latest, or the cheapest, of the quarter hours that are
+  warm at wake-up. That's the nearest one to the unticked answer, unless the nearest wakes up cold or
+  another beats it.
+- **"Start warming up" moves a quarter hour at a time.** A start that was pinned earlier is shown at
+  the nearest, warm or not: seven minutes past goes back, and eight goes forward. Unticking brings
+  its own minute back, unless another start has been chosen since.
+- The night is still followed minute by minute, so "Backup joins" and the minute's panel can give
+  any minute.
+- Links, reloads, Back and a switch of units keep the box as it was. An example, or undoing one,
+  leaves it alone.
 
 ## The rules, and what's proved
 
