@@ -41,14 +41,15 @@ pub fn Setup.plan(self, night: Night) -> Plan {
     some(time) => if @scenario.bedtime <= time <= @scenario.wake_up {
       @scenario.bedtime + result.start == time
     }
-    none => is_latest_start(@scenario, result) or is_late_from(@scenario, result.setting, 0)
+    none => is_latest_start(@scenario, :minute, result)
+      or is_late_from(@scenario, :minute, result.setting, 0)
   }
 
   setting = @nearest_setting()
   start = match @start_time {
     some(time) => time.clamp(@scenario.bedtime, @scenario.wake_up) - @scenario.bedtime
     // If no start is early enough, the nearest miss is to start at once.
-    none => latest_start(night, setting) else 0
+    none => latest_start(night, :minute, setting) else 0
   }
 
   Plan { setting, start }

@@ -22,9 +22,9 @@ pub live periods = periods_of(@night)
 pub live does_price_vary = @periods.size > 1
 pub live plan = @setup.plan(@night)
 pub live outcome = outcome_of(@night, @plan)
-pub live advice = advise(@night, @units.click)
+pub live advice = advise(@night, @units.click, :minute)
 
-live other_advice = advise(Night(@scenario.with_other_thermostat()), @units.click)
+live other_advice = advise(Night(@scenario.with_other_thermostat()), @units.click, :minute)
 pub live idea = better_idea(@advice, @other_advice)
 
 pub fn setup_in_address() -> Setup? { link.read(try router.query("night")) }

@@ -3,6 +3,7 @@ import ./comparison { Comparison, can_be_compared, compare, is_bill_for }
 import ./night { Night, Plan, Run, ends_as_it_began, is_warm_at_wake_up, steady_plan }
 import ./scenario { Scenario, Temperature }
 import ./settings { Step, is_on_offer, night_settings }
+import ./spacing { Spacing }
 import ./starts { Starts, is_cheapest_start, is_no_worse, try_every_start }
 import ./steady { is_setback, never_turning_down_is_steady, rejoins_steady, steady_is_warmest }
 import ./warm_up { is_latest_start }
@@ -24,19 +25,25 @@ pub proof fn works_only_if_steady_does(scenario: Scenario, plan: Plan) {
   if is_warm_at_wake_up(scenario, plan) { rejoins_steady(scenario, plan, scenario.end_minute()) }
 }
 
-// A plan is in the running if its setting is on offer, it starts by wake-up, and it works.
-pub spec fn is_candidate(scenario: Scenario, step: Step, plan: Plan) -> Bool {
+// A plan is in the running if its setting is on offer, it can be set to start by wake-up, and it
+// works.
+pub spec fn is_candidate(scenario: Scenario, step: Step, spacing: Spacing, plan: Plan) -> Bool {
   is_on_offer(scenario, step, plan.setting)
     and 0 <= plan.start <= scenario.wake_minute()
+    and spacing.allows(plan.start)
     and works(scenario, plan)
 }
 
 // How one setting does with its latest start, and with its cheapest. Both are warm at wake-up.
-pub type Row { pub readonly latest: Comparison, pub readonly cheapest: Comparison }
+pub type Row {
+  pub readonly spacing: Spacing,
+  pub readonly latest: Comparison,
+  pub readonly cheapest: Comparison,
+}
   claim @cheapest.trial.scenario == @latest.trial.scenario
   claim @cheapest.trial.plan.setting == @latest.trial.plan.setting
-  claim is_latest_start(@latest.trial.scenario, @latest.trial.plan)
-  claim is_cheapest_start(@cheapest.trial.scenario, @cheapest.trial.plan)
+  claim is_latest_start(@latest.trial.scenario, @spacing, @latest.trial.plan)
+  claim is_cheapest_start(@cheapest.trial.scenario, @spacing, @cheapest.trial.plan)
   claim @cheapest.trial.cost() <= @cheapest.steady.cost()
   claim if @cheapest.trial.plan.setting == @cheapest.trial.scenario.comfort {
     @cheapest.trial.plan == @cheapest.steady.plan
@@ -56,6 +63,7 @@ fn row_from(night: Night, steady: Run, starts: Starts) -> Row {
   proved require steady.plan == steady_plan(night.scenario) and can_hold_steady(night.scenario)
   proved require setting <= night.scenario.comfort
   claim result.latest.trial.scenario == night.scenario and result.setting() == setting
+  claim result.spacing == starts.spacing
 
   // Starting at once is holding steady, so there's a start that's warm at wake-up.
   proof never_turning_down_is_steady(
@@ -75,6 +83,7 @@ fn row_from(night: Night, steady: Run, starts: Starts) -> Row {
   // Without a setback every start ties, and so the last one wins.
   proof never_turning_down_is_steady(night.scenario, cheapest, night.scenario.end_minute())
   Row {
+    spacing: starts.spacing,
     latest: compare(steady, night.run(latest)) else panic("it ends as holding steady does"),
     cheapest: compare(steady, night.run(cheapest)) else panic("it ends as holding steady does"),
   }
@@ -96,7 +105,7 @@ pub fn Offer.cents(self) -> Int { @row.cheapest.trial_cents() }
 pub fn Offer.is_steady(self) -> Bool { @plan() == @row.cheapest.steady.plan }
 
 pub fn Offer.starts_latest(self) -> Bool {
-  claim result == is_latest_start(@scenario(), @plan())
+  claim result == is_latest_start(@scenario(), @row.spacing, @plan())
 
   @plan() == @row.latest.trial.plan
 }
@@ -113,11 +122,12 @@ pub fn Offer.saved_cents(self) -> Int {
 pub type Advice {
   pub readonly scenario: Scenario,
   pub readonly step: Step,
+  pub readonly spacing: Spacing,
   pub readonly rows: List<Row>,
   pub readonly cheapest: Offer?,
 }
   // Each row of the table is a setting on offer.
-  claim every row in @rows { is_row(@scenario, @step, row) }
+  claim every row in @rows { is_row(@scenario, @step, @spacing, row) }
   // Unless the heaters can't hold the house at all, every setting has one row, the warmest first.
   claim is_in_order(@rows)
   claim every setting: Temperature {
@@ -138,8 +148,10 @@ pub type Advice {
     }
   }
 
-pub spec fn is_row(scenario: Scenario, step: Step, row: Row) -> Bool {
-  row.latest.trial.scenario == scenario and is_on_offer(scenario, step, row.setting())
+pub spec fn is_row(scenario: Scenario, step: Step, spacing: Spacing, row: Row) -> Bool {
+  row.latest.trial.scenario == scenario
+    and row.spacing == spacing
+    and is_on_offer(scenario, step, row.setting())
 }
 
 spec fn is_in_order(rows: [Row]) -> Bool {
@@ -148,15 +160,15 @@ spec fn is_in_order(rows: [Row]) -> Bool {
   }
 }
 
-pub fn advise(night: Night, step: Step) -> Advice {
+pub fn advise(night: Night, step: Step, spacing: Spacing) -> Advice {
   claim never panics
   claim terminates
-  claim result.scenario == night.scenario and result.step == step
+  claim result.scenario == night.scenario and result.step == step and result.spacing == spacing
 
   steady = night.steady_run()
   warm = night.scenario.comfortable_warmth()
   if steady.room_at(night.wake_minute()).warmth < warm or steady.warmth_at_end != warm {
-    return Advice { scenario: night.scenario, step, rows: [], cheapest: none }
+    return Advice { scenario: night.scenario, step, spacing, rows: [], cheapest: none }
   }
 
   settings = night_settings(night.scenario, step)
@@ -164,12 +176,14 @@ pub fn advise(night: Night, step: Step) -> Advice {
   for at, setting in settings {
     invariant rows.size == at
     invariant every index, row in rows {
-      row.setting() == settings[index] and is_row(night.scenario, step, row)
+      row.setting() == settings[index] and is_row(night.scenario, step, spacing, row)
     }
 
-    invariant if previous is some(starts) { starts.cooling.scenario == night.scenario }
+    invariant if previous is some(starts) {
+      starts.cooling.scenario == night.scenario and starts.spacing == spacing
+    }
 
-    starts = try_every_start(night, steady, setting, previous)
+    starts = try_every_start(night, steady, spacing, setting, previous)
     rows.push(row_from(night, steady, starts))
     previous = starts
   }
@@ -177,13 +191,13 @@ pub fn advise(night: Night, step: Step) -> Advice {
   // The first row is holding steady, and the first of several that tie wins.
   best = rows.min_by(row => row.cheapest.trial.cost()) else panic("there's always a setting")
   cheapest = Offer { row: if best.saves_a_cent() { best } else { rows[0] } }
-  Advice { scenario: night.scenario, step, rows, cheapest }
+  Advice { scenario: night.scenario, step, spacing, rows, cheapest }
 }
 
 // If any plan is in the running, there's a recommendation, and that plan doesn't have a lower bill.
 // Unless the advice is to leave it, the plan doesn't beat it before rounding or in a tie, either.
 pub proof fn no_candidate_is_passed_over(advice: Advice, plan: Plan, cents: Int) {
-  require is_candidate(advice.scenario, advice.step, plan),
+  require is_candidate(advice.scenario, advice.step, advice.spacing, plan),
     is_bill_for(advice.scenario, plan, cents)
   claim advice.cheapest is some(best) and best.cents() <= cents
   claim advice.cheapest is some(best)

@@ -3,7 +3,7 @@ import ./helpers {
 }
 import ./scenario { PriceChange, Recovery }
 
-fn best_plan(scenario: Scenario) -> Plan? { advise(Night(scenario), 45).cheapest?.plan() }
+fn best_plan(scenario: Scenario) -> Plan? { advise(Night(scenario), 45, :minute).cheapest?.plan() }
 
 test "with a rushing thermostat, the cheapest setting is the lowest that doesn't call the backup" {
   // One degree takes 1440 ln(21/20) = 70.3 minutes.
@@ -29,9 +29,11 @@ test "in any house, the recommended plan is warm at wake-up and costs no more th
 ) {
   set_time_limit(120s)
   night = Night(scenario)
-  best = advise(night, 180).cheapest?.row.cheapest else return
-  expect best.trial.room_at(night.wake_minute()).warmth == night.scenario.comfortable_warmth()
-  expect best.extra_cents() <= 0
+  for spacing in Spacing.all {
+    best = advise(night, 180, spacing).cheapest?.row.cheapest else continue
+    expect best.trial.room_at(night.wake_minute()).warmth == night.scenario.comfortable_warmth()
+    expect best.extra_cents() <= 0
+  }
 }
 
 test "a house that's cold at wake-up even when held steady gets no advice, though it ends level" {
@@ -48,7 +50,7 @@ test "a house that's cold at wake-up even when held steady gets no advice, thoug
   steady = Night(dip).steady_run()
   expect steady.room_at(510).warmth < dip.comfortable_warmth()
   expect steady.warmth_at_end == dip.comfortable_warmth()
-  advice = advise(Night(dip), 45)
+  advice = advise(Night(dip), 45, each(Spacing.all))
   expect advice.cheapest is none and advice.rows.is_empty()
 }
 
@@ -74,10 +76,18 @@ fn plain_winner(plans: [(Int, Plan)]) -> (Int, Plan)? {
 fn plain_cents(cost: Int) -> Int { (cost + 18_000_000) / 36_000_000 }
 
 fn expect_plain_advice(scenario: Scenario, step: Step) {
-  (night, steady) =
-    (Night(scenario), Plan { setting: scenario.comfort, start: scenario.wake_minute() })
-  advice = advise(night, step)
+  night = Night(scenario)
   by_setting = night_settings(scenario, step).map(setting => plain_costs(night, setting))
+  expect_best_of(by_setting, advise(night, step, :minute))
+
+  on_quarters = by_setting.map(
+    plans => plans.filter(((_, plan)) => (scenario.bedtime + plan.start) % 60 is 0 | 15 | 30 | 45)
+  )
+  expect_best_of(on_quarters, advise(night, step, :quarter_hour))
+}
+
+fn expect_best_of(by_setting: [List<(Int, Plan)>], advice: Advice) {
+  steady = Plan { setting: advice.scenario.comfort, start: advice.scenario.wake_minute() }
   (cost, winner) = plain_winner(by_setting.flat_map(plans => plans)) else {
     expect advice.cheapest is none and advice.rows.is_empty()
     return

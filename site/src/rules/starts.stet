@@ -1,9 +1,10 @@
-// Tries one night setting with every start, from bedtime to wake-up.
+// Tries one night setting with every start that can be set, from bedtime to wake-up.
 import ./night {
   Night, Plan, Run, cost_under, full_cost, is_warm_at_wake_up, room_under, steady_plan,
 }
 import ./night { most_cost_in_a_minute }
 import ./scenario { Scenario, Temperature }
+import ./spacing { Spacing }
 import ./warm_up { alike_until_start, is_latest_start }
 
 // What a plan costs, or none if it misses the wake-up temperature.
@@ -14,11 +15,21 @@ pub spec fn is_cost_if_warm(scenario: Scenario, plan: Plan, found: Int?) -> Bool
   }
 }
 
-// `cooling` stays turned down until wake-up, and `costs` has an item for each start.
-pub type Starts { pub readonly cooling: Run, costs: List<Int?> }
+// A start that can't be set has no cost either.
+spec fn is_cost_if_usable(scenario: Scenario, spacing: Spacing, plan: Plan, found: Int?) -> Bool {
+  if spacing.allows(plan.start) { is_cost_if_warm(scenario, plan, found) } else { found is none }
+}
+
+// `cooling` stays turned down until wake-up, and `costs` has an item for each minute.
+pub type Starts { pub readonly cooling: Run, pub readonly spacing: Spacing, costs: List<Int?> }
   claim @cooling.plan.start == @cooling.scenario.wake_minute() == @costs.size - 1
   claim every start, cost in @costs {
-    is_cost_if_warm(@cooling.scenario, Plan { setting: @cooling.plan.setting, start }, cost)
+    is_cost_if_usable(
+      @cooling.scenario,
+      @spacing,
+      Plan { setting: @cooling.plan.setting, start },
+      cost,
+    )
   }
 
 // No start is passed over, since neither warmth nor cost rises evenly with it: a colder room may
@@ -26,12 +37,17 @@ pub type Starts { pub readonly cooling: Run, costs: List<Int?> }
 pub fn try_every_start(
   night: Night,
   steady: Run,
+  spacing: Spacing,
   setting: Temperature,
   neighbor: Starts?,
 ) -> Starts {
   proved require is_warm_baseline(night, steady)
-  proved require if neighbor is some(other) { other.cooling.scenario == night.scenario }
+  proved require if neighbor is some(other) {
+    other.cooling.scenario == night.scenario and other.spacing == spacing
+  }
+
   claim result.cooling.scenario == night.scenario and result.cooling.plan.setting == setting
+  claim result.spacing == spacing
 
   // All these plans are alike until they start warming up, so that part is only worked out once.
   cooling = night.run(Plan { setting, start: night.wake_minute() })
@@ -39,7 +55,12 @@ pub fn try_every_start(
   for start in 0..night.wake_minute() + 1 {
     invariant costs.size == start
     invariant every tried, cost in costs {
-      is_cost_if_warm(night.scenario, Plan { setting, start: tried }, cost)
+      is_cost_if_usable(night.scenario, spacing, Plan { setting, start: tried }, cost)
+    }
+
+    if not spacing.allows(start) {
+      costs.push(none)
+      continue
     }
 
     proof alike_until_start(night.scenario, setting, start, start)
@@ -62,7 +83,7 @@ pub fn try_every_start(
     }
   }
 
-  Starts { cooling, costs }
+  Starts { cooling, spacing, costs }
 }
 
 pub spec fn is_warm_baseline(night: Night, steady: Run) -> Bool {
@@ -126,19 +147,24 @@ spec fn Starts.has_a_warm_one(self) -> Bool {
 
 pub fn Starts.latest(self) -> Plan {
   proved require @has_a_warm_one()
-  claim result.setting == @cooling.plan.setting and is_latest_start(@cooling.scenario, result)
+  claim result.setting == @cooling.plan.setting
+    and is_latest_start(@cooling.scenario, @spacing, result)
 
   start = @costs.find_last_where(cost => cost is not none) else panic("the first is warm")
   Plan { setting: @cooling.plan.setting, start }
 }
 
-// The plan is warm at wake-up, and so is no other start that costs less, or as much and is later.
-pub spec fn is_cheapest_start(scenario: Scenario, plan: Plan) -> Bool {
+// The plan can be set and is warm at wake-up. No other such start costs less, or as much and is
+// later.
+pub spec fn is_cheapest_start(scenario: Scenario, spacing: Spacing, plan: Plan) -> Bool {
   0 <= plan.start <= scenario.wake_minute()
+    and spacing.allows(plan.start)
     and is_warm_at_wake_up(scenario, plan)
     and every start in 0..=scenario.wake_minute() {
       other = Plan { setting: plan.setting, start }
-      not is_warm_at_wake_up(scenario, other) or is_no_worse(scenario, plan, other)
+      if spacing.allows(start) and is_warm_at_wake_up(scenario, other) {
+        is_no_worse(scenario, plan, other)
+      }
     }
 }
 
@@ -155,7 +181,8 @@ pub spec fn is_no_worse(scenario: Scenario, plan: Plan, other: Plan) -> Bool {
 
 pub fn Starts.cheapest(self) -> Plan {
   proved require @has_a_warm_one()
-  claim result.setting == @cooling.plan.setting and is_cheapest_start(@cooling.scenario, result)
+  claim result.setting == @cooling.plan.setting
+    and is_cheapest_start(@cooling.scenario, @spacing, result)
 
   var best = 0, least = @costs[0] else panic("the first is warm")
   for start, found in @costs {

@@ -1,21 +1,26 @@
 // Finds the latest time to start warming up.
 import ./night { Night, Plan, cost_under, is_warm_at_wake_up, room_under }
 import ./scenario { Scenario, Temperature }
+import ./spacing { Spacing }
 import ./thermostat { Room }
 
 // Every start is tried, from the last. A later one can succeed where an earlier one fails, since a
 // colder room may call the backup, so halving the range could miss the answer.
-pub fn latest_start(night: Night, setting: Temperature) -> Int? {
-  claim if result is some(start) { is_latest_start(night.scenario, Plan { setting, start }) }
-  claim if result is none { is_late_from(night.scenario, setting, 0) }
+pub fn latest_start(night: Night, spacing: Spacing, setting: Temperature) -> Int? {
+  claim if result is some(start) {
+    is_latest_start(night.scenario, spacing, Plan { setting, start })
+  }
+
+  claim if result is none { is_late_from(night.scenario, spacing, setting, 0) }
 
   // All these plans are alike until they start warming up, so that part is only worked out once.
   wake = night.wake_minute()
   cooling = night.run(Plan { setting, start: wake })
   for start in reverse 0..wake + 1 {
     // Each start that has been tried was too late.
-    invariant is_late_from(night.scenario, setting, start)
+    invariant is_late_from(night.scenario, spacing, setting, start)
 
+    if not spacing.allows(start) { continue }
     proof alike_until_start(night.scenario, setting, start, start)
     room = warm_up(night, Plan { setting, start }, cooling.room_at(start))
     if room.warmth >= night.scenario.comfortable_warmth() { return start }
@@ -24,16 +29,22 @@ pub fn latest_start(night: Night, setting: Temperature) -> Int? {
   none
 }
 
-pub spec fn is_latest_start(scenario: Scenario, plan: Plan) -> Bool {
+pub spec fn is_latest_start(scenario: Scenario, spacing: Spacing, plan: Plan) -> Bool {
   0 <= plan.start <= scenario.wake_minute()
+    and spacing.allows(plan.start)
     and is_warm_at_wake_up(scenario, plan)
-    and is_late_from(scenario, plan.setting, plan.start + 1)
+    and is_late_from(scenario, spacing, plan.setting, plan.start + 1)
 }
 
-// Starting at this minute or any after it misses the wake-up temperature.
-pub spec fn is_late_from(scenario: Scenario, setting: Temperature, first: Int) -> Bool {
+// Each start that can be set, from this minute on, misses the wake-up temperature.
+pub spec fn is_late_from(
+  scenario: Scenario,
+  spacing: Spacing,
+  setting: Temperature,
+  first: Int,
+) -> Bool {
   every start in first..=scenario.wake_minute() {
-    not is_warm_at_wake_up(scenario, Plan { setting, start })
+    if spacing.allows(start) { not is_warm_at_wake_up(scenario, Plan { setting, start }) }
   }
 }
 

@@ -1,0 +1,14 @@
+// The times at which a thermostat can be set to start warming up.
+//
+// Starts are counted from bedtime. That's on a quarter hour, so their quarters are the clock's.
+
+pub table Spacing | minutes: Int {
+  minute          | 1
+  quarter_hour    | 15
+}
+
+pub fn Spacing.allows(self, start: Int) -> Bool {
+  claim result == (self == :minute or start % 15 == 0)
+
+  start % @minutes == 0
+}
