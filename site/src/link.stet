@@ -1,24 +1,28 @@
 // A setup as a line of text for the page's address. Links outlive versions of the page, so the
-// order and the units of these parts mustn't change. The price changes come last, so that a link
-// from before there were any still opens.
+// order and the units of these parts mustn't change. The price changes come after the rest, and
+// then a mark if starts are on the quarter hour, so that a link from before either still opens.
 import ./fields { Field }
 import ./rules/scenario { Bedtime, Recovery, Scenario, Temperature, WakeUp }
 import ./rules/scenario { ChangeTime, Price, PriceChange, PriceChanges }
 import ./setup { Setup }
 import ./units { Units }
 
+const quarter_hour_mark = ".quarters"
+
 pub fn write(setup: Setup) -> Text {
   scenario = setup.scenario
   start = if setup.start_time is some(time) { "{time}" } else { "latest" }
   numbers = Field.all.map(field => "{field.value_in(scenario)}").join(".")
   changes = scenario.price_changes.map(change => ".{change.time}.{change.price}").join("")
+  mark = if setup.spacing == :quarter_hour { quarter_hour_mark } else { "" }
   "{setup.units.name}.{setup.setting}.{start}.{scenario.recovery.name}."
-    + "{scenario.bedtime}.{scenario.wake_up}.{numbers}{changes}"
+    + "{scenario.bedtime}.{scenario.wake_up}.{numbers}{changes}{mark}"
 }
 
 // A link with anything missing or out of range is turned down whole.
 pub fn read(text: Str) -> Setup? {
-  parts = text.split('.').list()
+  unmarked = text.strip_suffix(quarter_hour_mark)
+  parts = (unmarked else text).split('.').list()
   [units, setting, start, recovery, bedtime, wake_up, ..] = parts else return none
   numbers = parts[6..]
   if numbers.size < Field.all.size { return none }
@@ -37,6 +41,7 @@ pub fn read(text: Str) -> Setup? {
   Setup {
     scenario,
     units: try Units.from_name(units),
+    spacing: if unmarked is none { :minute } else { :quarter_hour },
     setting: try Temperature.of(try setting.to_int()),
     start_time: if start == "latest" { none } else { try start.to_int() },
   }

@@ -1,3 +1,5 @@
+import ./rules/spacing { Spacing }
+
 const opening_link = "metric.1440.latest.rush.600.1110.2500.6000.450.0.270.12000.38000.8000.25000.-1800.10000.90.1800.540.250"
 
 test "links keep their form" { expect write(Setup {}) == opening_link }
@@ -10,6 +12,9 @@ test "a damaged link is turned down" {
     (".540.250", ".540.250.1"),
     (".6000.", ".0."),
     (".600.", ".607."),
+    (".540.250", ".540.quarters"),
+    (".540.250", ".540.250.quart"),
+    (".540.250", ".540.250.quarters.quarters"),
     ("latest", "soon"),
     ("metric", "kelvin"),
   )
@@ -43,4 +48,12 @@ test "a link is turned down if the form couldn't have made its price changes" {
     "420.10.435.10.450.10.465.10.480.10",
   )
   expect read("{opening_link}.{changes}") is none
+}
+
+test "starts on the quarter hour are marked last, and a pinned start keeps its own minute" {
+  scenario = Scenario { price_changes: [PriceChange { time: 960, price: 50 }] }
+  setup = Setup { scenario, spacing: :quarter_hour, start_time: 953 }
+  expect write(setup) == "{opening_link.replace("latest", "953")}.960.50.quarters"
+  expect read(write(setup)) == setup
+  expect read(opening_link)?.spacing == Spacing.minute
 }

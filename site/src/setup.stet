@@ -4,6 +4,7 @@ import ./rules/night { Night, Plan }
 import ./rules/outcome { Outcome }
 import ./rules/scenario { Scenario, Temperature, ticks_per_celsius }
 import ./rules/settings { is_on_offer, night_settings }
+import ./rules/spacing { Spacing }
 import ./rules/steady { is_setback }
 import ./rules/warm_up { is_late_from, is_latest_start, latest_start }
 import ./units { Units }
@@ -11,8 +12,10 @@ import ./units { Units }
 pub data Setup {
   scenario: Scenario = Scenario {},
   units: Units = :metric,
-  // These two are kept as they were chosen, and are fitted to the scenario only when they're used.
-  // So a slider that's dragged away and back leaves the plan as it was.
+  spacing: Spacing = :minute,
+  // These two are kept as they were chosen, and are fitted to the rest only when they're used. So a
+  // slider that's dragged away and back, or a box that's ticked and unticked, leaves the plan as it
+  // was.
   setting: Temperature = 16 * ticks_per_celsius,
   // This is in minutes since noon, or none for as late as possible.
   start_time: Int? = none,
@@ -37,19 +40,23 @@ pub fn Setup.plan(self, night: Night) -> Plan {
   claim never panics
   claim terminates
   claim is_setback(@scenario, result) and result.setting == @nearest_setting()
+
+  spec on_the_clock = @scenario.bedtime + result.start
+  claim if @spacing == :quarter_hour { on_the_clock % 15 == 0 }
   claim match @start_time {
     some(time) => if @scenario.bedtime <= time <= @scenario.wake_up {
-      @scenario.bedtime + result.start == time
+      if @spacing == :minute { on_the_clock == time } else { (on_the_clock - time).abs() <= 7 }
     }
-    none => is_latest_start(@scenario, :minute, result)
-      or is_late_from(@scenario, :minute, result.setting, 0)
+    none => is_latest_start(@scenario, @spacing, result)
+      or is_late_from(@scenario, @spacing, result.setting, 0)
   }
 
   setting = @nearest_setting()
   start = match @start_time {
-    some(time) => time.clamp(@scenario.bedtime, @scenario.wake_up) - @scenario.bedtime
+    some(time) =>
+      @spacing.nearest(time.clamp(@scenario.bedtime, @scenario.wake_up) - @scenario.bedtime)
     // If no start is early enough, the nearest miss is to start at once.
-    none => latest_start(night, :minute, setting) else 0
+    none => latest_start(night, @spacing, setting) else 0
   }
 
   Plan { setting, start }
@@ -73,17 +80,26 @@ pub fn Setup.showing(self, offer: Offer) -> Setup {
   Setup { ..self, scenario }.with_cheapest_plan(offer.row)
 }
 
+// The advice chooses among the same settings and starts as the sliders do.
+pub spec fn has_the_same_choices(setup: Setup, advice: Advice) -> Bool {
+  advice.step == setup.units.click and advice.spacing == setup.spacing
+}
+
 // Whatever was on the sliders, the page then plots the very plan that the row named.
 pub proof fn a_row_plots_its_plans(setup: Setup, advice: Advice, night: Night, row: Row) {
-  require advice.scenario == setup.scenario, advice.step == setup.units.click
+  require advice.scenario == setup.scenario, has_the_same_choices(setup, advice)
   require night.scenario == advice.scenario, advice.rows.has(row)
 
   spec latest = setup.with_latest_plan(row.setting())
-  claim latest.scenario == night.scenario and latest.units == setup.units
+  claim latest.scenario == night.scenario
+    and has_the_same_choices(latest, advice)
+    and latest.units == setup.units
   claim latest.plan(night) == row.latest.trial.plan
 
   spec cheapest = setup.with_cheapest_plan(row)
-  claim cheapest.scenario == night.scenario and cheapest.units == setup.units
+  claim cheapest.scenario == night.scenario
+    and has_the_same_choices(cheapest, advice)
+    and cheapest.units == setup.units
   claim cheapest.plan(night) == row.cheapest.trial.plan
 }
 
@@ -91,12 +107,14 @@ pub proof fn a_row_plots_its_plans(setup: Setup, advice: Advice, night: Night, r
 pub proof fn an_offer_plots_its_plan(setup: Setup, advice: Advice, night: Night, offer: Offer) {
   require advice.scenario == setup.scenario
     or advice.scenario == setup.scenario.with_other_thermostat()
-  require advice.step == setup.units.click,
+  require has_the_same_choices(setup, advice),
     night.scenario == advice.scenario,
     advice.cheapest == offer
 
   spec shown = setup.showing(offer)
-  claim shown.scenario == offer.scenario() == night.scenario and shown.units == setup.units
+  claim shown.scenario == offer.scenario() == night.scenario
+    and has_the_same_choices(shown, advice)
+    and shown.units == setup.units
   claim shown.plan(night) == offer.plan()
 }
 
@@ -107,7 +125,7 @@ pub proof fn the_sliders_never_beat_the_advice(
   night: Night,
   own: Outcome,
 ) {
-  require advice.scenario == setup.scenario, advice.step == setup.units.click
+  require advice.scenario == setup.scenario, has_the_same_choices(setup, advice)
   require night.scenario == setup.scenario, own.scenario == setup.scenario
   require own.trial.plan == setup.plan(night)
   claim if own.is_on_time and own.comparison is some(pair) {

@@ -1,3 +1,5 @@
+import ./rules/helpers { at }
+
 test "no two settings on offer read alike, whichever scale the wake-up temperature was typed in" {
   units = each(Units.all)
   for comfort in 16 * ticks_per_celsius..=26 * ticks_per_celsius {
@@ -5,4 +7,18 @@ test "no two settings on offer read alike, whichever scale the wake-up temperatu
     names = setup.settings().map(setting => units.temperature(setting))
     expect names[0] != names[1]
   }
+}
+
+test "a pinned start goes to the nearest quarter hour, and stays between bedtime and wake-up" {
+  (pinned, shown) = each(
+    (at(3, minute: 45), at(3, minute: 45)),
+    (at(3, minute: 52), at(3, minute: 45)),
+    (at(3, minute: 53), at(4)),
+    (at(23, minute: 53), at(0)),
+    (at(21, minute: 50), at(22)),
+    (at(6, minute: 23), at(6, minute: 30)),
+    (at(6, minute: 40), at(6, minute: 30)),
+  )
+  setup = Setup { spacing: :quarter_hour, start_time: pinned }
+  expect at(22) + setup.plan(Night(setup.scenario)).start == shown
 }

@@ -16,15 +16,16 @@ pub var setup = setup_in_address() else Setup {}
 
 pub live scenario = @setup.scenario
 pub live units = @setup.units
+pub live spacing = @setup.spacing
 pub live settings = @setup.settings()
 pub live night = Night(@scenario)
 pub live periods = periods_of(@night)
 pub live does_price_vary = @periods.size > 1
 pub live plan = @setup.plan(@night)
 pub live outcome = outcome_of(@night, @plan)
-pub live advice = advise(@night, @units.click, :minute)
+pub live advice = advise(@night, @units.click, @spacing)
 
-live other_advice = advise(Night(@scenario.with_other_thermostat()), @units.click, :minute)
+live other_advice = advise(Night(@scenario.with_other_thermostat()), @units.click, @spacing)
 pub live idea = better_idea(@advice, @other_advice)
 
 pub fn setup_in_address() -> Setup? { link.read(try router.query("night")) }

@@ -12,3 +12,12 @@ pub fn Spacing.allows(self, start: Int) -> Bool {
 
   start % @minutes == 0
 }
+
+// Seven minutes past a quarter hour goes back, and eight goes forward.
+pub fn Spacing.nearest(self, start: Int) -> Int {
+  require start >= 0
+  claim @allows(result) and (result - start).abs() <= 7
+  claim if @allows(start) { result == start }
+
+  (start + @minutes / 2) / @minutes * @minutes
+}
