@@ -9,6 +9,7 @@ import ./rules/outcome { outcome_of }
 import ./rules/periods { periods_of }
 import ./rules/price_changes { with_one_added, with_one_moved }
 import ./rules/scenario { Bedtime, ChangeTime, Price, Recovery, Scenario, Temperature, WakeUp }
+import ./rules/spacing { Spacing }
 import ./setup { Setup }
 import ./units { Units }
 
@@ -72,5 +73,7 @@ pub fn remove_price_change(index: Int) { _ = @setup.scenario.price_changes.remov
 pub fn choose_bedtime(time: Bedtime) { @setup.scenario.bedtime = time }
 
 pub fn choose_wake_up(time: WakeUp) { @setup.scenario.wake_up = time }
+
+pub fn choose_spacing(chosen: Spacing) { @setup.spacing = chosen }
 
 pub fn choose_recovery(recovery: Recovery) { @setup.scenario.recovery = recovery }

@@ -109,6 +109,14 @@ view Schedule() {
         on.choose={state.choose_wake_up(value)}
       />
     </div>
+    <label>
+      <input
+        type="checkbox"
+        checked={state.spacing == :quarter_hour}
+        on.change={state.choose_spacing(if checked { :quarter_hour } else { :minute })}
+      />
+      "Start on a quarter hour"
+    </label>
     <NumberField field={:comfort} hint="The evening ends at this temperature too."/>
     <NumberField field={:deepest_setback}/>
     <NumberField field={:price}/>

@@ -68,6 +68,7 @@ view StartSlider() {
       type="range"
       min="0"
       max={state.night.wake_minute()}
+      step={state.spacing.minutes}
       aria-valuetext={@shown}
       value={state.plan.start}
       on.input={state.choose_start(value)}
