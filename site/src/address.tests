@@ -91,12 +91,22 @@ test "any setup that a link can hold is drawn in full" (setup: Setup) {
   tab.close()
 }
 
-type Step = price(u8) | start(u8) | units(Units) | example(Example) | undo | pause | reload
+type Step =
+  | price(u8)
+  | start(u8)
+  | units(Units)
+  | example(Example)
+  | quarter_hour
+  | undo
+  | pause
+  | reload
+
 type Steps = List<Step> where it.size <= 8
 
 fn choices(tab: BrowserTab) -> List<Text> {
   ["Heat loss", "At wake-up", "Electricity price"].map(label => tab.value(label))
     + [shown_plan(tab), headline(tab), "{tab.is_checked("As late as possible")}"]
+    + ["{tab.is_checked("Start on a quarter hour")}"]
     + listed_changes(tab)
 }
 
@@ -118,9 +128,13 @@ test "a reload changes nothing, and Back undoes any press that replaces the form
   for step in steps {
     match step {
       :price(cents) => enter(tab, "Electricity price", "1.{cents}")
-      :start(minute) => tab.type("Start warming up", "{minute}")
+      :start(minute) => {
+        step_size = if tab.is_checked("Start on a quarter hour") { 15 } else { 1 }
+        tab.type("Start warming up", "{Int(minute) / step_size * step_size}")
+      }
       :units(units) => tab.click(units.label)
       :example(example) => expect_back_to_undo(tab, example.title)
+      :quarter_hour => tab.click("Start on a quarter hour")
       :undo => if tab.count(css(".toast")) == 1 { expect_back_to_undo(tab, "Undo") }
       :pause => wait(1m)
       :reload => {

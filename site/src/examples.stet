@@ -1,5 +1,6 @@
 // Ready-made nights, each of which makes one point.
 import ./rules/scenario { PriceChange, Scenario, ticks_per_celsius }
+import ./rules/spacing { Spacing }
 import ./setup { Setup }
 import ./units { Units }
 
@@ -41,14 +42,14 @@ pub fn Example.scenario(self) -> Scenario {
   }
 }
 
-pub fn Example.setup(self, units: Units) -> Setup {
+pub fn Example.setup(self, units: Units, spacing: Spacing) -> Setup {
   degrees = match self {
     :morning_peak => 19
     :cabin => 12
     else => 16
   }
 
-  Setup { scenario: @scenario(), units, setting: celsius(degrees) }
+  Setup { scenario: @scenario(), units, spacing, setting: celsius(degrees) }
 }
 
 pub fn example_with(scenario: Scenario) -> Example? {

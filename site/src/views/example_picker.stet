@@ -11,10 +11,10 @@ action load(example: Example) {
   overlap if running
 
   (before, had_own_figures) = (state.setup, @current is none)
-  address.step_to(example.setup(state.units))
+  address.step_to(example.setup(state.units, state.spacing))
   notice = "The example replaced your figures. Your browser's Back button also brings them back."
   if had_own_figures and await toasts.show_with_button(notice, "Undo") {
-    address.step_to(Setup { ..before, units: state.units })
+    address.step_to(Setup { ..before, units: state.units, spacing: state.spacing })
   }
 }
 

@@ -1,7 +1,7 @@
 // "Start on a quarter hour", across the whole page.
 import test_tabs { BrowserTab, css, open_tab }
 import ../examples { Example }
-import ./helpers { enter, headline, shown_plan, text_of }
+import ./helpers { enter, headline, listed_changes, shown_plan, text_of }
 
 with test_tabs
 
@@ -158,4 +158,56 @@ test "the backup and the minute's panel can still give any minute" {
   expect text_of(tab, ".joins") == "Backup joins at 01:51"
   tab.type("Time of night", "233")
   expect text_of(tab, ".snapshot h3").starts_with("01:53 ")
+}
+
+const old_link = "/?night=metric.1665.latest.rush.600.1110.4000.1000.450.0.270.12000.38000.8000"
+  + ".25000.-1800.5000.90.1800.135.400.960.50"
+
+fn expect_ticked_with_its_change(tab: BrowserTab) {
+  expect tab.is_checked(box) and listed_changes(tab) == ["Price from 04:00: 0.05"]
+  expect advice_in(tab) == "18.5 °C | 06:15 | $0.55"
+  expect plan_and_bill(tab) == "18.5 °C | 06:15 | $4.83"
+}
+
+test "an old link opens unticked, and a reload, a link, the units, Undo and Back keep the box" {
+  tab = open_tab(old_link)
+  expect not tab.is_checked(box) and advice_in(tab).starts_with("18.5 °C | 06:17 |")
+  tab.click(box)
+  expect_ticked_with_its_change(tab)
+  tab.reload()
+  expect_ticked_with_its_change(tab)
+  tab.click("Copy link")
+  query = tab.copied()?.cut('?').1 else panic("a link was copied")
+  expect_ticked_with_its_change(open_tab("/?{query}", browser: "phone"))
+  for units in ["°F", "°C"] { tab.click(units) }
+  expect_ticked_with_its_change(tab)
+  tab.click("Winter night")
+  expect tab.is_checked(box) and advice_in(tab) == "19 °C | 05:15 | $0.09"
+  expect text_of(tab, ".examples [aria-pressed=true]") == "Winter night"
+  tab.click("Undo")
+  expect_ticked_with_its_change(tab)
+  tab.click("Cold snap")
+  tab.back()
+  expect_ticked_with_its_change(tab)
+}
+
+test "Undo leaves the box as it has been set since the example" {
+  was_ticked = each(false, true)
+  tab = open_tab(old_link)
+  if was_ticked { tab.click(box) }
+  tab.click("Cold snap")
+  expect tab.is_checked(box) == was_ticked
+  tab.click(box)
+  tab.click("Undo")
+  expect tab.value("Heat loss") == "400" and tab.is_checked(box) != was_ticked
+}
+
+test "a pinned start keeps its own minute through a reload" {
+  tab = open_tab("/")
+  tab.type("Start warming up", "353")
+  tab.click(box)
+  tab.reload()
+  expect shown_plan(tab) == "16 °C | 04:00"
+  tab.click(box)
+  expect shown_plan(tab) == "16 °C | 03:53"
 }
