@@ -55,7 +55,10 @@ view BetterIdea(idea: Idea) {
   <p class="muted idea">
     match idea {
       :other_thermostat(offer) => <OtherThermostat offer={offer}/>
-      :no_lower_setting => "No lower setting saves a cent, whenever it starts warming up."
+      :no_lower_setting => match state.spacing {
+        :minute => "No lower setting saves a cent, whenever it starts warming up."
+        :quarter_hour => "No lower setting saves a cent, on whichever quarter hour it starts warming up."
+      }
     }
   </p>
 }

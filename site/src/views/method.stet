@@ -34,6 +34,12 @@ pub view Method() {
         "less, if it warms up before the price rises, before the pump stops, or before the room is "
         "cold enough to call the backup."
       </Point>
+      <Point title="Starts on the quarter hour">
+        "With “Start on a quarter hour” ticked, each start goes to the nearest quarter hour, and every "
+        "figure is for that start. If the nearest would wake up cold, or another beats it as the "
+        "cheapest, the page gives the latest or the cheapest quarter hour that's warm in time. A start "
+        "that you pinned always goes to the nearest. The night is still followed minute by minute."
+      </Point>
     </div>
   </section>
 }

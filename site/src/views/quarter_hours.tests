@@ -211,3 +211,15 @@ test "a pinned start keeps its own minute through a reload" {
   tab.click(box)
   expect shown_plan(tab) == "16 °C | 03:53"
 }
+
+test "the page doesn't speak for the minutes that it no longer tries" {
+  tab = open_tab("/")
+  tab.click("Cold snap")
+  note = "Only starts on a quarter hour are counted."
+  expect not text_of(tab, "#settings hgroup p").ends_with(note)
+  tab.click(box)
+  expect text_of(tab, "#settings hgroup p").ends_with(note)
+  expect text_of(tab, ".idea")
+    == "No lower setting saves a cent, on whichever quarter hour it starts warming up."
+  expect tab.is_visible("Starts on the quarter hour")
+}

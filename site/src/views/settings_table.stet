@@ -67,6 +67,7 @@ pub view SettingsTable() {
       <p>
         "The figures and the bar are for the latest start that's warm in time. Choose a setting to "
         "plot that, or its cheapest start to plot that instead."
+        if state.spacing == :quarter_hour { " Only starts on a quarter hour are counted." }
       </p>
     </hgroup>
     if @rows.is_empty() {
