@@ -44,6 +44,11 @@ pub type Row {
   claim @cheapest.trial.plan.setting == @latest.trial.plan.setting
   claim is_latest_start(@latest.trial.scenario, @spacing, @latest.trial.plan)
   claim is_cheapest_start(@cheapest.trial.scenario, @spacing, @cheapest.trial.plan)
+  // Nobody is given a time that a quarter-hour thermostat can't be set to.
+  claim if @spacing == :quarter_hour {
+    (@latest.trial.scenario.bedtime + @latest.trial.plan.start) % 15 == 0
+      and (@cheapest.trial.scenario.bedtime + @cheapest.trial.plan.start) % 15 == 0
+  }
   claim @cheapest.trial.cost() <= @cheapest.steady.cost()
   claim if @cheapest.trial.plan.setting == @cheapest.trial.scenario.comfort {
     @cheapest.trial.plan == @cheapest.steady.plan
@@ -55,6 +60,33 @@ pub fn Row.saves_a_cent(self) -> Bool {
   claim result == (@cheapest.trial_cents() < @cheapest.steady_cents())
 
   @cheapest.extra_cents() < 0
+}
+
+// A row on the quarter hour has the minute-by-minute row's starts, each at its nearest quarter
+// hour. The only exceptions are a start that would wake up cold, and a cheapest start that's
+// beaten.
+pub proof fn starts_go_to_the_nearest(exact: Row, rounded: Row) {
+  spec scenario = exact.latest.trial.scenario
+
+  require exact.spacing == :minute, rounded.spacing == :quarter_hour
+  require rounded.latest.trial.scenario == scenario, rounded.setting() == exact.setting()
+
+  spec latest = Plan {
+    ..exact.latest.trial.plan,
+    start: rounded.spacing.nearest(exact.latest.trial.plan.start),
+  }
+
+  claim if is_warm_at_wake_up(scenario, latest) { rounded.latest.trial.plan == latest }
+
+  spec cheapest = Plan {
+    ..exact.cheapest.trial.plan,
+    start: rounded.spacing.nearest(exact.cheapest.trial.plan.start),
+  }
+
+  claim if is_warm_at_wake_up(scenario, cheapest) {
+    rounded.cheapest.trial.plan == cheapest
+      or not is_no_worse(scenario, cheapest, rounded.cheapest.trial.plan)
+  }
 }
 
 fn row_from(night: Night, steady: Run, starts: Starts) -> Row {

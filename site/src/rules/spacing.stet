@@ -14,10 +14,11 @@ pub fn Spacing.allows(self, start: Int) -> Bool {
 }
 
 // Seven minutes past a quarter hour goes back, and eight goes forward.
-pub fn Spacing.nearest(self, start: Int) -> Int {
-  require start >= 0
+pub fn Spacing.nearest(self, start: Size) -> Int {
+  claim never panics
+  claim terminates
   claim @allows(result) and (result - start).abs() <= 7
   claim if @allows(start) { result == start }
 
-  (start + @minutes / 2) / @minutes * @minutes
+  (Int(start) + @minutes / 2) / @minutes * @minutes
 }
