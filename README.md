@@ -29,6 +29,7 @@ ratings, in metric or US units. Then move the **Night setting** and **Start warm
   further down has every other setting.
 - If you pay by the time of day, add price changes under **Electricity price**, or try "Morning
   peak".
+- If the thermostat can't be set to any minute, tick **Start on a quarter hour**.
 - The address holds all that you entered, so a reload or a copied link shows the same night. It can
   take half a second to catch up with a slider that was dragged.
 - An example replaces the form. Undo, or the browser's Back button at any time, brings it back.
@@ -63,7 +64,7 @@ To work on it, you need Stet and Node 22.15 or later, and Chromium for some of t
 page opens, and in an older link. While it's ticked:
 
 - **Every start that the page names or plots is on a quarter hour,** and every figure is for the
-  start that's shown with it. "Every start" in this file then means every quarter hour.
+  start that's shown with it. The recommendation is the cheapest of the rows at those starts.
 - **A start that the page works out** is the latest, or the cheapest, of the quarter hours that are
   warm at wake-up. That's the nearest one to the unticked answer, unless the nearest wakes up cold or
   another beats it.
@@ -77,8 +78,9 @@ page opens, and in an older link. While it's ticked:
 
 ## The rules, and what's proved
 
-These are proved for every input that the form accepts. They're about the page's model of a house,
-and about the figures that are handed to the views, and not about how those are drawn.
+These are proved for every input that the form accepts, with "Start on a quarter hour" ticked or not.
+While it's ticked, only quarter hours count as starts. The rules are about the page's model of a
+house, and about the figures that are handed to the views, and not about how those are drawn.
 
 1. **Compared plans begin and end at the same indoor temperature.** A comparison can't be made
    unless both plans cover the same minutes, and begin and end with the same stored heat, to the
@@ -100,7 +102,7 @@ and about the figures that are handed to the views, and not about how those are 
    in time order, with no two at one time, and the periods cover the night, each with its own price.
 6. **The table has every setting on offer,** once each. Those are the wake-up temperature and each
    click below it, down to the deepest setback. A row's latest start is warm at wake-up, and every
-   later minute isn't. No start that's warm at wake-up costs less than its cheapest, or as much and
+   later start isn't. No start that's warm at wake-up costs less than its cheapest, or as much and
    is later. The table is empty, and nothing is recommended, only when no setback or steady plan is
    both warm at wake-up and level at the end.
 7. **No plan that the sliders can make has a lower bill than the recommended one,** if it's warm at
@@ -126,6 +128,10 @@ and about the figures that are handed to the views, and not about how those are 
     it exactly, and each is less than a cent from what its own electricity costs. So a heater that
     cost more is never credited, one that cost less is never blamed, and one that cost the same has
     a part of zero.
+14. **With the box ticked, every start is on one of the clock's quarter hours:** the plotted plan's,
+    both in each row, and so either thermostat's recommendation. A row's starts are the nearest
+    quarter hours to its unticked ones, unless that would wake up cold or, for the cheapest, another
+    beats it. A start that's pinned between bedtime and wake-up is plotted at the nearest.
 
 Working out the night, the plan, its bills, the advice and the better idea is proved to finish
 without a crash. For the rest, such as the verdict's words, the three parts, the chart's marks and
@@ -133,7 +139,7 @@ editing the price changes, the proofs are about calculations that finish, and th
 tested.
 
 **This is checked at run time,** on every change: that the plan is worked out from the same house as
-the page's other figures, and both thermostats' advice from the same house and the same clicks.
+the page's other figures, and both thermostats' advice from the same house, clicks and starts.
 
 **These are only tested:**
 
@@ -145,6 +151,7 @@ the page's other figures, and both thermostats' advice from the same house and t
 - The wiring in site/src/state.stet and the views: that each rule is given what was entered, that
   each button calls its rule, and that each figure is printed in the right place. The page tests
   press the buttons, and read back the figures and the curves.
+- That unticking the box brings a pinned minute back, and that an example or Undo leaves it alone.
 - All that's drawn or worded, the unit conversions, the form, the links, and Back and Undo.
 
 ## What was decided
@@ -173,9 +180,10 @@ The brief leaves these open.
 ## The code
 
 - site/src/rules has the model and its claims, in whole numbers, with no vars or views. Read
-  scenario, conditions, thermostat, night, warm_up, comparison, steady, outcome, settings, starts,
-  advice and idea, in that order, and then price_changes and periods. The claims about the buttons
-  and the sliders are in site/src/setup.stet, and those about the verdict in site/src/verdict.stet.
+  scenario, conditions, thermostat, night, spacing, warm_up, comparison, steady, outcome, settings,
+  starts, advice and idea, in that order, and then price_changes and periods. The claims about the
+  buttons and the sliders are in site/src/setup.stet, and those about the verdict in
+  site/src/verdict.stet.
 - The search tries up to 21 settings with 901 starts, for each thermostat. It follows a warm-up only
   until it's over, and shares the starts that come before the house has cooled to a setting.
 - site/src has the page's state, its words, its units and its links, and site/src/views draws them.
