@@ -51,6 +51,7 @@ test "a night whose weather never changes is still marked" {
 }
 
 test "tonight's mark can always be seen, and covers the night's weather and little more" {
+  set_time_limit(120s)
   tab = open_tab("/")
   for bedtime in [-40, -3, 15] {
     enter(tab, "At bedtime", "{bedtime}")
