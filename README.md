@@ -80,7 +80,9 @@ page opens, and in an older link. While it's ticked:
 
 These are proved for every input that the form accepts, with "Start on a quarter hour" ticked or not.
 While it's ticked, only quarter hours count as starts. The rules are about the page's model of a
-house, and about the figures that are handed to the views, and not about how those are drawn.
+house and the figures that it works out, and not about how those are shown. They hold for the figures
+as they were entered, which the form shows rounded after a switch of units. A plan "ends level" if the
+house ends exactly as warm as it began.
 
 1. **Compared plans begin and end at the same indoor temperature.** A comparison can't be made
    unless both plans cover the same minutes, and begin and end with the same stored heat, to the
@@ -90,63 +92,63 @@ house, and about the figures that are handed to the views, and not about how tho
    names just the heaters that ran, and the four totals add up to the whole night.
 3. **A plan that misses the wake-up temperature is never recommended,** whether as the cheapest
    setting, as either start in a row of the table, or with the other thermostat. Nor is the verdict
-   on such a plan marked as a success.
-4. **The verdict is about the plan on the sliders.** Its two bills are that plan's and holding
-   steady's, in the same house. A setback that's compared is marked as a success just when it's on
-   time and its bill is lower, and as a loss just when its bill is higher. It has a remark on the
-   electricity just when that goes one way and the bill the other.
+   on such a plan colored as a success.
+4. **The verdict compares the plan on the sliders with holding steady,** in the same house. A setback
+   that's compared is colored as a success just when it's warm at wake-up and its bill is lower, and
+   as a loss just when its bill is higher. A remark is added just when less electricity costs more,
+   or more costs less. The verdict's words, and the amounts in them, are only tested.
 5. **Every minute's electricity is charged once, at the price in force in that minute,** for the
    plan and for holding steady alike, and the total is rounded to the nearest cent. With no changes,
    that's all the electricity at the one price. Prices never alter what the house does under a plan,
-   and so never a latest start. Adding a change alters the price at no time. The changes are always
-   in time order, with no two at one time, and the periods cover the night, each with its own price.
+   so they never move a latest start. Adding a change leaves every minute's price as it was. The
+   changes are always in time order, with no two at one time, and the periods cover the night, each
+   with its own price.
 6. **The table has every setting on offer,** once each. Those are the wake-up temperature and each
-   click below it, down to the deepest setback. A row's latest start is warm at wake-up, and every
-   later start isn't. No start that's warm at wake-up costs less than its cheapest, or as much and
-   is later. The table is empty, and nothing is recommended, only when no setback or steady plan is
-   both warm at wake-up and level at the end.
-7. **No plan that the sliders can make has a lower bill than the recommended one,** if it's warm at
-   wake-up and ends level. When a setback is recommended, no such plan costs less before rounding
+   click below it, down to the deepest setback. Of the starts that are warm at wake-up, a row's
+   latest is the last, and its cheapest costs the least, with a tie going to the later one. The
+   table is empty, and nothing is recommended, only when no plan is both warm at wake-up and level
+   at the end.
+7. **No plan that the two sliders can make has a lower bill than the recommended one,** if it's warm
+   at wake-up and ends level. When a setback is recommended, no such plan costs less before rounding
    either, and a tie goes to the warmer setting and then the later start.
-8. **Following the advice never costs more.** It's either a setback that saves at least a cent, or,
-   if there's none, to leave the thermostat alone.
-9. **A better idea really is better.** The other thermostat is suggested just when its recommended
-   plan has a lower bill. Holding steady costs the same with either, so the two savings can be
-   compared.
+8. **Following the advice never costs more than holding steady.** It's either a setback whose bill
+   is at least a cent lower, or, if there's none, to leave the thermostat alone.
+9. **The other thermostat is suggested just when its recommended plan has a lower bill.** Holding
+   steady costs the same with either, so the two savings can be compared.
 10. **"Show it", "Try that" and both starts in a row of the table plot the very plan that they
     name,** whatever was on the sliders.
 11. **The backup runs only when the thermostat calls it,** by the rule under "What was decided".
     When it's called, the room reaches its setting in that minute or the backup gives all that it
-    has. It never runs while the pump has output to spare, and a room never sinks below its setting
-    while the backup could give more. The stretches that the chart marks are just the minutes in
-    which it ran, and "Backup joins" is the first of them.
-12. No heat appears or vanishes, and neither heater gives more than it can. The pump's electricity
-    is its heat over its COP. The weather passes through the three temperatures, and never goes
-    beyond them. Unless it's shut off, the pump meets both of its ratings, and it's never better
-    than the better of them.
-13. Rounding to cents never turns a loss into a saving. The three parts of the difference add up to
-    it exactly, and each is less than a cent from what its own electricity costs. So a heater that
-    cost more is never credited, one that cost less is never blamed, and one that cost the same has
-    a part of zero.
+    has. It runs only while the pump is giving all that it can, and a room never sinks below its
+    setting while the backup could give more. The stretches that the chart marks are just the
+    minutes in which it ran, and "Backup joins" is the first of them.
+12. **No heat appears or vanishes,** and neither heater gives more than it can. The pump's
+    electricity is its heat over its COP. The weather passes through the three temperatures, and
+    never goes beyond them. Unless it's shut off, the pump meets both of its ratings, and it's never
+    better than the better of them.
+13. **Rounding to cents never turns a loss into a saving.** "Where the money goes" splits the
+    difference from holding steady into three parts: both heaters before the warm-up starts, and
+    each heater from then on. They add up exactly. Each is less than a cent from its true amount,
+    never has the opposite sign, and is zero if that is.
 14. **With the box ticked, every start is on one of the clock's quarter hours:** the plotted plan's,
     both in each row, and so either thermostat's recommendation. A row's starts are the nearest
     quarter hours to its unticked ones, unless that would wake up cold or, for the cheapest, another
     beats it. A start that's pinned between bedtime and wake-up is plotted at the nearest.
 
-Working out the night, the plan, its bills, the advice and the better idea is proved to finish
-without a crash. For the rest, such as the verdict's words, the three parts, the chart's marks and
-editing the price changes, the proofs are about calculations that finish, and that they do is only
-tested.
+Working out the night, the plan, its bills and either thermostat's advice is proved to finish without
+a crash. That the rest never crashes is only tested. That includes the verdict, the three parts, the
+chart's marks and editing the price changes.
 
 **This is checked at run time,** on every change: that the plan is worked out from the same house as
 the page's other figures, and both thermostats' advice from the same house, clicks and starts.
 
 **These are only tested:**
 
-- The physics: how fast heat leaks, that the weather changes evenly, and the pump's output and COP
-  away from its two ratings. The tests compare them with exponential curves worked out by hand, and
-  whole nights' modes with a plain model. The proofs above take this model as given, along with
-  what a plan tells the thermostat in each minute.
+- The physics: how fast heat leaks, how much heat the house stores for each degree, that the weather
+  changes evenly, and the pump's output and COP away from its two ratings. The tests compare them
+  with exponential curves worked out by hand, and whole nights' modes with a plain model. The proofs
+  above take this model as given, along with what a plan tells the thermostat in each minute, and
+  when the night ends.
 - The balance point, the coolest that the house gets, and the kWh that are used in each period.
 - The wiring in site/src/state.stet and the views: that each rule is given what was entered, that
   each button calls its rule, and that each figure is printed in the right place. The page tests
