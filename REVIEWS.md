@@ -58,3 +58,57 @@ it, since "No lower setting saves a cent".
    way, and the notice offers Back and Undo as two ways to do one thing.
 4. **Back straight after a fast drag loses the end of the drag.** Heat loss was dragged to 770, and
    Back and then Forward gave 620. README.md names this half second for the address.
+
+## 2027-01-09, a second review, at 87348c0
+
+One more small bug, and three more things for the owner to decide. No figure was seen to be wrong
+for the night in the form. The code is as it was for the review above, so its findings still stand.
+
+### What was tried
+
+This looked where the review above didn't. All of it was on the built page, in Chromium.
+
+- 500 random nights, in both units, with pinned starts and price changes, against a separate model.
+  It compared the minute's panel, the mode totals, the three parts and each period's kWh under
+  "Where the money goes", "Coolest", "Backup runs", the wake-up report, the balance point, and a
+  random point on each of the night's charts, read off its axis labels. The backup's minutes differed
+  on 17 nights. On all of them, the page was right once that model counted the pump in whole watts.
+- 227 recommended setbacks, each started 1, 5, 15 and 30 minutes early. None woke up cold.
+- Leaving for another page and coming Back, with the browser's page cache on and off. Serving the
+  site from a subfolder, and copying its link there.
+- The keyboard: both ends of each of the form's sliders in both units, typing and stepping through
+  the times of price changes, and Ctrl+Z after a switch of units or an example.
+- Double clicks, Undo in the middle of an entry, and changing the night while it plays.
+- Emulated touch, widths from 320 to 1,400 pixels, high contrast and printing.
+
+### Bug: typing a price change's time can set another time
+
+It needs two changes or more, and a time that's typed into the closed list and takes one change past
+another. That list is where "Add a price change" puts the focus.
+
+**Input.** Pick "Morning peak". Move the focus to "Change 1 at", which reads 05:00, and type `10:00`
+at an ordinary pace.
+
+**Right answer.** The $0.35 price begins at 10:00, after the night's end. "Turning down to 19 °C
+saves $0.04", and that's the advice. The page gives just that if 10:00 is chosen from the list.
+
+**What it did.** The $0.35 price begins at 00:00. "Turning down to 19 °C costs $0.29 more", and the
+advice is to leave it at 20 °C. The form does show 00:00, but there's no warning.
+
+**Two more inputs.** In "Morning peak", type `04:30` into "Change 2 at", and it becomes 04:00. Or
+open the page, add a change and type `07:00`, and add another and type `23:30`: it becomes 20:00.
+Typing works where no change is passed, as with `04:30` into "Change 1 at", or `23:30` into a lone
+change.
+
+### For the owner to decide
+
+1. **On a phone, scrolling can change a figure.** At a width of 390 pixels, a swipe upward that began
+   on the "Heat loss" slider scrolled the page, and also changed 250 to 650. A bare slider does the
+   same under this emulation, so it's the browser's way, and it wasn't tried on a real phone. But the
+   form has 15 sliders across its width, and neither Undo nor Back brings the figure back.
+2. **Free electricity can't be entered.** A price of 0 is refused, with "Enter 0.01 to 2 $/kWh". So a
+   tariff with free nights can only be approximated, and README.md doesn't give this limit.
+3. **High contrast and printing each hide something.** In high contrast, the strip of heating modes
+   and the color keys for the heaters vanish, and the "Holding steady" power line can barely be seen.
+   When "Morning peak" is printed on Letter paper, the table's last row covers the heading "How it's
+   worked out".
