@@ -69,8 +69,38 @@ async function typeIntoNewChanges(tab) {
   assert.deepEqual(await listedChanges(tab), ["23:30 $0.25 *", "07:00 $0.25"]);
 }
 
+// A time of day as someone would type it in full, from the minutes since noon.
+function clock(units, sinceNoon) {
+  const hour = (12 + Math.floor(sinceNoon / 60)) % 24;
+  const minute = String(sinceNoon % 60).padStart(2, "0");
+  if (units === "metric") return `${String(hour).padStart(2, "0")}:${minute}`;
+  return `${hour % 12 || 12}:${minute} ${hour < 12 ? "am" : "pm"}`;
+}
+
+// Every time on offer is typed once, into each of four changes in turn. The times jump about, so
+// that a change passes none, some or all of the others, in both directions.
+async function typeEveryTime(tab, units) {
+  const changes = [1, 2, 3, 4].map((number) => ({ time: 420 + number * 210, cents: number * 11 }));
+  const inOrder = () => changes.toSorted((one, other) => one.time - other.time);
+  const shortNight = "1800.latest.rush.780.960.2500.6000.450.0.270.12000.38000.8000.25000.-1800.10000.90.1800.90.250";
+  await tab.open(`?night=${units}.${shortNight}${changes.map(({ time, cents }) => `.${time}.${cents * 10}`).join("")}`);
+
+  for (let turn = 0; turn < 72; turn++) {
+    const time = 420 + ((turn * 29) % 72) * 15;
+    const moved = changes.find((change) => change.time === time) ?? changes[turn % 4];
+    await focusChange(tab, inOrder().indexOf(moved) + 1);
+    await type(tab, clock(units, time));
+    moved.time = time;
+    assert.deepEqual(
+      await listedChanges(tab),
+      inOrder().map((change) => `${clock(units, change.time)} $0.${change.cents}${change === moved ? " *" : ""}`),
+    );
+  }
+}
+
 await withTab(async (tab) => {
   await typePastALaterChange(tab);
   await typePastAnEarlierChange(tab);
   await typeIntoNewChanges(tab);
+  for (const units of ["metric", "us"]) await typeEveryTime(tab, units);
 });
