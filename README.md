@@ -47,6 +47,9 @@ To work on it, you need Stet and Node 22.15 or later, and Chromium for some of t
   holds from its own minute until the next, and "Electricity price" holds before the first. Prices
   follow the clock: a change at or before bedtime sets the opening price, and one at or after the
   night's end does nothing. Adding a change alters no bill until it's edited.
+- **A change's time can be typed** into its list, as the list shows it, such as `04:30` or `4:30 am`.
+  Its price and the focus go with it past any other change. A time that another change has can't be
+  chosen, so typing that stops at another that begins alike.
 - **A bill** is each minute's electricity at that minute's price, added up and rounded once.
 - **The recommendation** is the plan with the lowest cost before rounding, of every setting on offer
   with every start from bedtime to wake-up, that's warm at wake-up and ends level. A tie goes to the

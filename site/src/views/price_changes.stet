@@ -10,14 +10,31 @@ import ./number_field { NumberEntry }
 live changes = state.scenario.price_changes
 
 pub view PriceChanges() {
+  // A change takes its row with it when it passes another. Its list of times remembers the keys
+  // that have been typed so far, so the rest of them have to reach that same list.
+  var row_keys = List.filled_by(most_price_changes, index => index)
+
   fn add() {
     before = copy @changes
     state.add_price_change()
-    focus_time_of(@changes.find_where(change => not before.has(change)))
+    if @changes.find_where(change => not before.has(change)) is some(index) {
+      Window.focus("change-time-{index}")
+    }
   }
 
-  // The rows are keyed by position, so that choosing a time doesn't remove the field that's in use.
-  for index, change in @changes key index { <Change index={index} change={change}/> }
+  fn move_change(index: Int, time: Int) {
+    state.move_price_change(index, time)
+    moved_to = @changes.find_where(change => change.time == time) else panic("a change is there")
+    row_key = @row_keys.remove(index)
+    @row_keys.insert(moved_to, row_key)
+
+    // The list still has the focus, but may have left the screen.
+    Window.focus("change-time-{moved_to}")
+  }
+
+  for index, change in @changes key @row_keys[index] {
+    <Change index={index} change={change} on.move={move_change(index, value)}/>
+  }
   <div class="add">
     <button
       id="add-change"
@@ -37,23 +54,13 @@ pub view PriceChanges() {
   </div>
 }
 
-fn focus_time_of(found: Int?) {
-  if found is some(index) { Window.focus("change-time-{index}") }
-}
-
-view Change(index: Int, change: PriceChange) {
+view Change(index: Int, change: PriceChange, on.move: Int) {
   live time = state.units.clock(change.time)
-
-  // A change may pass another in the list, and the focus goes with it.
-  fn move_to(chosen: Int) {
-    state.move_price_change(index, chosen)
-    focus_time_of(@changes.find_where(moved => moved.time == chosen))
-  }
 
   <div class="change">
     <div class="when">
       <label for="change-time-{index}">"Change {index + 1} at"</label>
-      <select id="change-time-{index}" value={Int(change.time)} on.change={move_to(value)}>
+      <select id="change-time-{index}" value={Int(change.time)} on.change={on.move(value)}>
         for option in first_price_change..=last_price_change by schedule_step {
           <option value={option} disabled={option != change.time and is_taken(@changes, option)}>
             {state.units.clock(option)}
