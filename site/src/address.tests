@@ -7,6 +7,8 @@ import ./views/helpers {
 
 with test_tabs
 
+const damage_warning = "That link is damaged, so this is the opening example."
+
 test "a reload keeps the house, the plan and the units" {
   tab = open_paper_night()
   tab.type("Start warming up", "400")
@@ -75,9 +77,66 @@ test "Back in the middle of an entry ends it, so that the box shows the figure t
 
 test "a damaged link says so, and the page still works" {
   tab = open_tab("/?night=metric.1440.late")
-  expect tab.is_visible("That link is damaged, so this is the opening example.")
+  expect tab.is_visible(damage_warning)
   expect headline(tab) == "Turning down to 16 °C costs $2.39 more"
   expect open_tab("/").count(css(".toast")) == 0
+}
+
+fn copied_link(tab: BrowserTab) -> Text {
+  tab.click("Copy link")
+  figures_in(tab.copied() else panic("nothing was copied"))
+}
+
+fn figures_in(address: Str) -> Text { address.cut_text("?night=").1 else panic("it has no night") }
+
+// The link opens with this headline and no warning, and is turned down wherever it's cut. Only some
+// of the cuts are opened as a page, since that's slow.
+fn expect_to_open_only_whole(figures: Str, verdict: Str) -> BrowserTab {
+  tab = open_tab("/?night={figures}", browser: "phone")
+  for size in [figures.size - 10, figures.size - 1, 1, 0] {
+    tab.visit("/?night={figures[..size]}")
+    expect tab.is_visible(damage_warning)
+    expect headline(tab) == "Turning down to 16 °C costs $2.39 more"
+  }
+
+  for size in 0..figures.size { expect link.read(figures[..size]) is none }
+  tab.visit("/?night={figures}")
+  expect headline(tab) == verdict and not tab.is_visible(damage_warning)
+  tab
+}
+
+test "a copied link that's cut short says that it's damaged" {
+  (example, is_ticked, verdict) = each(
+    ("Morning peak", false, "19 °C costs $0.37 more"),
+    ("Morning peak", true, "19 °C costs $0.38 more"),
+    ("Winter night", false, "16 °C costs $2.39 more"),
+  )
+  tab = open_tab("/")
+  tab.click(example)
+  if is_ticked { tab.click("Start on a quarter hour") }
+  opened = expect_to_open_only_whole(copied_link(tab), "Turning down to {verdict}")
+  expect opened.is_checked("Start on a quarter hour") == is_ticked
+}
+
+test "so does an address that was written after an edit, and then cut" {
+  tab = open_tab("/")
+  enter(tab, "Electricity price", "0.5")
+  wait(1s)
+  _ = expect_to_open_only_whole(figures_in(tab.address()), "Turning down to 16 °C costs $4.77 more")
+}
+
+const older_link = "metric.1710.latest.rush.600.1110.2500.6000.450.0.270.12000.38000.8000.25000"
+  + ".-1800.10000.90.1800.540.120.1020.350.1260.120"
+
+test "an older link still opens, and what's copied from there can't be cut" {
+  (mark, amount) = each(("", "$0.37"), (".quarters", "$0.38"))
+  verdict = "Turning down to 19 °C costs {amount} more"
+  tab = open_tab("/?night={older_link}{mark}")
+  expect headline(tab) == verdict and not tab.is_visible(damage_warning)
+  expect tab.is_checked("Start on a quarter hour") == (mark != "")
+  copied = copied_link(tab)
+  _ = expect_to_open_only_whole(copied, verdict)
+  expect figures_in(tab.address()) == copied
 }
 
 test "any setup that a link can hold is drawn in full" (setup: Setup) {
