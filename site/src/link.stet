@@ -59,3 +59,8 @@ fn read_changes(numbers: [Str]) -> PriceChanges? {
 
   PriceChanges.of(changes)
 }
+
+pub proof fn a_link_that_is_cut_short_is_turned_down(setup: Setup, kept: Str, lost: Str) {
+  require write(setup) == kept + lost, lost.size > 0
+  claim read(kept) is none
+}

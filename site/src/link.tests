@@ -6,6 +6,18 @@ test "links keep their form" { expect write(Setup {}) == opening_link }
 
 test "any setup reads back as it was written" (setup: Setup) { expect read(write(setup)) == setup }
 
+test "whatever stretch is cut out of a link, it opens as its own night or not at all" (
+  setup: Setup,
+) {
+  whole = write(setup)
+  for from in 0..whole.size {
+    expect read(whole[..from]) is none
+    for to in from + 1..whole.size {
+      expect (read(whole[..from] + whole[to..]) else setup) == setup
+    }
+  }
+}
+
 test "a damaged link is turned down" {
   (good, bad) = each(
     (".540.250", ".540"),
