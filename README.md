@@ -32,6 +32,9 @@ ratings, in metric or US units. Then move the **Night setting** and **Start warm
 - If the thermostat can't be set to any minute, tick **Start on a quarter hour**.
 - The address holds all that you entered, so a reload or a copied link shows the same night. It can
   take half a second to catch up with a slider that was dragged.
+- A link that has been cut short opens the opening example, with a warning. Older links, which have
+  `metric` or `us` straight after `night=`, still open, and the address is then written afresh. But
+  a cut in an older link can't always be told, so it may open as another night with no warning.
 - An example replaces the form. Undo, or the browser's Back button at any time, brings it back.
 
 To work on it, you need Stet and Node 22.15 or later, and Chromium for some of the tests.
@@ -137,6 +140,9 @@ house ends exactly as warm as it began.
     both in each row, and so either thermostat's recommendation. A row's starts are the nearest
     quarter hours to its unticked ones, unless that would wake up cold or, for the cheapest, another
     beats it. A start that's pinned between bedtime and wake-up is plotted at the nearest.
+15. **A link that the page writes is turned down if it's cut short,** however little or much of its
+    end is lost. That a whole link opens as its own night, that one with a stretch missing from its
+    middle doesn't open as another, and that the warning shows, are only tested.
 
 Working out the night, the plan, its bills and either thermostat's advice is proved to finish without
 a crash. That the rest never crashes is only tested. That includes the verdict, the three parts, the
@@ -157,7 +163,8 @@ the page's other figures, and both thermostats' advice from the same house, clic
   each button calls its rule, and that each figure is printed in the right place. The page tests
   press the buttons, and read back the figures and the curves.
 - That unticking the box brings a pinned minute back, and that an example or Undo leaves it alone.
-- All that's drawn or worded, the unit conversions, the form, the links, and Back and Undo.
+- All that's drawn or worded, the unit conversions, the form, the rest about links, and Back and
+  Undo.
 
 ## What was decided
 

@@ -15,6 +15,12 @@ pub fn step_to(replacement: Setup) {
   state.replace_setup(replacement)
 }
 
+// An older link counts as out of date, so that what's copied from the address bar can't be cut.
+fn is_address_current() -> Bool {
+  if setup_in_address() is none { return state.setup == Setup {} }
+  router.query("night") == link.write(state.setup)
+}
+
 pub view AddressKeeper() {
   task report_damage {
     if router.query("night") is not none and setup_in_address() is none {
@@ -30,7 +36,7 @@ pub view AddressKeeper() {
     restart on state.setup
 
     // The router keeps a dragged slider within a browser's limit on changes of address.
-    if state.setup != (setup_in_address() else Setup {}) { router.replace(address_of(state.setup)) }
+    if not is_address_current() { router.replace(address_of(state.setup)) }
   }
 
   task follow_history {

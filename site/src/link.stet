@@ -1,6 +1,9 @@
 // A setup as a line of text for the page's address. Links outlive versions of the page, so the
 // order and the units of these parts mustn't change. The price changes come after the rest, and
 // then a mark if starts are on the quarter hour, so that a link from before either still opens.
+//
+// A link begins with the size of the rest, so that one that has lost any of it can be told. An
+// older link begins with its units, and has no such check.
 import ./fields { Field }
 import ./rules/scenario { Bedtime, Recovery, Scenario, Temperature, WakeUp }
 import ./rules/scenario { ChangeTime, Price, PriceChange, PriceChanges }
@@ -10,6 +13,18 @@ import ./units { Units }
 const quarter_hour_mark = ".quarters"
 
 pub fn write(setup: Setup) -> Text {
+  parts = write_parts(setup)
+  "{parts.size}.{parts}"
+}
+
+// A link with anything missing or out of range is turned down whole.
+pub fn read(text: Str) -> Setup? {
+  (first, some(parts)) = text.cut('.') else return none
+  size = first.to_int() else return read_parts(text)
+  if parts.size == size { read_parts(parts) } else { none }
+}
+
+fn write_parts(setup: Setup) -> Text {
   scenario = setup.scenario
   start = if setup.start_time is some(time) { "{time}" } else { "latest" }
   numbers = Field.all.map(field => "{field.value_in(scenario)}").join(".")
@@ -19,8 +34,7 @@ pub fn write(setup: Setup) -> Text {
     + "{scenario.bedtime}.{scenario.wake_up}.{numbers}{changes}{mark}"
 }
 
-// A link with anything missing or out of range is turned down whole.
-pub fn read(text: Str) -> Setup? {
+fn read_parts(text: Str) -> Setup? {
   unmarked = text.strip_suffix(quarter_hour_mark)
   parts = (unmarked else text).split('.').list()
   [units, setting, start, recovery, bedtime, wake_up, ..] = parts else return none
@@ -63,4 +77,18 @@ fn read_changes(numbers: [Str]) -> PriceChanges? {
 pub proof fn a_link_that_is_cut_short_is_turned_down(setup: Setup, kept: Str, lost: Str) {
   require write(setup) == kept + lost, lost.size > 0
   claim read(kept) is none
+
+  parts = write_parts(setup)
+  digits = signed_decimal(parts.size)
+  prove not digits.has('.')
+  prove kept + lost == digits + ['.'] + parts
+  if kept.size <= digits.size {
+    prove kept == digits[..kept.size]
+    cut_join(kept, '.', [])
+  } else {
+    rest = parts.bytes[..kept.size - digits.size - 1]
+    prove kept == digits + ['.'] + rest
+    cut_join(digits, '.', rest)
+    prove parsed_int(digits) == parts.size
+  }
 }

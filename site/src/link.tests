@@ -1,8 +1,9 @@
 import ./rules/spacing { Spacing }
 
+// This is as an older page wrote it, with no size in front.
 const opening_link = "metric.1440.latest.rush.600.1110.2500.6000.450.0.270.12000.38000.8000.25000.-1800.10000.90.1800.540.250"
 
-test "links keep their form" { expect write(Setup {}) == opening_link }
+test "links keep their form" { expect write(Setup {}) == "103.{opening_link}" }
 
 test "any setup reads back as it was written" (setup: Setup) { expect read(write(setup)) == setup }
 
@@ -41,7 +42,7 @@ test "price changes follow the rest, and a link from before them has none" {
     PriceChange { time: 1485, price: 120 },
   ]
   setup = Setup { scenario: Scenario { price_changes } }
-  expect write(setup) == "{opening_link}.420.10.435.2000.1020.350.1485.120"
+  expect write(setup) == "137.{opening_link}.420.10.435.2000.1020.350.1485.120"
   expect read(write(setup)) == setup
   expect read(opening_link) == Setup {}
 }
@@ -65,7 +66,7 @@ test "a link is turned down if the form couldn't have made its price changes" {
 test "starts on the quarter hour are marked last, and a pinned start keeps its own minute" {
   scenario = Scenario { price_changes: [PriceChange { time: 960, price: 50 }] }
   setup = Setup { scenario, spacing: :quarter_hour, start_time: 953 }
-  expect write(setup) == "{opening_link.replace("latest", "953")}.960.50.quarters"
+  expect write(setup) == "116.{opening_link.replace("latest", "953")}.960.50.quarters"
   expect read(write(setup)) == setup
   expect read(opening_link)?.spacing == Spacing.minute
 }
