@@ -30,6 +30,8 @@ ratings, in metric or US units. Then move the **Night setting** and **Start warm
 - If you pay by the time of day, add price changes under **Electricity price**, or try "Morning
   peak".
 - If the thermostat can't be set to any minute, tick **Start on a quarter hour**.
+- On a touch screen, a slider takes effect once the finger goes sideways or lifts. A swipe that
+  scrolls the page changes nothing.
 - The address holds all that you entered, so a reload or a copied link shows the same night. It can
   take half a second to catch up with a slider that was dragged.
 - A link that has been cut short opens the opening example, with a warning. Older links, which have

@@ -63,7 +63,7 @@
 /* The slider is unseen, and lies over the strip of modes and a thumb that's drawn in its place. */
 .scrubber { position: relative; }
 
-.scrubber input {
+.scrubber .slider {
   position: absolute;
   inset: -0.6rem -0.5rem;
   width: calc(100% + 1rem);

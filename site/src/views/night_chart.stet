@@ -10,6 +10,7 @@ import ../units { duration, number, with_unit }
 import ../verdict { mode_name }
 import ./periods { PriceLegend, PriceLines, PriceStrip }
 import ./plot { Caption, Drawing, Key, Plot }
+import ./slider { WholeSlider }
 
 live end = state.scenario.end_minute()
 live wake = state.scenario.wake_minute()
@@ -151,14 +152,14 @@ view Modes() {
   <div class="scrubber">
     <ModeStrip/>
     <div class="thumb" style.left="{across(cursor.minute)}%"></div>
-    <input
-      type="range"
+    <WholeSlider
+      class="slider"
       aria-label="Time of night"
       aria-valuetext={state.clock(cursor.minute)}
       min="0"
       max={@end - 1}
-      value={cursor.minute}
-      on.input={cursor.move_to(value)}
+      position={cursor.minute}
+      on.slide={cursor.move_to(value)}
     />
   </div>
 }

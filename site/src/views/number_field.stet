@@ -3,6 +3,7 @@ import router
 import ../fields { Field }
 import ../state
 import ../units { Scale, number, read_number, with_unit }
+import ./slider { Slider }
 
 // What's in the box while it's being typed in, and the stored value from before the first key.
 data Draft { text: Text, before: Int }
@@ -77,7 +78,7 @@ pub view NumberEntry(
       />
       <span id="unit-{name}">{@scale.unit}</span>
     </div>
-    <Slider
+    <FieldSlider
       label={label}
       field={field}
       scale={@scale}
@@ -97,19 +98,19 @@ pub view NumberEntry(
   </div>
 }
 
-view Slider(label: Str, field: Field, scale: Scale, shown: F64, on.slide: F64) {
+view FieldSlider(label: Str, field: Field, scale: Scale, shown: F64, on.slide: F64) {
   (least, most) = scale.typed_limits(field.low, field.usual_high)
 
-  <input
-    type="range"
+  <Slider
+    class="slider"
     key={scale.unit}
     aria-label="{label} slider"
     aria-valuetext="{number(shown)} {scale.unit}"
     min={(least / scale.step).ceil() * scale.step}
     max={most}
     step={scale.step}
-    value={shown}
-    on.input={on.slide(value)}
+    position={shown}
+    on.slide={on.slide(value)}
   />
 }
 

@@ -44,7 +44,7 @@ h2 { font-size: clamp(1.4rem, 5.3cqw, 2.1rem); line-height: 1.15; }
 
 .plan-control label { color: var(--muted-foreground); }
 .plan-control strong { font-size: 1.15rem; font-variant-numeric: tabular-nums; }
-.plan-control [type="range"] { order: 1; width: 100%; accent-color: var(--indoor); }
+.plan-control .slider { order: 1; width: 100%; accent-color: var(--indoor); }
 .automatic { margin-inline-start: auto; }
 
 @media (width < 46rem) {

@@ -2,6 +2,7 @@
 import icons { Icon }
 import ../state
 import ../verdict { verdict_on, wake_up_report }
+import ./slider { WholeSlider }
 
 live verdict = verdict_on(state.outcome, state.units)
 
@@ -45,14 +46,14 @@ view SettingSlider() {
   <div class="plan-control">
     <label for="setting">"Night setting"</label>
     <strong id="shown-setting">{@shown}</strong>
-    <input
+    <WholeSlider
       id="setting"
-      type="range"
+      class="slider"
       min="0"
       max={@coolest_first.size - 1}
       aria-valuetext={@shown}
-      value={@position}
-      on.input={state.choose_setting(@coolest_first[value])}
+      position={@position}
+      on.slide={state.choose_setting(@coolest_first[value])}
     />
   </div>
 }
@@ -63,15 +64,15 @@ view StartSlider() {
   <div class="plan-control">
     <label for="start">"Start warming up"</label>
     <strong id="shown-start">{@shown}</strong>
-    <input
+    <WholeSlider
       id="start"
-      type="range"
+      class="slider"
       min="0"
       max={state.night.wake_minute()}
       step={state.spacing.minutes}
       aria-valuetext={@shown}
-      value={state.plan.start}
-      on.input={state.choose_start(value)}
+      position={state.plan.start}
+      on.slide={state.choose_start(value)}
     />
     <label class="automatic">
       <input

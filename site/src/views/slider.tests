@@ -37,11 +37,11 @@ test "a swipe that begins on a slider scrolls the page, and changes nothing" {
   expect headline(tab) == "Turning down to 16 °C costs $2.39 more"
 }
 
-// Up and down, straight, slanted, after a wobble to the side, and turning sideways once under way.
+// Straight, slanted, after a wobble to the side, and turning sideways once under way.
 const swipes: List<List<(F64, F64)>> = [
-  [(0.0, -80.0)],
+  [(0.0, 80.0)],
   [(-40.0, 80.0)],
-  [(6.0, 0.0), (6.0, -80.0)],
+  [(6.0, 0.0), (6.0, 80.0)],
   [(0.0, 40.0), (70.0, 40.0)],
 ]
 
@@ -61,7 +61,11 @@ test "no swipe changes anything, wherever on any slider it begins" {
   before = tab.screen()
   for number, slider in sliders {
     for turn, swipe in swipes {
-      stroke(tab, slider, [0.31, 0.1, 0.6, 0.8][(number + turn) % 4], swipe)
+      // It goes up or down, whichever has more of the screen.
+      tab.focus(slider)
+      sign = if tab.bounding_box(slider).y > 400.0 { -1.0 } else { 1.0 }
+      path = swipe.map(((right, down)) => (right, down * sign))
+      stroke(tab, slider, [0.31, 0.1, 0.6, 0.8][(number + turn) % 4], path)
     }
 
     wait(1s)
