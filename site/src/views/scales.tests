@@ -1,0 +1,67 @@
+// Temperatures that were entered in one scale, and are then used in the other.
+import test_tabs { BrowserTab, open_tab }
+import ./helpers { enter, headline, shown_plan, text_of }
+
+with test_tabs
+
+const outdoors: List<Text> = ["At bedtime", "At wake-up", "Three hours later"]
+
+fn steady_bill(tab: BrowserTab) -> Text { text_of(tab, "#ledger dl > :first-child dd") }
+
+fn advice_in(tab: BrowserTab) -> Text { text_of(tab, ".advice dd") }
+
+test "a cutoff that reads the same as the weather lets the pump run" {
+  tab = open_tab("/")
+  tab.click("°F")
+  enter(tab, "Shuts off below", "20")
+  tab.click("°C")
+  for label in outdoors { enter(tab, label, "-6.7") }
+  expect (tab.value("Shuts off below"), steady_bill(tab)) == ("-6.7", "$7.30")
+  expect headline(tab) == "Turning down to 16 °C costs $2.51 more"
+  expect advice_in(tab) == "19 °C | 03:14 | $0.15"
+
+  tab.reload()
+  tab.click("°F")
+  expect tab.value("Shuts off below") == "20" and outdoors.all(label => tab.value(label) == "19.9")
+  expect text_of(tab, ".finding").contains("the pump gives nothing")
+  expect steady_bill(tab) == "$19.21"
+}
+
+test "the settings on offer go by the wake-up temperature and the setback as they read" {
+  tab = open_tab("/")
+  enter(tab, "Wake-up temperature", "18.9")
+  tab.click("°F")
+  enter(tab, "Turn down by at most", "1")
+  expect text_of(tab, "#settings .row-link") == "66 °F | 65 °F"
+  expect advice_in(tab) == "65 °F | 5:53 am | $0.05"
+
+  tab.click("°C")
+  expect (tab.value("Wake-up temperature"), tab.value("Turn down by at most")) == ("18.9", "0.6")
+  expect advice_in(tab) == "18.5 °C | 06:03 | $0.04"
+}
+
+test "switching back restores an entry, after other edits, a refused one and a reload" {
+  tab = open_tab("/")
+  tab.click("°F")
+  enter(tab, "Wake-up temperature", "70.1")
+  tab.click("°C")
+  expect tab.value("Wake-up temperature") == "21.2"
+  enter(tab, "Wake-up temperature", "210")
+  enter(tab, "At bedtime", "4")
+  tab.click("Add a price change")
+  tab.click("Show it")
+  tab.reload()
+  tab.click("°F")
+  expect tab.value("Wake-up temperature") == "70.1"
+}
+
+test "a plan that holds steady still does in the other scale" {
+  tab = open_tab("/")
+  tab.click("°F")
+  enter(tab, "Wake-up temperature", "66.1")
+  tab.click("°C")
+  if each(true, false) { tab.click("18.9\u{a0}°C") } else { tab.type("Night setting", "12") }
+  expect shown_plan(tab) == "18.9 °C | 06:30"
+  tab.click("°F")
+  expect shown_plan(tab) == "66.1 °F | 6:30 am"
+}
