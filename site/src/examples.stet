@@ -49,7 +49,7 @@ pub fn Example.setup(self, units: Units, spacing: Spacing) -> Setup {
     else => 16
   }
 
-  Setup { scenario: @scenario(), units, spacing, setting: celsius(degrees) }
+  Setup { entered: @scenario(), units, spacing, setting: celsius(degrees) }
 }
 
 pub fn example_with(scenario: Scenario) -> Example? {

@@ -25,7 +25,7 @@ pub fn read(text: Str) -> Setup? {
 }
 
 fn write_parts(setup: Setup) -> Text {
-  scenario = setup.scenario
+  scenario = setup.entered
   start = if setup.start_time is some(time) { "{time}" } else { "latest" }
   numbers = Field.all.map(field => "{field.value_in(scenario)}").join(".")
   changes = scenario.price_changes.map(change => ".{change.time}.{change.price}").join("")
@@ -53,7 +53,7 @@ fn read_parts(text: Str) -> Setup? {
   }
 
   Setup {
-    scenario,
+    entered: scenario,
     units: try Units.from_name(units),
     spacing: if unmarked is none { :minute } else { :quarter_hour },
     setting: try Temperature.of(try setting.to_int()),

@@ -41,7 +41,7 @@ test "price changes follow the rest, and a link from before them has none" {
     PriceChange { time: 1020, price: 350 },
     PriceChange { time: 1485, price: 120 },
   ]
-  setup = Setup { scenario: Scenario { price_changes } }
+  setup = Setup { entered: Scenario { price_changes } }
   expect write(setup) == "137.{opening_link}.420.10.435.2000.1020.350.1485.120"
   expect read(write(setup)) == setup
   expect read(opening_link) == Setup {}
@@ -65,7 +65,7 @@ test "a link is turned down if the form couldn't have made its price changes" {
 
 test "starts on the quarter hour are marked last, and a pinned start keeps its own minute" {
   scenario = Scenario { price_changes: [PriceChange { time: 960, price: 50 }] }
-  setup = Setup { scenario, spacing: :quarter_hour, start_time: 953 }
+  setup = Setup { entered: scenario, spacing: :quarter_hour, start_time: 953 }
   expect write(setup) == "116.{opening_link.replace("latest", "953")}.960.50.quarters"
   expect read(write(setup)) == setup
   expect read(opening_link)?.spacing == Spacing.minute

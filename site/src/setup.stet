@@ -1,4 +1,5 @@
 // Everything that someone has chosen on the page.
+import ./fields { Field }
 import ./rules/advice { Advice, Offer, Row, no_candidate_is_passed_over }
 import ./rules/night { Night, Plan }
 import ./rules/outcome { Outcome }
@@ -10,7 +11,7 @@ import ./rules/warm_up { is_late_from, is_latest_start, latest_start }
 import ./units { Units }
 
 pub data Setup {
-  scenario: Scenario = Scenario {},
+  entered: Scenario = Scenario {},
   units: Units = :metric,
   spacing: Spacing = :minute,
   // These two are kept as they were chosen, and are fitted to the rest only when they're used. So a
@@ -21,13 +22,48 @@ pub data Setup {
   start_time: Int? = none,
 }
 
-pub fn Setup.settings(self) -> List<Temperature> { night_settings(@scenario, @units.click) }
+// The night that the page works from.
+pub fn Setup.scenario(self) -> Scenario {
+  claim never panics
+  claim terminates
+  claim every field: Field { field.value_in(result) == as_read(self, field) }
+  claim has_the_same_schedule(result, @entered) and result.recovery == @entered.recovery
+
+  @entered
+}
+
+// A temperature's box shows it to the nearest tenth of a degree. The other figures are as entered.
+spec fn as_read(setup: Setup, field: Field) -> Int {
+  entered = field.value_in(setup.entered)
+  if field.measure is not :temperature | :degrees { return entered }
+  if setup.units == :metric {
+    (entered + 4).floor_div(9) * 9
+  } else {
+    (entered + 2).floor_div(5) * 5
+  }
+}
+
+spec fn has_the_same_schedule(one: Scenario, other: Scenario) -> Bool {
+  one.bedtime == other.bedtime
+    and one.wake_up == other.wake_up
+    and one.price_changes == other.price_changes
+}
+
+// The scale in which a temperature was entered makes no difference to any answer.
+pub proof fn forms_that_read_alike_are_one_night(one: Setup, other: Setup) {
+  require every field: Field { as_read(one, field) == as_read(other, field) }
+  require has_the_same_schedule(one.entered, other.entered)
+  require one.entered.recovery == other.entered.recovery
+  claim one.scenario() == other.scenario()
+}
+
+pub fn Setup.settings(self) -> List<Temperature> { night_settings(@scenario(), @units.click) }
 
 pub fn Setup.nearest_setting(self) -> Temperature {
-  claim is_on_offer(@scenario, @units.click, result)
-  claim if is_on_offer(@scenario, @units.click, @setting) { result == @setting }
+  claim is_on_offer(@scenario(), @units.click, result)
+  claim if is_on_offer(@scenario(), @units.click, @setting) { result == @setting }
   claim every other: Temperature {
-    if is_on_offer(@scenario, @units.click, other) {
+    if is_on_offer(@scenario(), @units.click, other) {
       (result - @setting).abs() <= (other - @setting).abs()
     }
   }
@@ -36,25 +72,25 @@ pub fn Setup.nearest_setting(self) -> Temperature {
 }
 
 pub fn Setup.plan(self, night: Night) -> Plan {
-  require night.scenario == @scenario
+  require night.scenario == @scenario()
   claim never panics
   claim terminates
-  claim is_setback(@scenario, result) and result.setting == @nearest_setting()
+  claim is_setback(@scenario(), result) and result.setting == @nearest_setting()
 
-  spec on_the_clock = @scenario.bedtime + result.start
+  spec on_the_clock = @entered.bedtime + result.start
   claim if @spacing == :quarter_hour { on_the_clock % 15 == 0 }
   claim match @start_time {
-    some(time) => if @scenario.bedtime <= time <= @scenario.wake_up {
+    some(time) => if @entered.bedtime <= time <= @entered.wake_up {
       if @spacing == :minute { on_the_clock == time } else { (on_the_clock - time).abs() <= 7 }
     }
-    none => is_latest_start(@scenario, @spacing, result)
-      or is_late_from(@scenario, @spacing, result.setting, 0)
+    none => is_latest_start(@scenario(), @spacing, result)
+      or is_late_from(@scenario(), @spacing, result.setting, 0)
   }
 
   setting = @nearest_setting()
   start = match @start_time {
     some(time) =>
-      @spacing.nearest(time.clamp(@scenario.bedtime, @scenario.wake_up) - @scenario.bedtime)
+      @spacing.nearest(time.clamp(@entered.bedtime, @entered.wake_up) - @entered.bedtime)
     // If no start is early enough, the nearest miss is to start at once.
     none => latest_start(night, @spacing, setting) else 0
   }
@@ -71,13 +107,13 @@ pub fn Setup.with_latest_plan(self, setting: Temperature) -> Setup {
 pub fn Setup.with_cheapest_plan(self, row: Row) -> Setup {
   plan = row.cheapest.trial.plan
   if plan == row.latest.trial.plan { return @with_latest_plan(plan.setting) }
-  Setup { ..self, setting: plan.setting, start_time: @scenario.bedtime + plan.start }
+  Setup { ..self, setting: plan.setting, start_time: @entered.bedtime + plan.start }
 }
 
 // What "Show it" and "Try that" do.
 pub fn Setup.showing(self, offer: Offer) -> Setup {
-  scenario = Scenario { ..@scenario, recovery: offer.scenario().recovery }
-  Setup { ..self, scenario }.with_cheapest_plan(offer.row)
+  entered = Scenario { ..@entered, recovery: offer.scenario().recovery }
+  Setup { ..self, entered }.with_cheapest_plan(offer.row)
 }
 
 // The advice chooses among the same settings and starts as the sliders do.
@@ -87,17 +123,17 @@ pub spec fn has_the_same_choices(setup: Setup, advice: Advice) -> Bool {
 
 // Whatever was on the sliders, the page then plots the very plan that the row named.
 pub proof fn a_row_plots_its_plans(setup: Setup, advice: Advice, night: Night, row: Row) {
-  require advice.scenario == setup.scenario, has_the_same_choices(setup, advice)
+  require advice.scenario == setup.scenario(), has_the_same_choices(setup, advice)
   require night.scenario == advice.scenario, advice.rows.has(row)
 
   spec latest = setup.with_latest_plan(row.setting())
-  claim latest.scenario == night.scenario
+  claim latest.scenario() == night.scenario
     and has_the_same_choices(latest, advice)
     and latest.units == setup.units
   claim latest.plan(night) == row.latest.trial.plan
 
   spec cheapest = setup.with_cheapest_plan(row)
-  claim cheapest.scenario == night.scenario
+  claim cheapest.scenario() == night.scenario
     and has_the_same_choices(cheapest, advice)
     and cheapest.units == setup.units
   claim cheapest.plan(night) == row.cheapest.trial.plan
@@ -105,14 +141,14 @@ pub proof fn a_row_plots_its_plans(setup: Setup, advice: Advice, night: Night, r
 
 // So it does for either thermostat's recommendation, and with that thermostat.
 pub proof fn an_offer_plots_its_plan(setup: Setup, advice: Advice, night: Night, offer: Offer) {
-  require advice.scenario == setup.scenario
-    or advice.scenario == setup.scenario.with_other_thermostat()
+  require advice.scenario == setup.scenario()
+    or advice.scenario == setup.scenario().with_other_thermostat()
   require has_the_same_choices(setup, advice),
     night.scenario == advice.scenario,
     advice.cheapest == offer
 
   spec shown = setup.showing(offer)
-  claim shown.scenario == offer.scenario() == night.scenario
+  claim shown.scenario() == offer.scenario() == night.scenario
     and has_the_same_choices(shown, advice)
     and shown.units == setup.units
   claim shown.plan(night) == offer.plan()
@@ -125,8 +161,8 @@ pub proof fn the_sliders_never_beat_the_advice(
   night: Night,
   own: Outcome,
 ) {
-  require advice.scenario == setup.scenario, has_the_same_choices(setup, advice)
-  require night.scenario == setup.scenario, own.scenario == setup.scenario
+  require advice.scenario == setup.scenario(), has_the_same_choices(setup, advice)
+  require night.scenario == setup.scenario(), own.scenario == setup.scenario()
   require own.trial.plan == setup.plan(night)
   claim if own.is_on_time and own.comparison is some(pair) {
     advice.cheapest is some(best) and best.cents() <= pair.trial_cents()

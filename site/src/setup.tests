@@ -3,9 +3,20 @@ import ./rules/helpers { at }
 test "no two settings on offer read alike, whichever scale the wake-up temperature was typed in" {
   units = each(Units.all)
   for comfort in 16 * ticks_per_celsius..=26 * ticks_per_celsius {
-    setup = Setup { scenario: Scenario { comfort, deepest_setback: 100 }, units }
+    setup = Setup { entered: Scenario { comfort, deepest_setback: 100 }, units }
     names = setup.settings().map(setting => units.temperature(setting))
     expect names[0] != names[1]
+  }
+}
+
+test "every temperature is used just as if what its box shows had been typed" {
+  field = each(Field.all.filter(field => field.measure is :temperature | :degrees))
+  units = each(Units.all)
+  scale = units.scale(field.measure)
+  for stored in field.low..=field.high {
+    entered = field.set_in(Scenario {}, stored) else panic("it's in range")
+    expect field.value_in(Setup { entered, units }.scenario())
+      == scale.stored(scale.rounded(stored))
   }
 }
 
@@ -20,5 +31,5 @@ test "a pinned start goes to the nearest quarter hour, and stays between bedtime
     (at(6, minute: 40), at(6, minute: 30)),
   )
   setup = Setup { spacing: :quarter_hour, start_time: pinned }
-  expect at(22) + setup.plan(Night(setup.scenario)).start == shown
+  expect at(22) + setup.plan(Night(setup.scenario())).start == shown
 }

@@ -15,7 +15,7 @@ import ./units { Units }
 
 pub var setup = setup_in_address() else Setup {}
 
-pub live scenario = @setup.scenario
+pub live scenario = @setup.scenario()
 pub live units = @setup.units
 pub live spacing = @setup.spacing
 pub live settings = @setup.settings()
@@ -54,26 +54,26 @@ pub fn show_cheapest_plan(setting: Temperature) {
 pub fn show(offer: Offer) { @setup = @setup.showing(offer) }
 
 pub fn store(field: Field, stored: Int) {
-  @setup.scenario = field.set_in(@scenario, stored) else panic("the form checks the range")
+  @setup.entered = field.set_in(@setup.entered, stored) else panic("the form checks the range")
 }
 
-pub fn add_price_change() { @setup.scenario.price_changes = with_one_added(@scenario) }
+pub fn add_price_change() { @setup.entered.price_changes = with_one_added(@scenario) }
 
 // Nothing happens if another change has that time.
 pub fn move_price_change(index: Int, time: ChangeTime) {
-  @setup.scenario.price_changes = with_one_moved(@scenario.price_changes, index, time) else return
+  @setup.entered.price_changes = with_one_moved(@scenario.price_changes, index, time) else return
 }
 
 pub fn reprice_change(index: Int, price: Price) {
-  @setup.scenario.price_changes[index].price = price
+  @setup.entered.price_changes[index].price = price
 }
 
-pub fn remove_price_change(index: Int) { _ = @setup.scenario.price_changes.remove(index) }
+pub fn remove_price_change(index: Int) { _ = @setup.entered.price_changes.remove(index) }
 
-pub fn choose_bedtime(time: Bedtime) { @setup.scenario.bedtime = time }
+pub fn choose_bedtime(time: Bedtime) { @setup.entered.bedtime = time }
 
-pub fn choose_wake_up(time: WakeUp) { @setup.scenario.wake_up = time }
+pub fn choose_wake_up(time: WakeUp) { @setup.entered.wake_up = time }
 
 pub fn choose_spacing(chosen: Spacing) { @setup.spacing = chosen }
 
-pub fn choose_recovery(recovery: Recovery) { @setup.scenario.recovery = recovery }
+pub fn choose_recovery(recovery: Recovery) { @setup.entered.recovery = recovery }

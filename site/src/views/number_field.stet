@@ -13,7 +13,7 @@ pub view NumberField(field: Field, hint: Str = "") {
     name={field.name}
     label={field.label}
     field={field}
-    stored={field.value_in(state.scenario)}
+    stored={field.value_in(state.setup.entered)}
     hint={hint}
     on.store={state.store(field, value)}
   />

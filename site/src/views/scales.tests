@@ -1,5 +1,6 @@
 // Temperatures that were entered in one scale, and are then used in the other.
 import test_tabs { BrowserTab, open_tab }
+import ../fields { Field }
 import ./helpers { enter, headline, shown_plan, text_of }
 
 with test_tabs
@@ -64,4 +65,19 @@ test "a plan that holds steady still does in the other scale" {
   expect shown_plan(tab) == "18.9 °C | 06:30"
   tab.click("°F")
   expect shown_plan(tab) == "66.1 °F | 6:30 am"
+}
+
+test "typing over each temperature what it already reads changes nothing in the results" {
+  // These are older links, whose temperatures were all entered in the other scale.
+  night = each(
+    "metric.1440.latest.rush.600.1110.2500.6000.455.-5.275.12000.38000.8000.25000.-10.10000.85.1895.545.250",
+    "us.1440.latest.rush.600.1110.2500.6000.459.-18.279.12000.38000.8000.25000.-9.10000.72.1899.549.250",
+  )
+  tab = open_tab("/?night={night}")
+  before = text_of(tab, "#results")
+  for field in Field.all {
+    if field.measure is :temperature | :degrees { enter(tab, field.label, tab.value(field.label)) }
+  }
+
+  expect text_of(tab, "#results") == before
 }
