@@ -66,6 +66,16 @@ To work on it, you need Stet and Node 22.15 or later, and Chromium for some of t
   more costs less.
 - Links, reloads, Back, Undo and a switch of units keep the changes. An older link opens with none.
 
+## Switching units
+
+- **Each temperature is used just as its box shows it,** to a tenth of a degree in the chosen units.
+  That includes "Joins when short by" and "Turn down by at most", and nights from older links. So a
+  switch can change the answer: 20 °F is used as −6.7 °C while °C is chosen.
+- **The other figures are used as they were entered,** though the form shows them rounded after a
+  switch. So two forms that read the same can get different answers, if a heat loss, a stored warmth
+  or a pump's output was entered in the other units.
+- Switching back restores whatever wasn't edited meanwhile, also after a reload.
+
 ## Starts on the quarter hour
 
 "Start on a quarter hour" is for thermostats that can't be set to any minute. It's unticked as the
@@ -88,8 +98,7 @@ page opens, and in an older link. While it's ticked:
 
 These are proved for every input that the form accepts, with "Start on a quarter hour" ticked or not.
 While it's ticked, only quarter hours count as starts. The rules are about the page's model of a
-house and the figures that it works out, and not about how those are shown. They hold for the figures
-as they were entered, which the form shows rounded after a switch of units. A plan "ends level" if the
+house and the figures that it works out, and not about how those are shown. A plan "ends level" if the
 house ends exactly as warm as it began.
 
 1. **Compared plans begin and end at the same indoor temperature.** A comparison can't be made
@@ -145,6 +154,10 @@ house ends exactly as warm as it began.
 15. **A link that the page writes is turned down if it's cut short,** however little or much of its
     end is lost. That a whole link opens as its own night, that one with a stretch missing from its
     middle doesn't open as another, and that the warning shows, are only tested.
+16. **Two forms that read the same are the same night,** if they differ only in the scale in which
+    their temperatures were entered. Each temperature is used at the nearest tenth of a degree in the
+    chosen units, and every other figure as it was entered. That the boxes print that same tenth, and
+    that switching back restores an entry, are only tested.
 
 Working out the night, the plan, its bills and either thermostat's advice is proved to finish without
 a crash. That the rest never crashes is only tested. That includes the verdict, the three parts, the
@@ -183,9 +196,7 @@ The brief leaves these open.
   any share of its output, at the same COP. So it explains an effect, and doesn't predict a bill.
 - **Prices are in dollars.** A new change goes an hour after the last one, or after bedtime, and
   repeats the price in force there. A change that leaves the price as it was begins no period.
-- **Settings are 0.5 °C or 1 °F apart,** so the two scales can get slightly different advice. A click
-  that's less than 0.1 °F under the wake-up temperature isn't offered, since the two could read the
-  same.
+- **Settings are 0.5 °C or 1 °F apart,** so the two scales can get slightly different advice.
 - **"Show it" pins the start** unless it's the latest. A pinned start stays put when the form
   changes, until "As late as possible" is ticked.
 - **A comma in a number is a decimal mark.** So a heat loss of "1,200" is refused, and has to be

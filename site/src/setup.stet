@@ -11,6 +11,8 @@ import ./rules/warm_up { is_late_from, is_latest_start, latest_start }
 import ./units { Units }
 
 pub data Setup {
+  // A switch of units leaves this alone, so that switching back restores it. The rules are given
+  // `scenario()` instead.
   entered: Scenario = Scenario {},
   units: Units = :metric,
   spacing: Spacing = :minute,
@@ -22,14 +24,23 @@ pub data Setup {
   start_time: Int? = none,
 }
 
-// The night that the page works from.
+// The night that the page works from, with each temperature just as its box shows it.
 pub fn Setup.scenario(self) -> Scenario {
   claim never panics
   claim terminates
   claim every field: Field { field.value_in(result) == as_read(self, field) }
   claim has_the_same_schedule(result, @entered) and result.recovery == @entered.recovery
 
-  @entered
+  Scenario {
+    ..@entered,
+    outdoor_at_bedtime: @units.to_nearest_tenth(@entered.outdoor_at_bedtime),
+    outdoor_at_wake_up: @units.to_nearest_tenth(@entered.outdoor_at_wake_up),
+    outdoor_later: @units.to_nearest_tenth(@entered.outdoor_later),
+    pump_cutoff: @units.to_nearest_tenth(@entered.pump_cutoff),
+    backup_gap: @units.to_nearest_tenth(@entered.backup_gap),
+    comfort: @units.to_nearest_tenth(@entered.comfort),
+    deepest_setback: @units.to_nearest_tenth(@entered.deepest_setback),
+  }
 }
 
 // A temperature's box shows it to the nearest tenth of a degree. The other figures are as entered.
@@ -98,16 +109,28 @@ pub fn Setup.plan(self, night: Night) -> Plan {
   Plan { setting, start }
 }
 
+// Holding steady is kept as the wake-up temperature that was entered, so that it's still holding
+// steady in the other scale.
+pub fn Setup.with_setting(self, setting: Temperature) -> Setup {
+  claim if setting == @scenario().comfort {
+    every units: Units {
+      Setup { ..result, units }.nearest_setting() == Setup { ..result, units }.scenario().comfort
+    }
+  }
+
+  Setup { ..self, setting: if setting == @scenario().comfort { @entered.comfort } else { setting } }
+}
+
 // What a row of the table does when its setting is chosen.
 pub fn Setup.with_latest_plan(self, setting: Temperature) -> Setup {
-  Setup { ..self, setting, start_time: none }
+  Setup { ..@with_setting(setting), start_time: none }
 }
 
 // What its cheapest start does. That's only pinned if it isn't the latest.
 pub fn Setup.with_cheapest_plan(self, row: Row) -> Setup {
   plan = row.cheapest.trial.plan
   if plan == row.latest.trial.plan { return @with_latest_plan(plan.setting) }
-  Setup { ..self, setting: plan.setting, start_time: @entered.bedtime + plan.start }
+  Setup { ..@with_setting(plan.setting), start_time: @entered.bedtime + plan.start }
 }
 
 // What "Show it" and "Try that" do.

@@ -38,7 +38,7 @@ pub fn replace_setup(replacement: Setup) { @setup = replacement }
 
 pub fn choose_units(chosen: Units) { @setup.units = chosen }
 
-pub fn choose_setting(setting: Temperature) { @setup.setting = setting }
+pub fn choose_setting(setting: Temperature) { @setup = @setup.with_setting(setting) }
 
 pub fn choose_start(minute: Int) { @setup.start_time = @scenario.bedtime + minute }
 

@@ -55,14 +55,17 @@ test "minutes on the backup alone count as backup" {
   expect cells(tab, 1) == "20 °C | steady | 20 °C | 11 h 30 min | $14.38 | $0.00"
 }
 
-test "a wake-up temperature that's a hair above a click has one row, even if it's the only one" {
+test "a wake-up temperature that's a hair above a click has one row" {
   tab = open_paper_night()
   enter(tab, "Wake-up temperature", "18.9")
   tab.click("°F")
   enter(tab, "Turn down by at most", "2.5")
   expect text_of(tab, "#settings .row-link") == "66 °F | 65 °F | 64 °F"
   enter(tab, "Turn down by at most", "1")
-  expect (text_of(tab, "#settings .row-link"), shown_plan(tab)) == ("66 °F", "66 °F | 6:30 am")
+
+  // The pump alone takes 24 ln((40 - 18.33) / (40 - 18.89)) hours, which is 38 minutes.
+  expect (text_of(tab, "#settings .row-link"), shown_plan(tab))
+    == ("66 °F | 65 °F", "65 °F | 5:52 am")
 }
 
 test "as the page opens, a deep setting loses at its latest start and saves at its cheapest" {
