@@ -19,22 +19,26 @@ async function readScreenshot(png) {
   function pointsOf(element) {
     const shares = Array.from({ length: 200 }, (_, index) => (index + 0.5) / 200);
     const { x, y, width, height } = element.getBoundingClientRect();
-    if (element.matches("li, h3 span")) return shares.map((share) => ({ x: x + share * 10, y: y + height / 2 }));
-    if (element.matches("div")) return shares.map((share) => ({ x: x + share * width, y: y + height * 0.9 }));
+    const rowOf = (length) => shares.map((share) => ({ x: x + share * length, y: y + height / 2 }));
+    if (element.matches("li, h3 span")) return rowOf(10);
+    if (element.matches("div")) return rowOf(width);
 
-    // An area is sampled just inside its edge.
-    const inward = element.matches(".area") ? 2 : 0;
-    return shares.map((share) => {
-      const point = element.getPointAtLength(share * element.getTotalLength()).matrixTransform(element.getScreenCTM());
-      return { x: point.x, y: point.y + inward };
-    });
+    const toScreen = element.getScreenCTM();
+    if (element.matches(".area")) {
+      return shares
+        .flatMap((across) => shares.map((down) => new DOMPoint(x + across * width, y + down * height)))
+        .filter((point, index) => index % 7 === 0 && element.isPointInFill(point.matrixTransform(toScreen.inverse())));
+    }
+    return shares.map((share) => element.getPointAtLength(share * element.getTotalLength()).matrixTransform(toScreen));
   }
 
-  window.looksOf = (element) =>
-    Object.entries(Object.groupBy(pointsOf(element).map(colorAt).filter(standsOut), String))
-      .filter(([, pixels]) => pixels.length >= 16)
+  window.looksOf = (element) => {
+    const points = pointsOf(element);
+    return Object.entries(Object.groupBy(points.map(colorAt).filter(standsOut), String))
+      .filter(([, pixels]) => pixels.length >= points.length * 0.08)
       .map(([color]) => color)
       .sort();
+  };
 }
 
 async function show(tab, scheme, example) {
@@ -67,6 +71,32 @@ async function expectModesAndPrices(tab, scheme) {
   assert.notDeepEqual(prices[0], prices[1]);
 }
 
+// This runs in the page. A key stands for whatever has its class in the chart below its caption.
+function findFaults() {
+  const nameOf = (element) => `${element.closest("[id]").id} ${element.getAttribute("class")}`;
+  const marks = ".plot :is(path.line, .dashed, .area, line, .tonight), :is(.modes, .prices) div, .thumb, .bar";
+  const keys = ".caption li, .snapshot h3 span";
+  const hasSize = (element) => !element.matches("div") || element.offsetWidth > 2;
+  const faint = [...document.querySelectorAll(`${marks}, ${keys}`)]
+    .filter((element) => hasSize(element) && looksOf(element).length === 0)
+    .map((element) => `${nameOf(element)} can't be seen`);
+
+  const unmatched = [...document.querySelectorAll(".caption li")].flatMap((key) => {
+    const paint = [...key.classList].find((name) => /^(indoor|steady|thermostat|tonight|mode-(?!total)|price-)/.test(name));
+    const shapes = [...key.closest(".caption").nextElementSibling.querySelectorAll(`.${paint}`)];
+    const colors = shapes.flatMap(looksOf);
+    const isMatched = shapes.length === 0 || looksOf(key).every((color) => colors.includes(color));
+    return isMatched ? [] : [`the key "${key.innerText}" doesn't match`];
+  });
+  return [...faint, ...unmatched];
+}
+
 await withTab(async (tab) => {
-  for (const scheme of ["light", "dark"]) await expectModesAndPrices(tab, scheme);
+  for (const scheme of ["light", "dark"]) {
+    await expectModesAndPrices(tab, scheme);
+    for (const example of ["Winter night", "Morning peak", "Cold snap"]) {
+      await show(tab, scheme, example);
+      assert.deepEqual(await tab.run(findFaults), []);
+    }
+  }
 });
