@@ -24,6 +24,21 @@
   --font-heading: "Iowan Old Style", "Palatino Linotype", Palatino, Charter, Georgia, serif;
 }
 
+/* High contrast may be light or dark, and the colors follow it. Each has to stand out from the
+   background, and "Holding steady" from the heaters that it's drawn over. */
+@media (forced-colors: active) {
+  :root {
+    --pump: light-dark(#16799c, #2589b8);
+    --backup: light-dark(#c93c17, #e5552f);
+    --steady: CanvasText;
+    --idle: light-dark(#8c8c8c, #666);
+    --rule: var(--idle);
+    --panel: Canvas;
+  }
+
+  :root, .page { color-scheme: light dark; }
+}
+
 .page { max-width: 92rem; margin-inline: auto; padding: 1.1rem clamp(0.75rem, 2vw, 2rem) 3rem; }
 
 h1, h2 { margin: 0; font-family: var(--font-heading); }
@@ -99,3 +114,14 @@ main {
 path.line { fill: none; stroke: var(--paint); stroke-width: 2.5; }
 path.dashed { fill: none; stroke: var(--paint); stroke-width: 1.5; stroke-dasharray: 5 4; }
 path.area { fill: var(--paint); }
+
+@media (forced-colors: active) {
+  path.dashed { stroke-width: 2.5; }
+
+  /* The heaters' colors are about as bright as each other here, so their stripes are set apart. */
+  .mode-pump_and_backup {
+    --paint: repeating-linear-gradient(
+      135deg, var(--backup) 0 4px, Canvas 4px 5px, var(--pump) 5px 8px, Canvas 8px 9px
+    );
+  }
+}

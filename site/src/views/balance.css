@@ -4,3 +4,9 @@
 rect.tonight { fill: var(--paint); stroke: var(--paint); }
 .degrees { position: relative; height: 1.1rem; font-size: 0.75rem; color: var(--muted-foreground); }
 .degrees span { position: absolute; translate: -50% 0; }
+
+/* The band stays pale, so that the curves show through it, and gets an edge. */
+@media (forced-colors: active) {
+  rect.tonight { stroke: var(--cold); stroke-width: 2; }
+  li.tonight::before { box-sizing: border-box; border: 2px solid var(--cold); }
+}

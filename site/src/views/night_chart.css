@@ -58,6 +58,7 @@
   height: 100%;
   background: var(--paint);
   print-color-adjust: exact;
+  forced-color-adjust: none;
 }
 
 /* The slider is unseen, and lies over the strip of modes and a thumb that's drawn in its place. */
@@ -82,10 +83,16 @@
   border: 2px solid var(--panel);
   border-radius: 0.3rem;
   background: var(--foreground);
+  forced-color-adjust: none;
 }
 
 .scrubber:has(:focus-visible) .thumb { outline: 2px solid var(--ring); }
 
 @container (width < 31rem) {
   .minor { display: none; }
+}
+
+@media (forced-colors: active) {
+  .wake-line, .cursor { opacity: 1; stroke-width: 1.5; }
+  .backup-on { opacity: 0.2; }
 }

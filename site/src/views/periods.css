@@ -15,6 +15,7 @@
   text-align: center;
   background: var(--paint);
   print-color-adjust: exact;
+  forced-color-adjust: none;
 }
 
 .prices div + div { border-inline-start: 1px solid var(--price); }
@@ -22,4 +23,16 @@
 
 @container (width < 2.3rem) {
   .prices span { display: none; }
+}
+
+/* Even the cheapest shade has to stand out, so a price is written on the plain background. */
+@media (forced-colors: active) {
+  .price-0 { --paint: light-dark(#d666a8, #a63f78); }
+  .price-1 { --paint: light-dark(#bc418a, #c95c98); }
+  .price-2 { --paint: light-dark(#98276a, #e582b9); }
+  .price-3 { --paint: light-dark(#6e1549, #f7add6); }
+  .price-4 { --paint: light-dark(#420829, #ffdcef); }
+  .prices span { padding-inline: 0.15rem; color: CanvasText; background: Canvas; }
+  .prices div + div { border-color: Canvas; }
+  .price-line { stroke-width: 2; }
 }

@@ -40,6 +40,7 @@ li::before {
   border-radius: 3px;
   background: var(--paint);
   print-color-adjust: exact;
+  forced-color-adjust: none;
 }
 
 li.line::before, li.dashed::before {
@@ -51,3 +52,9 @@ li.line::before, li.dashed::before {
 }
 
 li.dashed::before { border-top-style: dashed; }
+
+/* A gridline in the color of text would hide a dashed line that runs along it. */
+@media (forced-colors: active) {
+  .gridline { forced-color-adjust: none; }
+  .gridline span { color: CanvasText; }
+}

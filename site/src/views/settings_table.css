@@ -41,6 +41,7 @@ section :global(th:last-child *) { flex-direction: row; justify-content: start; 
   border-radius: 2px;
   background: currentColor;
   print-color-adjust: exact;
+  forced-color-adjust: none;
 }
 
 .zero { position: absolute; inset-block: -0.6rem; border-left: 1px solid var(--muted-foreground); }
@@ -61,4 +62,9 @@ section :global(th:last-child *) { flex-direction: row; justify-content: start; 
   .difference { grid-template-columns: 1fr; gap: 0.15rem; }
   .zero { inset-block: -0.15rem; }
   .cheapest-plan { flex-direction: column; align-items: start; }
+}
+
+@media (forced-colors: active) {
+  :is(.row-link, .cheapest-plan)[aria-current="true"] { color: HighlightText; background: Highlight; }
+  [aria-current="true"] .time { color: inherit; }
 }

@@ -29,6 +29,7 @@ h3 span::before {
   height: 0.75rem;
   border-radius: 3px;
   background: var(--paint);
+  forced-color-adjust: none;
 }
 
 dl { display: grid; gap: 0.3rem; margin: 0; font-size: 0.85rem; }
