@@ -3,7 +3,11 @@
 import assert from "node:assert/strict";
 import { withTab } from "./browser/chromium.mjs";
 
-const papers = { Letter: { paperWidth: 8.5, paperHeight: 11 }, A4: { paperWidth: 8.27, paperHeight: 11.69 } };
+const papers = {
+  Letter: { paperWidth: 8.5, paperHeight: 11 },
+  A4: { paperWidth: 8.27, paperHeight: 11.69 },
+  "A4 sideways": { paperWidth: 8.27, paperHeight: 11.69, landscape: true },
+};
 
 // This runs in the page. A PDF says where its links are, so a link is laid over each element.
 function coverWithLinks(selector) {
@@ -54,6 +58,26 @@ async function printMorningPeak(tab, paper) {
   assert.deepEqual(faultsIn(printed), []);
 }
 
+const parts = [
+  ".chart, .meter, .snapshot, .plan-controls, .finding, #ledger dl, tbody td:first-child",
+  "h2, hgroup p, .points h3, .pinned, legend, .field, .choice, .when",
+].join();
+
+// The nights have from 2 to 21 rows and up to four price changes, so the sheets end in many places.
+async function printManyNights(tab, paper) {
+  const changes = [".720.150", ".840.200", ".1020.350", ".1140.100"];
+  for (let turn = 0; turn < 10; turn++) {
+    const house = "1440.latest.rush.600.1110.2500.6000.450.0.270.12000.38000.8000.25000.-1800.10000.90.1800";
+    const setback = 54 + turn * 94;
+    await tab.open(`?night=${turn % 4 === 2 ? "us" : "metric"}.${house}.${setback}.120${changes.slice(turn % 5).join("")}`);
+    await tab.run((pixels) => scrollTo(0, pixels), turn * 300);
+    assert.deepEqual(faultsIn(await print(tab, paper, parts)), []);
+  }
+}
+
 await withTab(async (tab) => {
-  for (const paper in papers) await printMorningPeak(tab, paper);
+  for (const paper in papers) {
+    await printMorningPeak(tab, paper);
+    await printManyNights(tab, paper);
+  }
 });
