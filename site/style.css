@@ -62,7 +62,7 @@ main {
   margin-top: 1.25rem;
 }
 
-@media (width >= 64rem) {
+@media screen and (width >= 64rem) {
   main { grid-template-columns: 19.5rem minmax(0, 1fr); }
   .page .stacked-only { display: none; }
 }
@@ -97,6 +97,17 @@ main {
   border: 1px solid var(--rule);
   border-radius: 1rem;
   background: var(--panel);
+}
+
+@media print {
+  /* A grid doesn't make room for what a page break adds inside it, such as a table's second header,
+     so what follows would be covered. */
+  #results, .reasons, .panel:has(table) { display: block; }
+  #results > * + *, .reasons > * + * { margin-top: 1.25rem; }
+  .panel:has(table) > * + * { margin-top: 0.9rem; }
+
+  /* A panel or a group of fields that's taller than the sheet breaks between its parts. */
+  .panel, .chart, .snapshot, .pinned, fieldset, .field { break-inside: avoid; }
 }
 
 /* A chart's shape and its key in the legend take their color from the same class. */

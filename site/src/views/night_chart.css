@@ -83,6 +83,7 @@
   border: 2px solid var(--panel);
   border-radius: 0.3rem;
   background: var(--foreground);
+  print-color-adjust: exact;
   forced-color-adjust: none;
 }
 

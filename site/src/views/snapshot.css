@@ -29,6 +29,7 @@ h3 span::before {
   height: 0.75rem;
   border-radius: 3px;
   background: var(--paint);
+  print-color-adjust: exact;
   forced-color-adjust: none;
 }
 
