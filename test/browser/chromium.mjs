@@ -20,7 +20,9 @@ async function serveSite() {
     }
   });
   await once(server.listen(0, "127.0.0.1"), "listening");
-  return server;
+
+  // If the browser dies, the script fails and doesn't hang.
+  return server.unref();
 }
 
 // Gives a function that sends one command of the DevTools protocol, and waits for its result.
