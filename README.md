@@ -4,19 +4,6 @@ A thermostat calculator that shows whether a cooler night saves money, once the 
 a heat pump's costly backup heater are counted. It runs in the browser, with no server. It's written
 in Stet, whose pages are experimental, and it has only been tried in Chromium.
 
-## A question for the owner
-
-**Should a start go to the nearest quarter hour even where that breaks a rule?** The ticket for
-"Start on a quarter hour" asks for the nearest. On some nights that clashes with two rules that must
-always hold, and that it doesn't name. There the page keeps the rules, and gives another quarter hour.
-
-- **A plan that misses the wake-up temperature is never recommended** (rule 3). A latest start that's
-  rounded forward always misses it. "Drafty cabin" is advised to start at 05:23, and 05:30 wakes up
-  cold, so the page says 05:15.
-- **No plan on the sliders has a lower bill than the recommended one** (rule 7, and rule 6 for each
-  row). "Morning peak" is advised to start at 03:57. From 04:00 the warm-up runs into the peak and
-  costs $3.20, while the slider's 03:45 costs $3.18, so the page says 03:45.
-
 ## Using it
 
 Pick an example, or enter a house's heat loss and stored warmth, the weather and a heat pump's
@@ -38,13 +25,15 @@ ratings, in metric or US units. Then move the **Night setting** and **Start warm
   `metric` or `us` straight after `night=`, still open, and the address is then written afresh. But
   a cut in an older link can't always be told, so it may open as another night with no warning.
 - An example replaces the form. Undo, or the browser's Back button at any time, brings it back.
+- The charts and their keys keep their colors in high contrast, light or dark. On Letter or A4, each
+  chart is printed on one sheet.
 
 To work on it, you need Stet and Node 22.15 or later, and Chromium for some of the tests.
 
-    stet run --watch    # serves it at http://127.0.0.1:8080
-    stet test           # runs the tests
-    stet prove          # proves the claims
-    stet release        # writes the site to site/dist
+    stet run --watch     # serves it at http://127.0.0.1:8080
+    stet test --scripts  # runs the tests, and the scripts in test/
+    stet prove           # proves the claims
+    stet release         # writes the site to site/dist
 
 ## Prices and advice
 
@@ -85,7 +74,7 @@ page opens, and in an older link. While it's ticked:
   start that's shown with it. The recommendation is the cheapest of the rows at those starts.
 - **A start that the page works out** is the latest, or the cheapest, of the quarter hours that are
   warm at wake-up. That's the nearest one to the unticked answer, unless the nearest wakes up cold or
-  another beats it.
+  another beats it. So "Drafty cabin" goes from 05:23 to 05:15, since 05:30 wakes up cold.
 - **"Start warming up" moves a quarter hour at a time.** A start that was pinned earlier is shown at
   the nearest, warm or not: seven minutes past goes back, and eight goes forward. Unticking brings
   its own minute back, unless another start has been chosen since.
@@ -178,6 +167,8 @@ the page's other figures, and both thermostats' advice from the same house, clic
   each button calls its rule, and that each figure is printed in the right place. The page tests
   press the buttons, and read back the figures and the curves.
 - That unticking the box brings a pinned minute back, and that an example or Undo leaves it alone.
+- Typing a change's time, swipes, high contrast and printing. Touch and high contrast are emulated,
+  and haven't been tried on a real phone or with a system's own themes.
 - All that's drawn or worded, the unit conversions, the form, the rest about links, and Back and
   Undo.
 
@@ -207,11 +198,13 @@ The brief leaves these open.
 - site/src/rules has the model and its claims, in whole numbers, with no vars or views. Read
   scenario, conditions, thermostat, night, spacing, warm_up, comparison, steady, outcome, settings,
   starts, advice and idea, in that order, and then price_changes and periods. The claims about the
-  buttons and the sliders are in site/src/setup.stet, and those about the verdict in
-  site/src/verdict.stet.
+  buttons, the sliders and the two scales are in site/src/setup.stet, those about the verdict in
+  site/src/verdict.stet, and that about links in site/src/link.stet.
 - The search tries up to 21 settings with 901 starts, for each thermostat. It follows a warm-up only
   until it's over, and shares the starts that come before the house has cooled to a setting.
 - site/src has the page's state, its words, its units and its links, and site/src/views draws them.
+- test/ has scripts that drive Chromium, for what a page test can't do: typing at a set pace, high
+  contrast and sheets of paper.
 
 The page uses Stet's look, icons, toasts and extra/data_table. It leaves widgets/tooltips, since a
 minute's figures have a panel that also works by touch and keys, and widgets/tabs, since the charts
