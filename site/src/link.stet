@@ -78,17 +78,13 @@ pub proof fn a_link_that_is_cut_short_is_turned_down(setup: Setup, kept: Str, lo
   require write(setup) == kept + lost, lost.size > 0
   claim read(kept) is none
 
+  // Either the cut is in the size and leaves no dot, or less follows the dot than the size says.
   parts = write_parts(setup)
   digits = signed_decimal(parts.size)
-  prove not digits.has('.')
-  prove kept + lost == digits + ['.'] + parts
   if kept.size <= digits.size {
     prove kept == digits[..kept.size]
-    cut_join(kept, '.', [])
   } else {
     rest = parts.bytes[..kept.size - digits.size - 1]
     prove kept == digits + ['.'] + rest
-    cut_join(digits, '.', rest)
-    prove parsed_int(digits) == parts.size
   }
 }

@@ -1,10 +1,10 @@
 // Turns the rules' whole numbers into what people read and type.
 import ./rules/scenario { cop_of_one, ticks_per_celsius, ticks_per_fahrenheit }
 
-// `click` is how far apart a thermostat's settings are, and `tenth` is a tenth of a degree, in ticks.
-pub table Units | label: Str | click: Int | tenth: Int {
+// In ticks, `click` is how far apart a thermostat's settings are, and `tenth` is 0.1 degrees.
+pub table Units | label: Str | click: Int            | tenth: Int {
   metric        | "°C"       | ticks_per_celsius / 2 | ticks_per_celsius / 10
-  us            | "°F"       | ticks_per_fahrenheit | ticks_per_fahrenheit / 10
+  us            | "°F"       | ticks_per_fahrenheit  | ticks_per_fahrenheit / 10
 }
 
 // A tenth is an odd number of ticks, so there's never a tie.
