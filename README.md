@@ -24,7 +24,9 @@ ratings, in metric or US units. Then move the **Night setting** and **Start warm
 - A link that has been cut short opens the opening example, with a warning. Older links, which have
   `metric` or `us` straight after `night=`, still open, and the address is then written afresh. But
   a cut in an older link can't always be told, so it may open as another night with no warning.
-- An example replaces the form. Undo, or the browser's Back button at any time, brings it back.
+- An example replaces the form. Undo, or the browser's Back button at any time, brings it back. Back
+  returns to all that was there, with the units and the quarter-hour box, while Undo leaves those two
+  alone.
 - The charts and their keys keep their colors in high contrast, light or dark. On Letter or A4, each
   chart is printed on one sheet.
 
@@ -37,6 +39,7 @@ To work on it, you need Stet and Node 22.15 or later, and Chromium for some of t
 
 ## Prices and advice
 
+- **A price runs from $0.01 to $2** for each kWh, so free hours can only be approximated.
 - **The price can change up to four times,** on different quarter hours from 19:00 to 12:45. A change
   holds from its own minute until the next, and "Electricity price" holds before the first. Prices
   follow the clock: a change at or before bedtime sets the opening price, and one at or after the
