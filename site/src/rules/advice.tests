@@ -1,5 +1,6 @@
 import ./helpers {
-  DrawnChanges, at, celsius, paper_night, plain_prices, with_changes, with_drawn_changes,
+  DrawnChanges, at, celsius, paper_night, patient_night, plain_cents, plain_prices, weak_night,
+  with_changes, with_drawn_changes,
 }
 import ./scenario { PriceChange, Recovery }
 
@@ -12,7 +13,7 @@ test "with a rushing thermostat, the cheapest setting is the lowest that doesn't
 
 test "of the settings that the house never cools to, the warmest is recommended" {
   // The cooling and warming curves meet at 20 × 40 / (20 + 20 exp(8.5 / 24)) = 16.495 °C.
-  expect best_plan(Scenario { ..paper_night, recovery: :pump_first })?.setting == celsius(16)
+  expect best_plan(patient_night)?.setting == celsius(16)
 }
 
 test "holding steady is recommended when every setback calls the backup" {
@@ -20,8 +21,7 @@ test "holding steady is recommended when every setback calls the backup" {
 }
 
 test "nothing is recommended when the heaters are too small" {
-  weak = Scenario { ..paper_night, mild_output: 2000, cold_output: 2000, backup_output: 0 }
-  expect best_plan(weak) is none
+  expect best_plan(weak_night) is none
 }
 
 test "in any house, the recommended plan is warm at wake-up and costs no more than holding steady" (
@@ -72,8 +72,6 @@ fn plain_costs(night: Night, setting: Int) -> List<(Int, Plan)> {
 fn plain_winner(plans: [(Int, Plan)]) -> (Int, Plan)? {
   plans.min_by(((cost, plan)) => (cost, -plan.setting, -plan.start))
 }
-
-fn plain_cents(cost: Int) -> Int { (cost + 18_000_000) / 36_000_000 }
 
 fn expect_plain_advice(scenario: Scenario, step: Step) {
   night = Night(scenario)

@@ -1,5 +1,6 @@
 import ./helpers {
-  DrawnChanges, at, celsius, paper_night, plain_prices, with_changes, with_drawn_changes,
+  DrawnChanges, at, celsius, paper_night, patient_night, plain_cents, plain_prices, weak_night,
+  with_changes, with_drawn_changes,
 }
 import ./night { Night, Plan }
 import ./scenario { Price, Scenario }
@@ -8,8 +9,6 @@ fn against_steady(scenario: Scenario, plan: Plan) -> Comparison? {
   night = Night(scenario)
   compare(night.steady_run(), night.run(plan))
 }
-
-const patient_night = Scenario { ..paper_night, recovery: :pump_first }
 
 test "a rushed warm-up costs more than the night saved" {
   pair = against_steady(paper_night, Plan { setting: celsius(18), start: 462 }) else panic("level")
@@ -35,8 +34,7 @@ test "a plan that's late is compared once it has caught up, and not if it hasn't
 }
 
 test "nothing is compared if even holding steady ends the morning cold" {
-  weak = Scenario { ..paper_night, mild_output: 2000, cold_output: 2000, backup_output: 0 }
-  expect against_steady(weak, Plan { setting: celsius(20), start: 510 }) is none
+  expect against_steady(weak_night, Plan { setting: celsius(20), start: 510 }) is none
 }
 
 test "a backup that runs alike in both plans isn't blamed for a cent of rounding" {
@@ -122,6 +120,6 @@ test "both bills charge every minute once, at its own price" (
   for (run, cents) in [(pair.steady, pair.steady_cents()), (pair.trial, pair.trial_cents())] {
     var cost = 0
     for index, minute in run.minutes { cost += minute.electricity() * prices[index] }
-    expect cents == (cost + 18_000_000) / 36_000_000
+    expect cents == plain_cents(cost)
   }
 }

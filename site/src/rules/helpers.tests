@@ -22,6 +22,16 @@ pub const paper_night = Scenario {
   price: 250,
 }
 
+pub const patient_night = Scenario { ..paper_night, recovery: :pump_first }
+
+// Its heaters give 2 kW of the 5 that it needs.
+pub const weak_night = Scenario {
+  ..paper_night,
+  mild_output: 2000,
+  cold_output: 2000,
+  backup_output: 0,
+}
+
 pub fn celsius(degrees: Int) -> Int { degrees * 90 }
 
 // A time on the 24-hour clock, in minutes since the noon before the night.
@@ -45,7 +55,7 @@ pub fn with_drawn_changes(scenario: Scenario, drawn: DrawnChanges) -> Scenario {
   with_changes(scenario, prices.map((time, price) => (time, price)).sorted())
 }
 
-// Each minute's price, found by walking the clock from noon as the ticket tells it.
+// Each minute's price, found by walking the clock from noon and taking up each change on the way.
 pub fn plain_prices(scenario: Scenario) -> List<Int> {
   var price: Int = scenario.price, prices = List<Int>()
   for time in 0..scenario.wake_up + 180 {
@@ -58,3 +68,6 @@ pub fn plain_prices(scenario: Scenario) -> List<Int> {
 
   prices
 }
+
+// A cost to the nearest cent, which is 36,000,000 joules times tenths of a cent for each kWh.
+pub fn plain_cents(cost: Int) -> Int { (cost + 18_000_000) / 36_000_000 }

@@ -1,6 +1,4 @@
-import ./helpers { celsius, paper_night }
-
-const patient_night = Scenario { ..paper_night, recovery: :pump_first }
+import ./helpers { celsius, paper_night, patient_night }
 
 test "an outcome's bills are its own plan's and the steady plan's, at the price that was entered" {
   night = Night(Scenario { ..paper_night, price: 1000 })

@@ -1,4 +1,4 @@
-import ./helpers { celsius, paper_night }
+import ./helpers { celsius, paper_night, patient_night, weak_night }
 import ./scenario { Scenario }
 
 test "with the backup, two degrees take 1440 ln(62/60) = 47.2 minutes" {
@@ -6,8 +6,7 @@ test "with the backup, two degrees take 1440 ln(62/60) = 47.2 minutes" {
 }
 
 test "with the pump alone, they take 1440 ln(22/20) = 137.2 minutes" {
-  night = Night(Scenario { ..paper_night, recovery: :pump_first })
-  expect latest_start(night, :minute, celsius(18)) == 510 - 138
+  expect latest_start(Night(patient_night), :minute, celsius(18)) == 510 - 138
 }
 
 test "a plan that doesn't turn down needs no warm-up" {
@@ -15,8 +14,8 @@ test "a plan that doesn't turn down needs no warm-up" {
 }
 
 test "no start will do if the heaters can't hold the house" {
-  weak = Scenario { ..paper_night, mild_output: 2000, cold_output: 2000, backup_output: 2000 }
-  expect latest_start(Night(weak), each(Spacing.all), celsius(each(18, 20))) is none
+  night = Night(Scenario { ..weak_night, backup_output: 2000 })
+  expect latest_start(night, each(Spacing.all), celsius(each(18, 20))) is none
 }
 
 test "the latest start is found although earlier ones fail" {
