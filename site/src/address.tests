@@ -2,7 +2,8 @@ import test_tabs { BrowserTab, css, open_tab, wait }
 import ./examples { Example }
 import ./units { Units }
 import ./views/helpers {
-  enter, headline, listed_changes, open_paper_night, shown_plan, turn_down_to,
+  copy_link, enter, headline, link_in, listed_changes, open_example, open_link, open_paper_night,
+  shown_plan, turn_down_to,
 }
 
 with test_tabs
@@ -30,13 +31,10 @@ test "a reload straight after a change keeps it" {
 test "a link that's copied at once has the last change, and opens on another device" {
   tab = open_paper_night()
   turn_down_to(tab, 18)
-  tab.click("Copy link")
+  copied = copy_link(tab)
   expect tab.is_visible("The link to this night is copied.")
-  copied = tab.copied() else panic("nothing was copied")
-  expect copied.starts_with("http")
-  query = copied.cut('?').1 else panic("the link has a query")
-  expect headline(open_tab("/?{query}", browser: "phone"))
-    == "Turning down to 18 °C costs $0.83 more"
+  expect tab.copied()?.starts_with("http") == true
+  expect headline(open_link(copied)) == "Turning down to 18 °C costs $0.83 more"
 }
 
 test "the address can change in the middle of an entry without disturbing it" {
@@ -76,23 +74,16 @@ test "Back in the middle of an entry ends it, so that the box shows the figure t
 }
 
 test "a damaged link says so, and the page still works" {
-  tab = open_tab("/?night=metric.1440.late")
+  tab = open_link("metric.1440.late")
   expect tab.is_visible(damage_warning)
   expect headline(tab) == "Turning down to 16 °C costs $2.39 more"
   expect open_tab("/").count(css(".toast")) == 0
 }
 
-fn copied_link(tab: BrowserTab) -> Text {
-  tab.click("Copy link")
-  figures_in(tab.copied() else panic("nothing was copied"))
-}
-
-fn figures_in(address: Str) -> Text { address.cut_text("?night=").1 else panic("it has no night") }
-
 // The link opens with this headline and no warning, and is turned down wherever it's cut. Only some
 // of the cuts are opened as a page, since that's slow.
 fn expect_to_open_only_whole(figures: Str, verdict: Str) -> BrowserTab {
-  tab = open_tab("/?night={figures}", browser: "phone")
+  tab = open_link(figures)
   for size in [figures.size - 10, figures.size - 1, 1, 0] {
     tab.visit("/?night={figures[..size]}")
     expect tab.is_visible(damage_warning)
@@ -111,10 +102,9 @@ test "a copied link that's cut short says that it's damaged" {
     ("Morning peak", true, "19 °C costs $0.38 more"),
     ("Winter night", false, "16 °C costs $2.39 more"),
   )
-  tab = open_tab("/")
-  tab.click(example)
+  tab = open_example(example)
   if is_ticked { tab.click("Start on a quarter hour") }
-  opened = expect_to_open_only_whole(copied_link(tab), "Turning down to {verdict}")
+  opened = expect_to_open_only_whole(copy_link(tab), "Turning down to {verdict}")
   expect opened.is_checked("Start on a quarter hour") == is_ticked
 }
 
@@ -122,7 +112,7 @@ test "so does an address that was written after an edit, and then cut" {
   tab = open_tab("/")
   enter(tab, "Electricity price", "0.5")
   wait(1s)
-  _ = expect_to_open_only_whole(figures_in(tab.address()), "Turning down to 16 °C costs $4.77 more")
+  _ = expect_to_open_only_whole(link_in(tab.address()), "Turning down to 16 °C costs $4.77 more")
 }
 
 const older_link = "metric.1710.latest.rush.600.1110.2500.6000.450.0.270.12000.38000.8000.25000"
@@ -131,12 +121,12 @@ const older_link = "metric.1710.latest.rush.600.1110.2500.6000.450.0.270.12000.3
 test "an older link still opens, and what's copied from there can't be cut" {
   (mark, amount) = each(("", "$0.37"), (".quarters", "$0.38"))
   verdict = "Turning down to 19 °C costs {amount} more"
-  tab = open_tab("/?night={older_link}{mark}")
+  tab = open_link("{older_link}{mark}")
   expect headline(tab) == verdict and not tab.is_visible(damage_warning)
   expect tab.is_checked("Start on a quarter hour") == (mark != "")
-  copied = copied_link(tab)
+  copied = copy_link(tab)
   _ = expect_to_open_only_whole(copied, verdict)
-  expect figures_in(tab.address()) == copied
+  expect link_in(tab.address()) == copied
 }
 
 test "any setup that a link can hold is drawn in full" (setup: Setup) {

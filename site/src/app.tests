@@ -1,5 +1,5 @@
 import test_tabs { css, open_tab, wait }
-import ./views/helpers { enter }
+import ./views/helpers { enter, open_example }
 
 with test_tabs
 
@@ -51,8 +51,7 @@ test "on a phone, the form is a press away and the verdict stays in sight of it"
 }
 
 test "no line can end between a figure and its unit" {
-  tab = open_tab("/")
-  tab.click("Morning peak")
+  tab = open_example("Morning peak")
   tab.click(each("°C", "°F"))
   enter(tab, "Heat loss", "0")
   for start in ["441", "442"] {

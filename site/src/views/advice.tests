@@ -2,16 +2,15 @@ import test_tabs { BrowserTab, css, open_tab }
 import ../examples { Example }
 import ../units { Units }
 import ./helpers {
-  add_change, enter, headline, open_paper_night, shown_plan, text_of, turn_down_to,
+  add_change, advice_in, enter, headline, labeled_advice_in, open_example, open_paper_night,
+  plan_bill, shown_plan, steady_bill, text_of, turn_down_to,
 }
 
 with test_tabs
 
-fn advice_in(tab: BrowserTab) -> Text { text_of(tab, ".advice dd, .latest") }
-
 test "the cheapest plan is given, and one press shows it, even over a pinned start" {
   tab = open_paper_night()
-  expect text_of(tab, ".advice dd") == "19 °C | 05:19 | $0.18"
+  expect advice_in(tab) == "19 °C | 05:19 | $0.18"
   tab.type("Start warming up", "100")
   tab.click("Show it")
   expect (shown_plan(tab), headline(tab)) == ("19 °C | 05:19", "Turning down to 19 °C saves $0.18")
@@ -35,7 +34,7 @@ test "a late plan is cheaper, and still isn't recommended" {
   turn_down_to(tab, 18)
   tab.type("Start warming up", "510")
   expect headline(tab) == "At 18 °C you save $0.42, but wake up cold"
-  expect text_of(tab, ".advice dd") == "16 °C | 02:37 | $0.37"
+  expect advice_in(tab) == "16 °C | 02:37 | $0.37"
   expect text_of(tab, ".idea") == ""
 }
 
@@ -62,13 +61,12 @@ test "rushing is suggested when the pump is no more efficient than the backup" {
 test "when every setback loses, the advice is to leave it" {
   tab = open_paper_night()
   enter(tab, "Joins when short by", "0")
-  expect text_of(tab, ".advice dt, .advice dd") == "Leave it at | 20 °C"
+  expect labeled_advice_in(tab) == "Leave it at | 20 °C"
 }
 
 test "when neither thermostat can save, the page says that nothing lower costs less" {
-  tab = open_tab("/")
-  tab.click("Cold snap")
-  expect text_of(tab, ".advice dt, .advice dd") == "Leave it at | 20 °C"
+  tab = open_example("Cold snap")
+  expect labeled_advice_in(tab) == "Leave it at | 20 °C"
   expect text_of(tab, ".idea") == "No lower setting saves a cent, whenever it starts warming up."
 }
 
@@ -94,21 +92,21 @@ test "the cheapest start is found though the pump stops before wake-up" {
     == "15 °C | 00:34 | $0.30 | The bill is $11.24. With the latest start, 00:42, it would be $11.28."
 }
 
-fn cents_in(tab: BrowserTab, selector: Str) -> Int {
-  text_of(tab, selector).replace("$", "").replace(".", "").to_int() else panic("that isn't money")
+fn plan_cents(tab: BrowserTab) -> Int {
+  plan_bill(tab).replace("$", "").replace(".", "").to_int() else panic("that isn't money")
 }
 
 test "no plan on the sliders that's warm in time has a lower bill than the recommended one" {
   set_time_limit(120s)
   tab = open_tab(late_cutoff)
   tab.click("Show it")
-  best_bill = cents_in(tab, "#ledger .total dd")
+  best_bill = plan_cents(tab)
   var bills = List<Int>()
   for setting in 0..8 {
     tab.type("Night setting", "{setting}")
     for start in 130..=200 by 5 {
       tab.type("Start warming up", "{start}")
-      if tab.count(css(".late")) == 0 { bills.push(cents_in(tab, "#ledger .total dd")) }
+      if tab.count(css(".late")) == 0 { bills.push(plan_cents(tab)) }
     }
   }
 
@@ -123,8 +121,7 @@ test "nothing is recommended when no plan is warm at wake-up" {
 }
 
 fn open_with_pinned_start(example: Example, units: Units) -> BrowserTab {
-  tab = open_tab("/")
-  tab.click(example.title)
+  tab = open_example(example.title)
   tab.click(units.label)
   tab.type("Start warming up", "1")
   tab
@@ -166,24 +163,18 @@ test "the latest start isn't given twice, and a saving that rounds away isn't ad
   expect advice_in(tab) == "19 °C | 05:21 | $0.09"
   enter(tab, "Electricity price", "0.01")
   turn_down_to(tab, 19)
-  expect (shown_plan(tab), text_of(tab, "#ledger .total dd")) == ("19 °C | 05:21", "$0.15")
-  expect text_of(tab, ".advice dt, .advice dd, .latest") == "Leave it at | 20 °C"
+  expect (shown_plan(tab), plan_bill(tab)) == ("19 °C | 05:21", "$0.15")
+  expect labeled_advice_in(tab) == "Leave it at | 20 °C"
   tab.click("Show it")
   expect headline(tab) == "Staying at 20 °C all night costs $0.15"
 }
 
-fn open_morning_peak() -> BrowserTab {
-  tab = open_tab("/")
-  tab.click("Morning peak")
-  tab
-}
-
 test "with a morning peak, the advice is an earlier start, and both buttons plot their own" {
-  tab = open_morning_peak()
+  tab = open_example("Morning peak")
   expect advice_in(tab)
     == "19 °C | 03:57 | $0.03 | The bill is $3.18. With the latest start, 05:21, it would be $3.58."
   tab.click("Show it")
-  expect (shown_plan(tab), text_of(tab, "#ledger .total dd")) == ("19 °C | 03:57", "$3.18")
+  expect (shown_plan(tab), plan_bill(tab)) == ("19 °C | 03:57", "$3.18")
   expect tab.is_disabled("Shown") and not tab.is_checked("As late as possible")
   expect text_of(tab, ".idea")
     == "With “Heat pump first”, 17 °C would save $0.06, warming up from 02:21. Try that"
@@ -192,11 +183,11 @@ test "with a morning peak, the advice is an earlier start, and both buttons plot
 }
 
 test "the peak stays where it is when bedtime moves" {
-  tab = open_morning_peak()
+  tab = open_example("Morning peak")
   tab.type("Bedtime", "23:00")
   tab.click("Show it")
   expect shown_plan(tab) == "19 °C | 03:57"
-  expect text_of(tab, "#ledger dl > :is(:first-child, .total) dd") == "$3.05 | $3.02"
+  expect (steady_bill(tab), plan_bill(tab)) == ("$3.05", "$3.02")
 }
 
 test "when it's cheap from 04:00, the warmest of the settings that tie is recommended" {
@@ -207,7 +198,7 @@ test "when it's cheap from 04:00, the warmest of the settings that tie is recomm
     == "16 °C | 04:00 | $2.14 | The bill is $1.22. With the latest start, 04:58, it would be $1.25."
   tab.click("Show it")
   expect text_of(tab, "h2.tone-saving").ends_with("saves $2.14")
-  expect text_of(tab, "#ledger dl > :is(:first-child, .total) dd") == "$3.36 | $1.22"
+  expect (steady_bill(tab), plan_bill(tab)) == ("$3.36", "$1.22")
 }
 
 test "when it's cheap from wake-up, waiting for that is cheaper, but is no success" {
@@ -216,7 +207,7 @@ test "when it's cheap from wake-up, waiting for that is cheaper, but is no succe
   add_change(tab, "06:30", "0.05")
   turn_down_to(tab, 19)
   tab.type("Start warming up", "510")
-  expect text_of(tab, "#ledger dl > :is(:first-child, .total) dd") == "$4.67 | $3.85"
+  expect (steady_bill(tab), plan_bill(tab)) == ("$4.67", "$3.85")
   expect headline(tab) == "At 19 °C you save $0.82, but wake up cold"
   expect tab.count(css("h2.tone-saving")) == 0
   expect advice_in(tab) == "19 °C | 05:21 | $0.14"
@@ -231,5 +222,5 @@ test "an old link opens with one price, and gets the cheapest start" {
   expect tab.count(css(".change, .toast")) == 0
   expect advice_in(tab)
     == "19 °C | 03:47 | $0.07 | The bill is $6.01. With the latest start, 05:20, it would be $6.98."
-  expect text_of(tab, "#ledger dl > :first-child dd") == "$6.08"
+  expect steady_bill(tab) == "$6.08"
 }

@@ -1,5 +1,7 @@
 import test_tabs { css, open_tab, wait }
-import ./helpers { enter, headline, listed_changes, shown_plan, text_of }
+import ./helpers {
+  enter, headline, labeled_advice_in, listed_changes, open_example, shown_plan, text_of,
+}
 
 with test_tabs
 
@@ -66,9 +68,8 @@ test "Undo keeps the units, and Back brings back what was entered since the exam
 }
 
 test "there's nothing to gain at any setting in the stone house or the cold snap" {
-  tab = open_tab("/")
-  tab.click(each("Stone house", "Cold snap"))
-  expect text_of(tab, ".advice dt, .advice dd") == "Leave it at | 20 °C"
+  tab = open_example(each("Stone house", "Cold snap"))
+  expect labeled_advice_in(tab) == "Leave it at | 20 °C"
 }
 
 test "an example keeps the units" {

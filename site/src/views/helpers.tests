@@ -9,6 +9,21 @@ pub fn headline(tab: BrowserTab) -> Text { text_of(tab, ".verdict h2") }
 // The night setting and the time to start warming up.
 pub fn shown_plan(tab: BrowserTab) -> Text { text_of(tab, ".plan-control strong") }
 
+// The recommended setting, start and saving, and then what's said of its latest start, if anything.
+pub fn advice_in(tab: BrowserTab) -> Text { text_of(tab, ".advice dd, .latest") }
+
+// The same, with each figure's label before it.
+pub fn labeled_advice_in(tab: BrowserTab) -> Text { text_of(tab, ".advice :is(dt, dd), .latest") }
+
+pub fn steady_bill(tab: BrowserTab) -> Text { text_of(tab, "#ledger dl > :first-child dd") }
+
+pub fn plan_bill(tab: BrowserTab) -> Text { text_of(tab, "#ledger .total dd") }
+
+// The selector for a row of the table of settings, counting from 1.
+pub fn table_row(nth: Int) -> Text { "#settings tbody tr:nth-child({nth} of :has(.row-link))" }
+
+pub fn listed_settings(tab: BrowserTab) -> Text { text_of(tab, "#settings .row-link") }
+
 // The slider counts half degrees from 14 °C, unless the limits have been changed.
 pub fn turn_down_to(tab: BrowserTab, celsius: Int) {
   tab.type("Night setting", "{(celsius - 14) * 2}")
@@ -18,6 +33,23 @@ pub fn enter(tab: BrowserTab, label: Str, text: Str) {
   tab.type(label, text)
   tab.press("enter")
 }
+
+pub fn open_example(title: Str) -> BrowserTab {
+  tab = open_tab("/")
+  tab.click(title)
+  tab
+}
+
+// A link here is just what follows "?night=" in an address.
+pub fn link_in(address: Str) -> Text { address.cut_text("?night=").1 else panic("it has no night") }
+
+pub fn copy_link(tab: BrowserTab) -> Text {
+  tab.click("Copy link")
+  link_in(tab.copied() else panic("nothing was copied"))
+}
+
+// It's opened on another device, which shares nothing with a tab from `open_tab`.
+pub fn open_link(link: Str) -> BrowserTab { open_tab("/?night={link}", browser: "phone") }
 
 // Types in the night of rules/helpers.tests, where holding 20 °C takes 2 kW and costs $5.75.
 pub fn open_paper_night() -> BrowserTab {

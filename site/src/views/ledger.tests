@@ -1,5 +1,5 @@
-import test_tabs { css, open_tab }
-import ./helpers { enter, open_paper_night, read_curve, text_of, turn_down_to }
+import test_tabs { css }
+import ./helpers { enter, open_example, open_paper_night, read_curve, text_of, turn_down_to }
 
 with test_tabs
 
@@ -17,8 +17,7 @@ test "the parts lead from the steady bill to the plan's" {
 }
 
 test "a pump that's flat out in both plans adds nothing" {
-  tab = open_tab("/")
-  tab.click("Cold snap")
+  tab = open_example("Cold snap")
 
   // The parts are −$3.814 and +$5.778, and have to add up to the $1.96 between the rounded bills.
   expect text_of(tab, "#ledger dd") == "$12.49 | −$3.82 | $0.00 | +$5.78 | $14.45"

@@ -1,16 +1,10 @@
-import test_tabs { BrowserTab, css, open_tab }
-import ./helpers { add_change, enter, percent, read_curve, shown_plan, text_of }
+import test_tabs { css, open_tab }
+import ./helpers { add_change, enter, open_example, percent, read_curve, shown_plan, text_of }
 
 with test_tabs
 
-fn open_morning_peak() -> BrowserTab {
-  tab = open_tab("/")
-  tab.click("Morning peak")
-  tab
-}
-
 test "the charts show each period and its price" {
-  tab = open_morning_peak()
+  tab = open_example("Morning peak")
   expect text_of(tab, ".period") == "22:00–05:00 $0.12 | 05:00–09:00 $0.35 | 09:00–09:30 $0.12"
   expect text_of(tab, ".period.price-4") == "05:00–09:00 $0.35"
   for panel in [".night", "#ledger"] {
@@ -27,7 +21,7 @@ test "the charts show each period and its price" {
 }
 
 test "the minute's panel gives the price" {
-  tab = open_morning_peak()
+  tab = open_example("Morning peak")
   for (minute, time, price) in [
     (419, "04:59", "$0.12"), (420, "05:00", "$0.35"), (659, "08:59", "$0.35"),
     (660, "09:00", "$0.12"),
@@ -39,7 +33,7 @@ test "the minute's panel gives the price" {
 }
 
 test "the ledger lists each period's electricity, and its costs follow the prices" {
-  tab = open_morning_peak()
+  tab = open_example("Morning peak")
   expect shown_plan(tab) == "19 °C | 05:21" and tab.is_checked("As late as possible")
   expect [1, 2, 3].map(nth => text_of(tab, "#ledger tbody tr:nth-child({nth} of :has(.times)) td"))
     == [
@@ -67,7 +61,7 @@ test "periods aren't shown until the price varies during the night" {
 }
 
 test "four changes fit on a phone, in the form, the charts and the ledger" {
-  tab = open_morning_peak()
+  tab = open_example("Morning peak")
   add_change(tab, "22:15", "1.085")
   tab.click("Add a price change")
   tab.type("Change 4 at", "22:45")

@@ -1,6 +1,7 @@
 import test_tabs { css, open_tab }
 import ./helpers {
-  add_change, enter, headline, open_paper_night, shown_plan, text_of, turn_down_to,
+  add_change, enter, headline, labeled_advice_in, open_example, open_paper_night, shown_plan,
+  text_of, turn_down_to,
 }
 
 with test_tabs
@@ -66,7 +67,7 @@ test "a saving too small to change the bill isn't called one" {
   enter(tab, "Electricity price", "0.01")
   enter(tab, "Turn down by at most", "0.6")
   expect headline(tab) == "Turning down to 19.5 °C costs the same"
-  expect text_of(tab, ".advice dt, .advice dd") == "Leave it at | 20 °C"
+  expect labeled_advice_in(tab) == "Leave it at | 20 °C"
 }
 
 test "a house that cools although it's never turned down isn't said to stay warm" {
@@ -85,8 +86,7 @@ test "a house that cools although it's never turned down isn't said to stay warm
 }
 
 test "the verdict says when less electricity costs more" {
-  tab = open_tab("/")
-  tab.click("Morning peak")
+  tab = open_example("Morning peak")
   expect text_of(tab, ".surprise")
     == "It uses less electricity, 15.1 kWh against 15.4 kWh, yet its bill is higher."
 

@@ -1,6 +1,7 @@
 import test_tabs { BrowserTab, css, open_tab }
 import ./helpers {
-  add_change, enter, headline, listed_changes, open_paper_night, text_of, turn_down_to,
+  add_change, copy_link, enter, headline, listed_changes, open_link, open_paper_night, text_of,
+  turn_down_to,
 }
 
 with test_tabs
@@ -87,9 +88,7 @@ test "a reload, a copied link, Undo, Back and a switch of units keep the changes
   tab.reload()
   expect listed_changes(tab) == outside_changes
 
-  tab.click("Copy link")
-  query = tab.copied()?.cut('?').1 else panic("a link was copied")
-  expect listed_changes(open_tab("/?{query}", browser: "phone")) == outside_changes
+  expect listed_changes(open_link(copy_link(tab))) == outside_changes
 
   tab.click("Cold snap")
   expect listed_changes(tab).is_empty()

@@ -1,35 +1,30 @@
 // "Start on a quarter hour", across the whole page.
 import test_tabs { BrowserTab, css, open_tab }
 import ../examples { Example }
-import ./helpers { enter, headline, listed_changes, shown_plan, text_of }
+import ./helpers {
+  advice_in, copy_link, enter, headline, labeled_advice_in, listed_changes, open_example, open_link,
+  plan_bill, shown_plan, table_row, text_of,
+}
 
 with test_tabs
 
 const box = "Start on a quarter hour"
 
-fn open_example(title: Str, deepest_setback: Str) -> BrowserTab {
-  tab = open_tab("/")
-  tab.click(title)
+fn open_with_setback(title: Str, deepest_setback: Str) -> BrowserTab {
+  tab = open_example(title)
   enter(tab, "Turn down by at most", deepest_setback)
   tab
 }
 
-fn advice_in(tab: BrowserTab) -> Text { text_of(tab, ".advice dd, .latest") }
-
-fn plan_and_bill(tab: BrowserTab) -> Text {
-  "{shown_plan(tab)} | {text_of(tab, "#ledger .total dd")}"
-}
+fn plan_and_bill(tab: BrowserTab) -> Text { "{shown_plan(tab)} | {plan_bill(tab)}" }
 
 // A row's latest start and its bill, and then its cheapest.
 fn starts_in_row(tab: BrowserTab, nth: Int) -> Text {
-  text_of(
-    tab,
-    "#settings tbody tr:nth-child({nth} of :has(.row-link)) td:is(:nth-child(2), :nth-child(5), .cheapest)",
-  )
+  text_of(tab, "{table_row(nth)} td:is(:nth-child(2), :nth-child(5), .cheapest)")
 }
 
 test "the advice and both starts in each row are on the quarter hour, with their own bills" {
-  tab = open_example("Drafty cabin", "1.5")
+  tab = open_with_setback("Drafty cabin", "1.5")
   expect not tab.is_checked(box) and advice_in(tab) == "19 °C | 06:03 | $0.23"
   tab.click(box)
   expect advice_in(tab) == "19 °C | 06:00 | $0.23"
@@ -40,21 +35,21 @@ test "the advice and both starts in each row are on the quarter hour, with their
 }
 
 test "so is the other thermostat's start" {
-  tab = open_example("Drafty cabin", "1.5")
+  tab = open_with_setback("Drafty cabin", "1.5")
   tab.click(box)
   expect text_of(tab, ".idea") == "With “Heat pump first”, 18.5 °C would save $0.34. Try that"
   tab.click("Try that")
   expect plan_and_bill(tab) == "18.5 °C | 05:45 | $5.82" and tab.is_checked(box)
   tab.click(box)
-  expect shown_plan(tab) == "18.5 °C | 05:52" and text_of(tab, ".advice dd").contains("05:52")
+  expect shown_plan(tab) == "18.5 °C | 05:52" and advice_in(tab).contains("05:52")
 }
 
 test "as late as possible is on the quarter hour, and the advice can still be to leave it" {
-  tab = open_example("Cold snap", "2.5")
+  tab = open_with_setback("Cold snap", "2.5")
   expect plan_and_bill(tab) == "17.5 °C | 05:21 | $13.58"
   expect headline(tab) == "Turning down to 17.5 °C costs $1.09 more"
   tab.click(box)
-  expect text_of(tab, ".advice dt, .advice dd") == "Leave it at | 20 °C"
+  expect labeled_advice_in(tab) == "Leave it at | 20 °C"
   expect text_of(tab, "#settings tr:has(.row-link) td:nth-child(2)")
     == "steady | 06:15 | 06:00 | 05:45 | 05:30 | 05:15"
   expect plan_and_bill(tab) == "17.5 °C | 05:15 | $13.60" and tab.is_checked("As late as possible")
@@ -63,7 +58,7 @@ test "as late as possible is on the quarter hour, and the advice can still be to
 }
 
 test "a pinned start is shown rounded, and gets its minute back unless another has been chosen" {
-  tab = open_example("Cold snap", "2.5")
+  tab = open_with_setback("Cold snap", "2.5")
 
   // This is in Chromium, which moves a slider's value onto its step.
   tab.resize(1280, 800)
@@ -105,8 +100,7 @@ test "a cheapest start that isn't the latest is on the quarter hour, and so is t
 }
 
 test "a start isn't rounded forward if that wakes up cold, unless it was pinned" {
-  tab = open_tab("/")
-  tab.click("Drafty cabin")
+  tab = open_example("Drafty cabin")
   tab.click("Show it")
   expect shown_plan(tab) == "10 °C | 05:23"
   tab.click(box)
@@ -120,8 +114,7 @@ test "a start isn't rounded forward if that wakes up cold, unless it was pinned"
 }
 
 test "the nearest quarter hour isn't advised if the slider has a cheaper one" {
-  tab = open_tab("/")
-  tab.click("Morning peak")
+  tab = open_example("Morning peak")
   expect advice_in(tab).starts_with("19 °C | 03:57 |")
   tab.click(box)
   expect advice_in(tab).starts_with("19 °C | 03:45 | $0.03 | The bill is $3.18.")
@@ -133,10 +126,10 @@ test "the nearest quarter hour isn't advised if the slider has a cheaper one" {
 
 test "each start in the table plots as it's named, on a quarter hour and warm in time" {
   set_time_limit(120s)
-  tab = open_example(each(Example.winter, :patient, :morning_peak, :cabin).title, "3")
+  tab = open_with_setback(each(Example.winter, :patient, :morning_peak, :cabin).title, "3")
   tab.click(box)
   for nth in 2..=7 {
-    row = "#settings tbody tr:nth-child({nth} of :has(.row-link))"
+    row = table_row(nth)
     tab.click(css("{row} .row-link"))
     expect plan_and_bill(tab) == text_of(tab, "{row} td:is(:nth-child(-n + 2), :nth-child(5))")
     expect_warm_from_a_quarter_hour(tab)
@@ -152,8 +145,7 @@ fn expect_warm_from_a_quarter_hour(tab: BrowserTab) {
 }
 
 test "the backup and the minute's panel can still give any minute" {
-  tab = open_tab("/")
-  tab.click("Cold snap")
+  tab = open_example("Cold snap")
   tab.click(box)
   expect text_of(tab, ".joins") == "Backup joins at 01:51"
   tab.type("Time of night", "233")
@@ -176,9 +168,7 @@ test "an old link opens unticked, and a reload, a link, the units, Undo and Back
   expect_ticked_with_its_change(tab)
   tab.reload()
   expect_ticked_with_its_change(tab)
-  tab.click("Copy link")
-  query = tab.copied()?.cut('?').1 else panic("a link was copied")
-  expect_ticked_with_its_change(open_tab("/?{query}", browser: "phone"))
+  expect_ticked_with_its_change(open_link(copy_link(tab)))
   for units in ["°F", "°C"] { tab.click(units) }
   expect_ticked_with_its_change(tab)
   tab.click("Winter night")
@@ -213,8 +203,7 @@ test "a pinned start keeps its own minute through a reload" {
 }
 
 test "the page doesn't speak for the minutes that it no longer tries" {
-  tab = open_tab("/")
-  tab.click("Cold snap")
+  tab = open_example("Cold snap")
   note = "Only starts on a quarter hour are counted."
   expect not text_of(tab, "#settings hgroup p").ends_with(note)
   tab.click(box)

@@ -1,15 +1,11 @@
 // Temperatures that were entered in one scale, and are then used in the other.
-import test_tabs { BrowserTab, open_tab }
+import test_tabs { open_tab }
 import ../fields { Field }
-import ./helpers { enter, headline, shown_plan, text_of }
+import ./helpers { advice_in, enter, headline, listed_settings, shown_plan, steady_bill, text_of }
 
 with test_tabs
 
 const outdoors: List<Text> = ["At bedtime", "At wake-up", "Three hours later"]
-
-fn steady_bill(tab: BrowserTab) -> Text { text_of(tab, "#ledger dl > :first-child dd") }
-
-fn advice_in(tab: BrowserTab) -> Text { text_of(tab, ".advice dd") }
 
 test "a cutoff that reads the same as the weather lets the pump run" {
   tab = open_tab("/")
@@ -33,7 +29,7 @@ test "the settings on offer go by the wake-up temperature and the setback as the
   enter(tab, "Wake-up temperature", "18.9")
   tab.click("°F")
   enter(tab, "Turn down by at most", "1")
-  expect text_of(tab, "#settings .row-link") == "66 °F | 65 °F"
+  expect listed_settings(tab) == "66 °F | 65 °F"
   expect advice_in(tab) == "65 °F | 5:53 am | $0.05"
 
   tab.click("°C")

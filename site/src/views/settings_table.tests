@@ -1,15 +1,14 @@
 import test_tabs { BrowserTab, css, open_tab }
 import ./helpers {
-  enter, headline, open_paper_night, percent, plot_latest_start, shown_plan, text_of,
+  enter, headline, listed_settings, open_example, open_paper_night, percent, plan_bill,
+  plot_latest_start, shown_plan, table_row, text_of,
 }
 
 with test_tabs
 
-fn row(nth: Int) -> Text { "#settings tbody tr:nth-child({nth} of :has(.row-link))" }
+fn cells(tab: BrowserTab, nth: Int) -> Text { text_of(tab, "{table_row(nth)} td:not(.cheapest)") }
 
-fn cells(tab: BrowserTab, nth: Int) -> Text { text_of(tab, "{row(nth)} td:not(.cheapest)") }
-
-fn cheapest(tab: BrowserTab, nth: Int) -> Text { text_of(tab, "{row(nth)} .cheapest") }
+fn cheapest(tab: BrowserTab, nth: Int) -> Text { text_of(tab, "{table_row(nth)} .cheapest") }
 
 test "each setting has its start, its low point, its backup and its bill" {
   tab = open_paper_night()
@@ -26,8 +25,8 @@ test "each setting has its start, its low point, its backup and its bill" {
 test "the bars run either way from zero, on a scale from −$0.18 to +$2.25" {
   tab = open_paper_night()
   for (nth, left, width) in [(3, 0.0, 18.0), (5, 18.0, 83.0), (13, 18.0, 225.0)] {
-    expect percent(tab, "{row(nth)} .bar", "left").is_near(left / 2.43, 0.01)
-    expect percent(tab, "{row(nth)} .bar", "width").is_near(width / 2.43, 0.01)
+    expect percent(tab, "{table_row(nth)} .bar", "left").is_near(left / 2.43, 0.01)
+    expect percent(tab, "{table_row(nth)} .bar", "width").is_near(width / 2.43, 0.01)
   }
 }
 
@@ -60,12 +59,11 @@ test "a wake-up temperature that's a hair above a click has one row" {
   enter(tab, "Wake-up temperature", "18.9")
   tab.click("°F")
   enter(tab, "Turn down by at most", "2.5")
-  expect text_of(tab, "#settings .row-link") == "66 °F | 65 °F | 64 °F"
+  expect listed_settings(tab) == "66 °F | 65 °F | 64 °F"
   enter(tab, "Turn down by at most", "1")
 
   // The pump alone takes 24 ln((40 - 18.33) / (40 - 18.89)) hours, which is 38 minutes.
-  expect (text_of(tab, "#settings .row-link"), shown_plan(tab))
-    == ("66 °F | 65 °F", "65 °F | 5:52 am")
+  expect (listed_settings(tab), shown_plan(tab)) == ("66 °F | 65 °F", "65 °F | 5:52 am")
 }
 
 test "as the page opens, a deep setting loses at its latest start and saves at its cheapest" {
@@ -75,16 +73,14 @@ test "as the page opens, a deep setting loses at its latest start and saves at i
 }
 
 test "in the cold snap no start saves a cent, and holding steady is marked" {
-  tab = open_tab("/")
-  tab.click("Cold snap")
+  tab = open_example("Cold snap")
   expect cheapest(tab, 1) == "20 °C, steady $12.49 Cheapest"
   for nth in 2..=13 { expect cheapest(tab, nth) == "No start saves a cent" }
-  expect text_of(tab, "{row(9)} td:is(:nth-child(2), :nth-child(5))") == "04:42 | $14.45"
+  expect text_of(tab, "{table_row(9)} td:is(:nth-child(2), :nth-child(5))") == "04:42 | $14.45"
 }
 
 test "a row plots either of its plans, and the mark is on the one that's recommended" {
-  tab = open_tab("/")
-  tab.click("Morning peak")
+  tab = open_example("Morning peak")
 
   // This is in Chromium, where the link that covers the row could take the press.
   tab.resize(each(360, 1280), 800)
@@ -94,6 +90,6 @@ test "a row plots either of its plans, and the mark is on the one that's recomme
   plot_latest_start(tab, 19)
   expect (shown_plan(tab), text_of(tab, "#settings [aria-current=true]"))
     == ("19 °C | 05:21", "19 °C")
-  tab.click(css("{row(9)} .cheapest-plan"))
-  expect (shown_plan(tab), text_of(tab, "#ledger .total dd")) == ("16 °C | 23:36", "$3.20")
+  tab.click(css("{table_row(9)} .cheapest-plan"))
+  expect (shown_plan(tab), plan_bill(tab)) == ("16 °C | 23:36", "$3.20")
 }
