@@ -3,7 +3,7 @@ import ./examples { Example }
 import ./units { Units }
 import ./views/helpers {
   copy_link, enter, headline, link_in, listed_changes, open_example, open_link, open_paper_night,
-  shown_plan, turn_down_to,
+  open_setup, shown_plan, turn_down_to,
 }
 
 with test_tabs
@@ -131,7 +131,7 @@ test "an older link still opens, and what's copied from there can't be cut" {
 
 test "any setup that a link can hold is drawn in full" (setup: Setup) {
   set_time_limit(10m)
-  tab = open_tab("/?night={link.write(setup)}")
+  tab = open_setup(setup)
   expect headline(tab) != "" and tab.count(css(".toast")) == 0
   expect tab.count(css("#temperature .line, #power .area.mode-pump, .snapshot h3, .finding")) == 4
   expect tab.count(css("#meter, #ledger .empty")) == 1

@@ -32,7 +32,7 @@ pub const weak_night = Scenario {
   backup_output: 0,
 }
 
-pub fn celsius(degrees: Int) -> Int { degrees * 90 }
+pub fn celsius(degrees: Int, tenths: Int = 0) -> Int { degrees * 90 + tenths * 9 }
 
 // A time on the 24-hour clock, in minutes since the noon before the night.
 pub fn at(hour: Int, minute: Int = 0) -> Int {

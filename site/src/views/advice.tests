@@ -1,9 +1,12 @@
 import test_tabs { BrowserTab, css, open_tab }
 import ../examples { Example }
+import ../rules/helpers as nights { celsius }
+import ../rules/scenario { Scenario }
+import ../setup { Setup }
 import ../units { Units }
 import ./helpers {
   add_change, advice_in, enter, headline, labeled_advice_in, open_example, open_paper_night,
-  plan_bill, shown_plan, steady_bill, text_of, turn_down_to,
+  open_setup, plan_bill, shown_plan, steady_bill, text_of, turn_down_to,
 }
 
 with test_tabs
@@ -83,11 +86,20 @@ test "a start that's over before the pump stops is recommended" {
 }
 
 // The cold stops the pump about 50 minutes before wake-up, and the thermostat is patient.
-const late_cutoff = "/?night=metric.1440.latest.pump_first.600.1110.3200.3000.0.-900.-630"
-  + ".15000.38000.10000.25000.-810.10000.90.1800.540.250"
+const late_cutoff = Scenario {
+  heat_loss: 3200,
+  heat_storage: 3000,
+  outdoor_at_bedtime: celsius(0),
+  outdoor_at_wake_up: celsius(-10),
+  outdoor_later: celsius(-7),
+  mild_output: 15_000,
+  cold_output: 10_000,
+  pump_cutoff: celsius(-9),
+  recovery: :pump_first,
+}
 
 test "the cheapest start is found though the pump stops before wake-up" {
-  tab = open_tab(late_cutoff)
+  tab = open_setup(Setup { entered: late_cutoff })
   expect advice_in(tab)
     == "15 °C | 00:34 | $0.30 | The bill is $11.24. With the latest start, 00:42, it would be $11.28."
 }
@@ -98,7 +110,7 @@ fn plan_cents(tab: BrowserTab) -> Int {
 
 test "no plan on the sliders that's warm in time has a lower bill than the recommended one" {
   set_time_limit(120s)
-  tab = open_tab(late_cutoff)
+  tab = open_setup(Setup { entered: late_cutoff })
   tab.click("Show it")
   best_bill = plan_cents(tab)
   var bills = List<Int>()
@@ -211,16 +223,4 @@ test "when it's cheap from wake-up, waiting for that is cheaper, but is no succe
   expect headline(tab) == "At 19 °C you save $0.82, but wake up cold"
   expect tab.count(css("h2.tone-saving")) == 0
   expect advice_in(tab) == "19 °C | 05:21 | $0.14"
-}
-
-test "an old link opens with one price, and gets the cheapest start" {
-  tab = open_tab(
-    "/?night=metric.1440.latest.rush.600.1110.2500.6000.450.0.270.12000.38000.8000.25000.90"
-      + ".10000.90.1800.540.250"
-  )
-  expect (tab.value("Electricity price"), tab.value("Shuts off below")) == ("0.25", "1")
-  expect tab.count(css(".change, .toast")) == 0
-  expect advice_in(tab)
-    == "19 °C | 03:47 | $0.07 | The bill is $6.01. With the latest start, 05:20, it would be $6.98."
-  expect steady_bill(tab) == "$6.08"
 }

@@ -1,6 +1,9 @@
 // The figures in the page tests were worked out apart from this program: from the exponential
 // curves where the night is simple, and otherwise by a separate model in floating point.
 import test_tabs { BrowserTab, css, open_tab }
+import ../fields { Field }
+import ../link
+import ../setup { Setup }
 
 pub fn text_of(tab: BrowserTab, selector: Str) -> Text { tab.texts(css(selector)).join(" | ") }
 
@@ -49,7 +52,9 @@ pub fn copy_link(tab: BrowserTab) -> Text {
 }
 
 // It's opened on another device, which shares nothing with a tab from `open_tab`.
-pub fn open_link(link: Str) -> BrowserTab { open_tab("/?night={link}", browser: "phone") }
+pub fn open_link(text: Str) -> BrowserTab { open_tab("/?night={text}", browser: "phone") }
+
+pub fn open_setup(setup: Setup) -> BrowserTab { open_tab("/?night={link.write(setup)}") }
 
 // Types in the night of rules/helpers.tests, where holding 20 °C takes 2 kW and costs $5.75.
 pub fn open_paper_night() -> BrowserTab {
@@ -98,3 +103,13 @@ pub fn listed_changes(tab: BrowserTab) -> List<Text> {
 }
 
 pub fn plot_latest_start(tab: BrowserTab, celsius: Int) { tab.click("{celsius}\u{a0}°C") }
+
+// Types over each temperature what its box already reads.
+pub fn expect_no_change_from_retyping(tab: BrowserTab) {
+  before = text_of(tab, "#results")
+  for field in Field.all {
+    if field.measure is :temperature | :degrees { enter(tab, field.label, tab.value(field.label)) }
+  }
+
+  expect text_of(tab, "#results") == before
+}

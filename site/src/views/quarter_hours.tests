@@ -1,9 +1,12 @@
 // "Start on a quarter hour", across the whole page.
 import test_tabs { BrowserTab, css, open_tab }
 import ../examples { Example }
+import ../rules/helpers as nights { at, celsius, with_changes }
+import ../rules/scenario { Scenario }
+import ../setup { Setup }
 import ./helpers {
   advice_in, copy_link, enter, headline, labeled_advice_in, listed_changes, open_example, open_link,
-  plan_bill, shown_plan, table_row, text_of,
+  open_setup, plan_bill, shown_plan, table_row, text_of,
 }
 
 with test_tabs
@@ -152,8 +155,14 @@ test "the backup and the minute's panel can still give any minute" {
   expect text_of(tab, ".snapshot h3").starts_with("01:53 ")
 }
 
-const old_link = "/?night=metric.1665.latest.rush.600.1110.4000.1000.450.0.270.12000.38000.8000"
-  + ".25000.-1800.5000.90.1800.135.400.960.50"
+// The drafty cabin, turned down to 18.5 °C, with a price that drops at 04:00.
+const cheap_dawn = Setup {
+  entered: with_changes(
+    Scenario { ..Example.cabin.scenario(), deepest_setback: celsius(1, tenths: 5), price: 400 },
+    [(at(4), 50)],
+  ),
+  setting: celsius(18, tenths: 5),
+}
 
 fn expect_ticked_with_its_change(tab: BrowserTab) {
   expect tab.is_checked(box) and listed_changes(tab) == ["Price from 04:00: 0.05"]
@@ -161,8 +170,8 @@ fn expect_ticked_with_its_change(tab: BrowserTab) {
   expect plan_and_bill(tab) == "18.5 °C | 06:15 | $4.83"
 }
 
-test "an old link opens unticked, and a reload, a link, the units, Undo and Back keep the box" {
-  tab = open_tab(old_link)
+test "a reload, a link, the units, Undo and Back keep the box" {
+  tab = open_setup(cheap_dawn)
   expect not tab.is_checked(box) and advice_in(tab).starts_with("18.5 °C | 06:17 |")
   tab.click(box)
   expect_ticked_with_its_change(tab)
@@ -183,7 +192,7 @@ test "an old link opens unticked, and a reload, a link, the units, Undo and Back
 
 test "Undo leaves the box as it has been set since the example" {
   was_ticked = each(false, true)
-  tab = open_tab(old_link)
+  tab = open_setup(cheap_dawn)
   if was_ticked { tab.click(box) }
   tab.click("Cold snap")
   expect tab.is_checked(box) == was_ticked

@@ -1,7 +1,9 @@
 // Temperatures that were entered in one scale, and are then used in the other.
 import test_tabs { open_tab }
-import ../fields { Field }
-import ./helpers { advice_in, enter, headline, listed_settings, shown_plan, steady_bill, text_of }
+import ./helpers {
+  advice_in, enter, expect_no_change_from_retyping, headline, listed_settings, shown_plan,
+  steady_bill, text_of,
+}
 
 with test_tabs
 
@@ -63,17 +65,26 @@ test "a plan that holds steady still does in the other scale" {
   expect shown_plan(tab) == "66.1 °F | 6:30 am"
 }
 
+// Each is a box, and then an entry in °F and one in °C that the other scale has to round.
+const inexact_entries = [
+  ("At bedtime", "41.1", "5.1"),
+  ("At wake-up", "31.9", "-0.2"),
+  ("Three hours later", "37.5", "3.1"),
+  ("Shuts off below", "31.8", "-0.1"),
+  ("Joins when short by", "1.7", "0.8"),
+  ("Wake-up temperature", "69.9", "21.1"),
+  ("Turn down by at most", "10.9", "6.1"),
+]
+
 test "typing over each temperature what it already reads changes nothing in the results" {
-  // These are older links, whose temperatures were all entered in the other scale.
-  night = each(
-    "metric.1440.latest.rush.600.1110.2500.6000.455.-5.275.12000.38000.8000.25000.-10.10000.85.1895.545.250",
-    "us.1440.latest.rush.600.1110.2500.6000.459.-18.279.12000.38000.8000.25000.-9.10000.72.1899.549.250",
-  )
-  tab = open_tab("/?night={night}")
-  before = text_of(tab, "#results")
-  for field in Field.all {
-    if field.measure is :temperature | :degrees { enter(tab, field.label, tab.value(field.label)) }
+  set_time_limit(120s)
+  (entered_in, shown_in) = each(("°F", "°C"), ("°C", "°F"))
+  tab = open_tab("/")
+  tab.click(entered_in)
+  for (label, fahrenheit, celsius) in inexact_entries {
+    enter(tab, label, if entered_in == "°F" { fahrenheit } else { celsius })
   }
 
-  expect text_of(tab, "#results") == before
+  tab.click(shown_in)
+  expect_no_change_from_retyping(tab)
 }
