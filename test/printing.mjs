@@ -2,6 +2,7 @@
 // Prints the page to a PDF, since a page test doesn't split it into sheets.
 import assert from "node:assert/strict";
 import { withTab } from "./browser/chromium.mjs";
+import { at, celsius, openNight } from "./browser/nights.mjs";
 
 const papers = {
   Letter: { paperWidth: 8.5, paperHeight: 11 },
@@ -65,11 +66,19 @@ const parts = [
 
 // The nights have from 2 to 21 rows and up to four price changes, so the sheets end in many places.
 async function printManyNights(tab, paper) {
-  const changes = [".720.150", ".840.200", ".1020.350", ".1140.100"];
+  const changes = [
+    { time: at(0), price: 150 },
+    { time: at(2), price: 200 },
+    { time: at(5), price: 350 },
+    { time: at(7), price: 100 },
+  ];
   for (let turn = 0; turn < 10; turn++) {
-    const house = "1440.latest.rush.600.1110.2500.6000.450.0.270.12000.38000.8000.25000.-1800.10000.90.1800";
-    const setback = 54 + turn * 94;
-    await tab.open(`?night=${turn % 4 === 2 ? "us" : "metric"}.${house}.${setback}.120${changes.slice(turn % 5).join("")}`);
+    await openNight(tab, {
+      units: turn % 4 === 2 ? "us" : "metric",
+      deepestSetback: celsius(0.6 + (9.4 * turn) / 9),
+      price: 120,
+      priceChanges: changes.slice(turn % 5),
+    });
     await tab.run((pixels) => scrollTo(0, pixels), turn * 300);
     assert.deepEqual(faultsIn(await print(tab, paper, parts)), []);
   }

@@ -3,6 +3,7 @@
 // to tell one entry from the next, which a page test can't set, and a busy machine would stretch.
 import assert from "node:assert/strict";
 import { withTab } from "./browser/chromium.mjs";
+import { at, celsius, openNight } from "./browser/nights.mjs";
 
 let seconds = Date.now() / 1000;
 
@@ -82,8 +83,16 @@ function clock(units, sinceNoon) {
 async function typeEveryTime(tab, units) {
   const changes = [1, 2, 3, 4].map((number) => ({ time: 420 + number * 210, cents: number * 11 }));
   const inOrder = () => changes.toSorted((one, other) => one.time - other.time);
-  const shortNight = "1800.latest.rush.780.960.2500.6000.450.0.270.12000.38000.8000.25000.-1800.10000.90.1800.90.250";
-  await tab.open(`?night=${units}.${shortNight}${changes.map(({ time, cents }) => `.${time}.${cents * 10}`).join("")}`);
+
+  // The night is short and has few settings, so that each key is answered quickly.
+  await openNight(tab, {
+    units,
+    setting: celsius(20),
+    bedtime: at(1),
+    wakeUp: at(4),
+    deepestSetback: celsius(1),
+    priceChanges: changes.map(({ time, cents }) => ({ time, price: cents * 10 })),
+  });
 
   for (let turn = 0; turn < 72; turn++) {
     const time = 420 + ((turn * 29) % 72) * 15;
