@@ -70,6 +70,21 @@ async function typeIntoNewChanges(tab) {
   assert.deepEqual(await listedChanges(tab), ["23:30 $0.25 *", "07:00 $0.25"]);
 }
 
+async function typeAfterRemovingAndAdding(tab) {
+  await typeInMorningPeak(tab, "°C", 1, "10:00");
+  await tab.run(() => document.querySelector("[aria-label='Remove the change at 09:00']").click());
+  await tab.drawn();
+  await tab.click("Add a price change");
+  assert.deepEqual(await listedChanges(tab), ["10:00 $0.35", "11:00 $0.35 *"]);
+  await tab.run(() => document.querySelectorAll(".change .input input")[1].select());
+  await type(tab, "0.2");
+  await focusChange(tab, 2);
+  await type(tab, "03:15");
+  assert.deepEqual(await listedChanges(tab), ["03:15 $0.2 *", "10:00 $0.35"]);
+  assert.deepEqual(await tab.texts(".advice dd"), ["19 °C", "02:17", "$0.02"]);
+  assert.equal(await steadyBill(tab), "$2.57");
+}
+
 // A time of day as someone would type it in full, from the minutes since noon.
 function clock(units, sinceNoon) {
   const hour = (12 + Math.floor(sinceNoon / 60)) % 24;
@@ -111,5 +126,6 @@ await withTab(async (tab) => {
   await typePastALaterChange(tab);
   await typePastAnEarlierChange(tab);
   await typeIntoNewChanges(tab);
+  await typeAfterRemovingAndAdding(tab);
   for (const units of ["metric", "us"]) await typeEveryTime(tab, units);
 });

@@ -39,6 +39,21 @@ test "a pump that falls short, or has stopped, is described" {
       + "It can hold the house alone down to −5 °C outdoors."
 }
 
+test "a pump that copes in any of this weather, or in none, has no balance point" {
+  // At -40 °C, 200 W/°C needs just the 12 kW that this pump gives.
+  tab = open_tab("/")
+  enter(tab, "Output when cold", "12")
+  enter(tab, "Shuts off below", "-40")
+  enter(tab, "Heat loss", "200")
+  expect text_of(tab, ".finding").ends_with("It can hold the house alone in any of this weather.")
+  enter(tab, "Heat loss", "201")
+  expect text_of(tab, ".finding").ends_with("alone down to −39.7 °C outdoors.")
+
+  weak = open_tab("/")
+  for label in ["Output when mild", "Output when cold"] { enter(weak, label, "1") }
+  expect text_of(weak, ".finding").ends_with("It can't hold the house alone even in mild weather.")
+}
+
 test "tonight's low is the figure that was entered, even if it comes last" {
   tab = open_tab("/")
   enter(tab, "Three hours later", "-20")

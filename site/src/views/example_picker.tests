@@ -1,6 +1,7 @@
 import test_tabs { css, open_tab, wait }
 import ./helpers {
-  enter, headline, labeled_advice_in, listed_changes, open_example, shown_plan, text_of,
+  enter, headline, labeled_advice_in, listed_changes, open_example, shown_plan, steady_bill,
+  text_of,
 }
 
 with test_tabs
@@ -65,6 +66,19 @@ test "Undo keeps the units, and Back brings back what was entered since the exam
   expect (tab.value("Electricity price"), tab.value("At wake-up")) == ("0.31", "32")
   tab.back()
   expect (tab.value("Electricity price"), tab.value("At wake-up")) == ("0.4", "5")
+}
+
+test "Back and Forward return to all that was there, with the units and the quarter-hour box" {
+  tab = open_example("Cold snap")
+  tab.click("Start on a quarter hour")
+  tab.click("°F")
+  wait(1s)
+  tab.back()
+  expect not tab.is_checked("Start on a quarter hour")
+  expect headline(tab) == "Turning down to 16 °C costs $2.39 more"
+  tab.forward()
+  expect tab.is_checked("Start on a quarter hour")
+  expect (shown_plan(tab), steady_bill(tab)) == ("61 °F | 4:45 am", "$12.49")
 }
 
 test "there's nothing to gain at any setting in the stone house or the cold snap" {

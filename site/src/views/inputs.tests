@@ -1,5 +1,7 @@
-import test_tabs { open_tab }
-import ./helpers { enter, headline, open_paper_night, shown_plan, text_of, turn_down_to }
+import test_tabs { css, open_tab }
+import ./helpers {
+  advice_in, enter, headline, open_paper_night, shown_plan, steady_bill, text_of, turn_down_to,
+}
 
 with test_tabs
 
@@ -114,4 +116,26 @@ test "heaters that are too small get no bill" {
 
   // The house falls to 20 exp(-11.5/24) = 12.4 °C.
   expect text_of(tab, ".reason").contains("the house is 7.6 °C short at 09:30")
+}
+
+test "the price can't be nothing, and can be $2" {
+  tab = open_tab("/")
+  enter(tab, "Electricity price", "0")
+  expect text_of(tab, ".complaint") == "Enter 0.01 to 2 $/kWh. It's still 0.25."
+  enter(tab, "Electricity price", "2")
+  expect (steady_bill(tab), headline(tab)) == ("$30.82", "Turning down to 16 °C costs $19.08 more")
+  expect advice_in(tab) == "19 °C | 05:21 | $0.72"
+}
+
+test "the longest night has 21 settings, and its chart names every second hour" {
+  tab = open_tab("/")
+  tab.type("Bedtime", "19:00")
+  tab.type("Wake-up time", "10:00")
+  enter(tab, "Turn down by at most", "10")
+  expect tab.count(css("#settings .row-link")) == 21
+  expect text_of(tab, ".hour b")
+    == "20:00 | 22:00 | 00:00 | 02:00 | 04:00 | 06:00 | 08:00 | 10:00 | 12:00"
+  expect (shown_plan(tab), headline(tab))
+    == ("16 °C | 08:27", "Turning down to 16 °C costs $1.95 more")
+  expect (steady_bill(tab), advice_in(tab)) == ("$5.99", "19 °C | 08:51 | $0.21")
 }

@@ -1,7 +1,7 @@
 import test_tabs { css, open_tab }
 import ./helpers {
-  add_change, enter, headline, labeled_advice_in, open_example, open_paper_night, shown_plan,
-  text_of, turn_down_to,
+  add_change, advice_in, enter, headline, labeled_advice_in, listed_settings, open_example,
+  open_paper_night, shown_plan, text_of, turn_down_to,
 }
 
 with test_tabs
@@ -106,4 +106,16 @@ test "the verdict says when more electricity costs less, and it's still a saving
     and tab.count(css("h2.tone-saving")) == 1
   expect text_of(tab, ".surprise")
     == "It uses more electricity, 24.4 kWh against 15.4 kWh, yet its bill is lower."
+}
+
+test "the plan has a latest start even when the table has no rows" {
+  // The heaters cope until wake-up, and fall behind after it.
+  tab = open_tab("/")
+  enter(tab, "Three hours later", "-30")
+  enter(tab, "Backup output", "5")
+  expect headline(tab) == "The heaters can't hold 20 °C on this night"
+  expect listed_settings(tab) == "" and advice_in(tab) == ""
+  expect text_of(tab, ".advice .none").starts_with("None is recommended.")
+  expect shown_plan(tab) == "16 °C | 04:19"
+  expect text_of(tab, ".wake-up") == "The house is at 20 °C when you wake at 06:30."
 }

@@ -1,7 +1,7 @@
 import test_tabs { BrowserTab, css, open_tab }
 import ./helpers {
-  add_change, copy_link, enter, headline, listed_changes, open_link, open_paper_night, text_of,
-  turn_down_to,
+  add_change, advice_in, copy_link, enter, headline, listed_changes, open_example, open_link,
+  open_paper_night, steady_bill, text_of, turn_down_to,
 }
 
 with test_tabs
@@ -81,6 +81,37 @@ test "the arrow keys carry a change past another, and stay with it" {
   expect listed_changes(tab) == ["Price from 05:15: 0.12", "Price from 05:45: 0.35"]
   expect [1, 2].map(nth => tab.value("Change {nth} at")) == ["1035", "1065"]
   expect tab.is_focused("Change 2 at")
+}
+
+test "a change keeps its price and the focus after others have been moved, removed and added" {
+  tab = open_example("Morning peak")
+  tab.type("Change 1 at", "10:00")
+  tab.click("Remove the change at 09:00")
+  tab.click("Add a price change")
+  expect listed_changes(tab) == ["Price from 10:00: 0.35", "Price from 11:00: 0.35"]
+  expect tab.is_focused("Change 2 at")
+  enter(tab, "Price from 11:00", "0.2")
+  tab.type("Change 2 at", "03:15")
+  expect listed_changes(tab) == ["Price from 03:15: 0.2", "Price from 10:00: 0.35"]
+  expect tab.is_focused("Change 1 at")
+  expect steady_bill(tab) == "$2.57"
+  expect advice_in(tab)
+    == "19 °C | 02:17 | $0.02 | The bill is $2.55. With the latest start, 05:21, it would be $2.67."
+}
+
+test "a complaint about a price is never left under another time" {
+  // All three changes have one price, so only their times tell them apart.
+  tab = open_tab("/")
+  for time in ["03:00", "04:00", "05:00"] { add_change(tab, time, "0.25") }
+  enter(tab, "Price from 04:00", "3")
+  expect tab.count(css(".complaint")) == 1
+  match each("move it", "remove it", "remove the one before") {
+    "move it" => tab.type("Change 2 at", "06:00")
+    "remove it" => tab.click("Remove the change at 04:00")
+    else => tab.click("Remove the change at 03:00")
+  }
+
+  expect tab.count(css(".complaint")) == 0
 }
 
 test "a reload, a copied link, Undo, Back and a switch of units keep the changes" {

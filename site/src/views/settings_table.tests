@@ -1,6 +1,6 @@
 import test_tabs { BrowserTab, css, open_tab }
 import ./helpers {
-  enter, headline, listed_settings, open_example, open_paper_night, percent, plan_bill,
+  advice_in, enter, headline, listed_settings, open_example, open_paper_night, percent, plan_bill,
   plot_latest_start, shown_plan, table_row, text_of,
 }
 
@@ -54,7 +54,19 @@ test "minutes on the backup alone count as backup" {
   expect cells(tab, 1) == "20 °C | steady | 20 °C | 11 h 30 min | $14.38 | $0.00"
 }
 
-test "a wake-up temperature that's a hair above a click has one row" {
+test "a click that's a tenth of a degree under the wake-up temperature has a row of its own" {
+  tab = open_tab("/")
+  tab.click("°F")
+  enter(tab, "Wake-up temperature", "66.1")
+  enter(tab, "Turn down by at most", "1")
+  expect listed_settings(tab) == "66.1 °F | 66 °F"
+  expect headline(tab) == "Turning down to 66 °F costs the same"
+  enter(tab, "Turn down by at most", "1.1")
+  expect listed_settings(tab) == "66.1 °F | 66 °F | 65 °F"
+  expect advice_in(tab) == "65 °F | 5:49 am | $0.05"
+}
+
+test "a wake-up temperature that reads as a click after a switch of units has just one row" {
   tab = open_paper_night()
   enter(tab, "Wake-up temperature", "18.9")
   tab.click("°F")
@@ -92,4 +104,13 @@ test "a row plots either of its plans, and the mark is on the one that's recomme
     == ("19 °C | 05:21", "19 °C")
   tab.click(css("{table_row(9)} .cheapest-plan"))
   expect (shown_plan(tab), plan_bill(tab)) == ("16 °C | 23:36", "$3.20")
+}
+
+test "the table sorts by its bills, and a sorted row still plots its own plan" {
+  tab = open_tab("/")
+  tab.click("Bill")
+  expect listed_settings(tab).starts_with("19 °C | 19.5 °C | 20 °C | 18.5 °C | ")
+  tab.click(css("{table_row(1)} .row-link"))
+  expect (shown_plan(tab), headline(tab)) == ("19 °C | 05:21", "Turning down to 19 °C saves $0.09")
+  expect text_of(tab, ".reason").ends_with("The warm-up adds nothing for the backup heater.")
 }
