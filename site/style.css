@@ -2,7 +2,8 @@
 
 @palette { color: #5b7fe0; gray: cool }
 
-/* Each color means one thing, wherever it's used. The first of each pair is for paper. */
+/* Each color means one thing, wherever it's used. The screen is dark, and takes the second of each
+   pair. The first is for a light background: paper, or high contrast that's light. */
 :root {
   --indoor: light-dark(#a86a00, #ffd37a);
   --pump: light-dark(#16799c, #35a3d4);

@@ -141,7 +141,7 @@ pub fn Setup.showing(self, offer: Offer) -> Setup {
 
 // The advice chooses among the same settings and starts as the sliders do.
 pub spec fn has_the_same_choices(setup: Setup, advice: Advice) -> Bool {
-  advice.step == setup.units.click and advice.spacing == setup.spacing
+  advice.click == setup.units.click and advice.spacing == setup.spacing
 }
 
 // Whatever was on the sliders, the page then plots the very plan that the row named.

@@ -2,8 +2,6 @@
 import ./rules/comparison { Comparison }
 import ./rules/night { ends_as_it_began, full_cost, is_warm_at_wake_up, steady_plan }
 import ./rules/outcome { Outcome }
-import ./rules/scenario { Recovery }
-import ./rules/thermostat { Mode }
 import ./series { kilowatt_hours }
 import ./units { Units, money, with_unit }
 
@@ -162,16 +160,4 @@ fn gap_text(ticks: Int, units: Units) -> Text {
 
 fn time_of(outcome: Outcome, minute: Int, units: Units) -> Text {
   units.clock(outcome.scenario.bedtime + minute)
-}
-
-pub table recovery_name(recovery: Recovery) -> Str {
-  :rush       => "Rush the warm-up"
-  :pump_first => "Heat pump first"
-}
-
-pub table mode_name(mode: Mode) -> Str {
-  :off             => "Off"
-  :pump            => "Heat pump"
-  :pump_and_backup => "Pump and backup"
-  :backup          => "Backup only"
 }

@@ -2,7 +2,7 @@
 import ./comparison { Comparison, can_be_compared, compare, is_bill_for }
 import ./night { Night, Plan, Run, ends_as_it_began, is_warm_at_wake_up, steady_plan }
 import ./scenario { Scenario, Temperature }
-import ./settings { Step, is_on_offer, night_settings }
+import ./settings { Click, is_on_offer, night_settings }
 import ./spacing { Spacing }
 import ./starts { Starts, is_cheapest_start, is_no_worse, try_every_start }
 import ./steady { is_setback, never_turning_down_is_steady, rejoins_steady, steady_is_warmest }
@@ -27,8 +27,8 @@ pub proof fn works_only_if_steady_does(scenario: Scenario, plan: Plan) {
 
 // A plan is in the running if its setting is on offer, it can be set to start by wake-up, and it
 // works.
-pub spec fn is_candidate(scenario: Scenario, step: Step, spacing: Spacing, plan: Plan) -> Bool {
-  is_on_offer(scenario, step, plan.setting)
+pub spec fn is_candidate(scenario: Scenario, click: Click, spacing: Spacing, plan: Plan) -> Bool {
+  is_on_offer(scenario, click, plan.setting)
     and 0 <= plan.start <= scenario.wake_minute()
     and spacing.allows(plan.start)
     and works(scenario, plan)
@@ -153,17 +153,17 @@ pub fn Offer.saved_cents(self) -> Int {
 
 pub type Advice {
   pub readonly scenario: Scenario,
-  pub readonly step: Step,
+  pub readonly click: Click,
   pub readonly spacing: Spacing,
   pub readonly rows: List<Row>,
   pub readonly cheapest: Offer?,
 }
   // Each row of the table is a setting on offer.
-  claim every row in @rows { is_row(@scenario, @step, @spacing, row) }
+  claim every row in @rows { is_row(@scenario, @click, @spacing, row) }
   // Unless the heaters can't hold the house at all, every setting has one row, the warmest first.
   claim is_in_order(@rows)
   claim every setting: Temperature {
-    if can_hold_steady(@scenario) and is_on_offer(@scenario, @step, setting) {
+    if can_hold_steady(@scenario) and is_on_offer(@scenario, @click, setting) {
       any row in @rows { row.setting() == setting }
     }
   }
@@ -180,10 +180,10 @@ pub type Advice {
     }
   }
 
-pub spec fn is_row(scenario: Scenario, step: Step, spacing: Spacing, row: Row) -> Bool {
+pub spec fn is_row(scenario: Scenario, click: Click, spacing: Spacing, row: Row) -> Bool {
   row.latest.trial.scenario == scenario
     and row.spacing == spacing
-    and is_on_offer(scenario, step, row.setting())
+    and is_on_offer(scenario, click, row.setting())
 }
 
 spec fn is_in_order(rows: [Row]) -> Bool {
@@ -192,23 +192,23 @@ spec fn is_in_order(rows: [Row]) -> Bool {
   }
 }
 
-pub fn advise(night: Night, step: Step, spacing: Spacing) -> Advice {
+pub fn advise(night: Night, click: Click, spacing: Spacing) -> Advice {
   claim never panics
   claim terminates
-  claim result.scenario == night.scenario and result.step == step and result.spacing == spacing
+  claim result.scenario == night.scenario and result.click == click and result.spacing == spacing
 
   steady = night.steady_run()
   warm = night.scenario.comfortable_warmth()
   if steady.room_at(night.wake_minute()).warmth < warm or steady.warmth_at_end != warm {
-    return Advice { scenario: night.scenario, step, spacing, rows: [], cheapest: none }
+    return Advice { scenario: night.scenario, click, spacing, rows: [], cheapest: none }
   }
 
-  settings = night_settings(night.scenario, step)
+  settings = night_settings(night.scenario, click)
   var rows = List<Row>(), previous: Starts? = none
   for at, setting in settings {
     invariant rows.size == at
     invariant every index, row in rows {
-      row.setting() == settings[index] and is_row(night.scenario, step, spacing, row)
+      row.setting() == settings[index] and is_row(night.scenario, click, spacing, row)
     }
 
     invariant if previous is some(starts) {
@@ -223,13 +223,13 @@ pub fn advise(night: Night, step: Step, spacing: Spacing) -> Advice {
   // The first row is holding steady, and the first of several that tie wins.
   best = rows.min_by(row => row.cheapest.trial.cost()) else panic("there's always a setting")
   cheapest = Offer { row: if best.saves_a_cent() { best } else { rows[0] } }
-  Advice { scenario: night.scenario, step, spacing, rows, cheapest }
+  Advice { scenario: night.scenario, click, spacing, rows, cheapest }
 }
 
 // If any plan is in the running, there's a recommendation, and that plan doesn't have a lower bill.
 // Unless the advice is to leave it, the plan doesn't beat it before rounding or in a tie, either.
 pub proof fn no_candidate_is_passed_over(advice: Advice, plan: Plan, cents: Int) {
-  require is_candidate(advice.scenario, advice.step, advice.spacing, plan),
+  require is_candidate(advice.scenario, advice.click, advice.spacing, plan),
     is_bill_for(advice.scenario, plan, cents)
   claim advice.cheapest is some(best) and best.cents() <= cents
   claim advice.cheapest is some(best)

@@ -73,15 +73,15 @@ fn plain_winner(plans: [(Int, Plan)]) -> (Int, Plan)? {
   plans.min_by(((cost, plan)) => (cost, -plan.setting, -plan.start))
 }
 
-fn expect_plain_advice(scenario: Scenario, step: Step) {
+fn expect_plain_advice(scenario: Scenario, click: Click) {
   night = Night(scenario)
-  by_setting = night_settings(scenario, step).map(setting => plain_costs(night, setting))
-  expect_best_of(by_setting, advise(night, step, :minute))
+  by_setting = night_settings(scenario, click).map(setting => plain_costs(night, setting))
+  expect_best_of(by_setting, advise(night, click, :minute))
 
   on_quarters = by_setting.map(
     plans => plans.filter(((_, plan)) => (scenario.bedtime + plan.start) % 60 is 0 | 15 | 30 | 45)
   )
-  expect_best_of(on_quarters, advise(night, step, :quarter_hour))
+  expect_best_of(on_quarters, advise(night, click, :quarter_hour))
 }
 
 fn expect_best_of(by_setting: [List<(Int, Plan)>], advice: Advice) {

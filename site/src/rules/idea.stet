@@ -6,7 +6,7 @@ pub type Idea = other_thermostat(Offer) | no_lower_setting
 
 // `other` is the other thermostat's advice.
 pub fn better_idea(advice: Advice, other: Advice) -> Idea? {
-  require other.scenario == advice.scenario.with_other_thermostat() and other.step == advice.step
+  require other.scenario == advice.scenario.with_other_thermostat() and other.click == advice.click
   require other.spacing == advice.spacing
   claim never panics
   claim terminates

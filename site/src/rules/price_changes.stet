@@ -1,4 +1,4 @@
-// Adds, moves and removes price changes, which stay in time order.
+// Adds and moves price changes, so that they stay in time order. Removing one needs no rule.
 import ./scenario { ChangeTime, PriceChange, PriceChanges, Scenario }
 import ./scenario { last_price_change, most_price_changes, schedule_step }
 

@@ -5,32 +5,32 @@ import ./scenario { Scenario, Temperature, ticks_per_fahrenheit }
 const least_setback = ticks_per_fahrenheit / 10
 
 // How far apart a thermostat's clicks are, in ticks.
-pub type Step = Int where it > 0
+pub type Click = Int where it > 0
 
 // The settings are the wake-up temperature, and each of the thermostat's clicks from there down to
 // the deepest setback.
-pub spec fn is_on_offer(scenario: Scenario, step: Step, setting: Int) -> Bool {
+pub spec fn is_on_offer(scenario: Scenario, click: Click, setting: Int) -> Bool {
   setting == scenario.comfort
-    or (setting % step == 0
+    or (setting % click == 0
       and least_setback <= scenario.comfort - setting <= scenario.deepest_setback)
 }
 
-pub fn night_settings(scenario: Scenario, step: Step) -> List<Temperature> {
-  claim every setting in result { is_on_offer(scenario, step, setting) }
+pub fn night_settings(scenario: Scenario, click: Click) -> List<Temperature> {
+  claim every setting in result { is_on_offer(scenario, click, setting) }
   claim every setting: Temperature {
-    if is_on_offer(scenario, step, setting) { result.has(setting) }
+    if is_on_offer(scenario, click, setting) { result.has(setting) }
   }
 
   claim result.first() == scenario.comfort and is_warmest_first(result)
 
   var settings: List<Temperature> = [scenario.comfort]
-  var setting = (scenario.comfort - least_setback) / step * step
+  var setting = (scenario.comfort - least_setback) / click * click
   while setting >= scenario.comfort - scenario.deepest_setback {
-    invariant setting % step == 0 and setting <= scenario.comfort - least_setback
-    invariant every listed in settings { listed > setting and is_on_offer(scenario, step, listed) }
+    invariant setting % click == 0 and setting <= scenario.comfort - least_setback
+    invariant every listed in settings { listed > setting and is_on_offer(scenario, click, listed) }
 
     settings.push(setting)
-    setting -= step
+    setting -= click
   }
 
   settings

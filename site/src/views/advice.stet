@@ -1,10 +1,10 @@
 // The recommended plan.
 import icons { Icon }
+import ../names { recovery_name }
 import ../rules/advice { Offer, Row }
 import ../rules/idea { Idea }
 import ../state
 import ../units { money }
-import ../verdict { recovery_name }
 
 pub view Recommendation() {
   <section class="panel advice" aria-labelledby="advice-title">

@@ -1,10 +1,10 @@
 // The form that describes the house, the weather and the heating.
 import icons { Drawing, Icon }
+import ../names { recovery_name }
 import ../rules/scenario { Recovery, cold_rating_point, mild_rating_point }
 import ../rules/scenario { first_bedtime, first_wake_up, last_bedtime, last_wake_up, schedule_step }
 import ../state
 import ../units { with_unit }
-import ../verdict { recovery_name }
 import ./number_field { NumberField }
 import ./plan { PinnedVerdict }
 import ./price_changes { PriceChanges }

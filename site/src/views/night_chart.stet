@@ -1,13 +1,13 @@
 // The night from bedtime on: the temperature, the power and the heating mode, on one time axis.
 import ../axis { axis_over }
 import ../cursor
+import ../names { mode_name }
 import ../rules/conditions { outdoor_at }
 import ../rules/spells { Spell, backup_spells, spells_in }
 import ../rules/thermostat { Mode }
 import ../series { highest, lowest }
 import ../state
 import ../units { duration, number, with_unit }
-import ../verdict { mode_name }
 import ./periods { PriceLegend, PriceLines, PriceStrip }
 import ./plot { Caption, Drawing, Key, Plot }
 import ./slider { WholeSlider }

@@ -2,14 +2,14 @@
 import fields { Fields }
 import extra/data_table
 import ../axis { Axis }
-import ../rules/advice
+import ../rules/advice { Row }
 import ../rules/night { Plan }
 import ../rules/scenario { Temperature }
 import ../state
 import ../units { duration, money, signed_money }
 
-// The table sorts by these numbers, and `Cell` puts them in words.
-data Row {
+// What the table shows of a Row. It sorts by these numbers, and `Cell` puts them in words.
+data RowFigures {
   setting: Temperature,
   start: Int,
   coolest: Int,
@@ -21,7 +21,7 @@ data Row {
   cheapest_bill: Int,
 }
 
-Row is Fields
+RowFigures is Fields
 
 const columns = [
   data_table.column("setting", "Setting", cell_class: "setting"),
@@ -33,10 +33,10 @@ const columns = [
   data_table.column("cheapest_start", "Cheapest start", cell_class: "cheapest"),
 ]
 
-fn row_for(found: advice.Row) -> Row {
+fn figures_of(found: Row) -> RowFigures {
   (pair, run) = (found.latest, found.latest.trial)
   has_cheapest = found.saves_a_cent() or run.plan == pair.steady.plan
-  Row {
+  RowFigures {
     setting: run.plan.setting,
     start: run.plan.start,
     coolest: run.coolest(),
@@ -48,7 +48,7 @@ fn row_for(found: advice.Row) -> Row {
   }
 }
 
-live rows = state.advice.rows.map(row => row_for(row))
+live rows = state.advice.rows.map(row => figures_of(row))
 
 // The bars share one scale, which always has zero on it.
 live bar_axis = Axis {
@@ -80,7 +80,7 @@ pub view SettingsTable() {
   </section>
 }
 
-view Cell(row: Row, field: Str) {
+view Cell(row: RowFigures, field: Str) {
   match field {
     "setting" => <SettingButton row={row}/>
     "start" => {
@@ -103,7 +103,7 @@ fn start_text(setting: Temperature, start: Int) -> Text {
   if setting == state.scenario.comfort { "steady" } else { state.clock(start) }
 }
 
-view SettingButton(row: Row) {
+view SettingButton(row: RowFigures) {
   is_shown = state.plan.setting == row.setting and state.plan.start == row.start
 
   <button

@@ -1,11 +1,11 @@
 // What's happening in the house at the cursor's minute.
 import icons { Icon }
 import ../cursor
+import ../names { mode_name }
 import ../series { kilowatts }
 import ../state
 import ../units { number, price_text, with_unit }
-import ../verdict { mode_name }
-import ./house { House }
+import ./house_picture { HousePicture }
 
 pub view Snapshot() {
   minute = state.outcome.trial.minutes[cursor.minute]
@@ -14,7 +14,7 @@ pub view Snapshot() {
   wake = state.scenario.wake_minute()
 
   <div class="snapshot">
-    <House
+    <HousePicture
       minute={minute}
       progress={F64(cursor.minute) / F64(wake)}
       daylight={(F64(cursor.minute - wake + 30) / 120.0).clamp(0.0, 1.0)}

@@ -7,7 +7,7 @@ const stars = [
 
 // Each of these runs from 0 to 1: how much of the night has gone, how light the sky is, and how
 // warm the room is between the coolest setting and the wake-up temperature.
-pub view House(minute: Minute, progress: F64, daylight: F64, warmth: F64) {
+pub view HousePicture(minute: Minute, progress: F64, daylight: F64, warmth: F64) {
   <svg viewBox="0 -30 200 170" aria-hidden="true">
     <Sky progress={progress} daylight={daylight}/>
     <path class="ground" d="M0 122 Q60 114 110 119 T200 116 V140 H0 Z"/>
