@@ -1,5 +1,5 @@
 // Everything that someone has chosen on the page.
-import ./fields { Field }
+import ./rounding { as_shown }
 import ./rules/advice { Advice, Offer, Row, no_candidate_is_passed_over }
 import ./rules/night { Night, Plan }
 import ./rules/outcome { Outcome }
@@ -11,8 +11,8 @@ import ./rules/warm_up { is_late_from, is_latest_start, latest_start }
 import ./units { Units }
 
 pub data Setup {
-  // A switch of units leaves this alone, so that switching back restores it. The rules are given
-  // `scenario()` instead.
+  // This is what the form edits and a link holds. A switch of units leaves it alone, so that
+  // switching back restores it. Never store a temperature from `scenario()` here.
   entered: Scenario = Scenario {},
   units: Units = :metric,
   spacing: Spacing = :minute,
@@ -24,48 +24,14 @@ pub data Setup {
   start_time: Int? = none,
 }
 
-// The night that the page works from, with each temperature just as its box shows it.
+// The night that every answer is worked out from. It differs from `entered` only in its
+// temperatures, which are just as their boxes show them.
 pub fn Setup.scenario(self) -> Scenario {
   claim never panics
   claim terminates
-  claim every field: Field { field.value_in(result) == as_read(self, field) }
-  claim has_the_same_schedule(result, @entered) and result.recovery == @entered.recovery
+  claim result == as_shown(@entered, @units)
 
-  Scenario {
-    ..@entered,
-    outdoor_at_bedtime: @units.to_nearest_tenth(@entered.outdoor_at_bedtime),
-    outdoor_at_wake_up: @units.to_nearest_tenth(@entered.outdoor_at_wake_up),
-    outdoor_later: @units.to_nearest_tenth(@entered.outdoor_later),
-    pump_cutoff: @units.to_nearest_tenth(@entered.pump_cutoff),
-    backup_gap: @units.to_nearest_tenth(@entered.backup_gap),
-    comfort: @units.to_nearest_tenth(@entered.comfort),
-    deepest_setback: @units.to_nearest_tenth(@entered.deepest_setback),
-  }
-}
-
-// A temperature's box shows it to the nearest tenth of a degree. The other figures are as entered.
-spec fn as_read(setup: Setup, field: Field) -> Int {
-  entered = field.value_in(setup.entered)
-  if field.measure is not :temperature | :degrees { return entered }
-  if setup.units == :metric {
-    (entered + 4).floor_div(9) * 9
-  } else {
-    (entered + 2).floor_div(5) * 5
-  }
-}
-
-spec fn has_the_same_schedule(one: Scenario, other: Scenario) -> Bool {
-  one.bedtime == other.bedtime
-    and one.wake_up == other.wake_up
-    and one.price_changes == other.price_changes
-}
-
-// The scale in which a temperature was entered makes no difference to any answer.
-pub proof fn forms_that_read_alike_are_one_night(one: Setup, other: Setup) {
-  require every field: Field { as_read(one, field) == as_read(other, field) }
-  require has_the_same_schedule(one.entered, other.entered)
-  require one.entered.recovery == other.entered.recovery
-  claim one.scenario() == other.scenario()
+  as_shown(@entered, @units)
 }
 
 pub fn Setup.settings(self) -> List<Temperature> { night_settings(@scenario(), @units.click) }

@@ -9,17 +9,6 @@ test "no two settings on offer read alike, whichever scale the wake-up temperatu
   }
 }
 
-test "every temperature is used just as if what its box shows had been typed" {
-  field = each(Field.all.filter(field => field.measure is :temperature | :degrees))
-  units = each(Units.all)
-  scale = units.scale(field.measure)
-  for stored in field.low..=field.high {
-    entered = field.set_in(Scenario {}, stored) else panic("it's in range")
-    expect field.value_in(Setup { entered, units }.scenario())
-      == scale.stored(scale.rounded(stored))
-  }
-}
-
 test "a pinned start goes to the nearest quarter hour, and stays between bedtime and wake-up" {
   (pinned, shown) = each(
     (at(3, minute: 45), at(3, minute: 45)),

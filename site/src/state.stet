@@ -53,15 +53,22 @@ pub fn show_cheapest_plan(setting: Temperature) {
 
 pub fn show(offer: Offer) { @setup = @setup.showing(offer) }
 
+pub fn choose_spacing(chosen: Spacing) { @setup.spacing = chosen }
+
+// The rest are the form's edits. Each reads and writes only `entered`, so none saves a rounding.
+
 pub fn store(field: Field, stored: Int) {
   @setup.entered = field.set_in(@setup.entered, stored) else panic("the form checks the range")
 }
 
-pub fn add_price_change() { @setup.entered.price_changes = with_one_added(@scenario) }
+pub fn add_price_change() {
+  @setup.entered.price_changes = with_one_added(@setup.entered)
+}
 
 // Nothing happens if another change has that time.
 pub fn move_price_change(index: Int, time: ChangeTime) {
-  @setup.entered.price_changes = with_one_moved(@scenario.price_changes, index, time) else return
+  moved = with_one_moved(@setup.entered.price_changes, index, time) else return
+  @setup.entered.price_changes = moved
 }
 
 pub fn reprice_change(index: Int, price: Price) {
@@ -73,7 +80,5 @@ pub fn remove_price_change(index: Int) { _ = @setup.entered.price_changes.remove
 pub fn choose_bedtime(time: Bedtime) { @setup.entered.bedtime = time }
 
 pub fn choose_wake_up(time: WakeUp) { @setup.entered.wake_up = time }
-
-pub fn choose_spacing(chosen: Spacing) { @setup.spacing = chosen }
 
 pub fn choose_recovery(recovery: Recovery) { @setup.entered.recovery = recovery }

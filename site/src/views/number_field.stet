@@ -8,6 +8,7 @@ import ./slider { Slider }
 // What's in the box while it's being typed in, and the stored value from before the first key.
 data Draft { text: Text, before: Int }
 
+// The box holds the figure as it was entered, so that a refused entry puts back just that.
 pub view NumberField(field: Field, hint: Str = "") {
   <NumberEntry
     name={field.name}
