@@ -1,5 +1,6 @@
 // The page's one var, and what follows from it.
 import router
+import ./buttons { with_cheapest_plan, with_latest_plan, with_offer }
 import ./fields { Field }
 import ./link
 import ./rules/advice { Offer, advise }
@@ -11,6 +12,7 @@ import ./rules/price_changes { with_one_added, with_one_moved }
 import ./rules/scenario { Bedtime, ChangeTime, Price, Recovery, Scenario, Temperature, WakeUp }
 import ./rules/spacing { Spacing }
 import ./setup { Setup }
+import ./sliders { chosen_plan, offered_settings, with_setting }
 import ./units { Units }
 
 pub var setup = setup_in_address() else Setup {}
@@ -18,11 +20,11 @@ pub var setup = setup_in_address() else Setup {}
 pub live scenario = @setup.scenario()
 pub live units = @setup.units
 pub live spacing = @setup.spacing
-pub live settings = @setup.settings()
+pub live settings = offered_settings(@setup)
 pub live night = Night(@scenario)
 pub live periods = periods_of(@night)
 pub live does_price_vary = @periods.size > 1
-pub live plan = @setup.plan(@night)
+pub live plan = chosen_plan(@setup, @night)
 pub live outcome = outcome_of(@night, @plan)
 pub live advice = advise(@night, @units.click, @spacing)
 
@@ -38,20 +40,20 @@ pub fn replace_setup(replacement: Setup) { @setup = replacement }
 
 pub fn choose_units(chosen: Units) { @setup.units = chosen }
 
-pub fn choose_setting(setting: Temperature) { @setup = @setup.with_setting(setting) }
+pub fn choose_setting(setting: Temperature) { @setup = with_setting(@setup, setting) }
 
 pub fn choose_start(minute: Int) { @setup.start_time = @scenario.bedtime + minute }
 
 pub fn start_as_late_as_possible() { @setup.start_time = none }
 
-pub fn show_latest_plan(setting: Temperature) { @setup = @setup.with_latest_plan(setting) }
+pub fn show_latest_plan(setting: Temperature) { @setup = with_latest_plan(@setup, setting) }
 
 pub fn show_cheapest_plan(setting: Temperature) {
   row = @advice.rows.first_where(row => row.setting() == setting) else panic("it's in the table")
-  @setup = @setup.with_cheapest_plan(row)
+  @setup = with_cheapest_plan(@setup, row)
 }
 
-pub fn show(offer: Offer) { @setup = @setup.showing(offer) }
+pub fn show(offer: Offer) { @setup = with_offer(@setup, offer) }
 
 pub fn choose_spacing(chosen: Spacing) { @setup.spacing = chosen }
 

@@ -1,10 +1,11 @@
 import ./rules/helpers { at }
+import ./rules/scenario { Scenario, ticks_per_celsius }
 
 test "no two settings on offer read alike, whichever scale the wake-up temperature was typed in" {
   units = each(Units.all)
   for comfort in 16 * ticks_per_celsius..=26 * ticks_per_celsius {
     setup = Setup { entered: Scenario { comfort, deepest_setback: 100 }, units }
-    names = setup.settings().map(setting => units.temperature(setting))
+    names = offered_settings(setup).map(setting => units.temperature(setting))
     expect names[0] != names[1]
   }
 }
@@ -20,5 +21,5 @@ test "a pinned start goes to the nearest quarter hour, and stays between bedtime
     (at(6, minute: 40), at(6, minute: 30)),
   )
   setup = Setup { spacing: :quarter_hour, start_time: pinned }
-  expect at(22) + setup.plan(Night(setup.scenario())).start == shown
+  expect at(22) + chosen_plan(setup, Night(setup.scenario())).start == shown
 }
