@@ -22,8 +22,7 @@ pub fn as_shown(entered: Scenario, units: Units) -> Scenario {
 }
 
 // A temperature's box shows it to the nearest tenth of a degree. The other figures are as entered.
-// This takes nothing from units.stet, so that a slip there can't change both the code and its
-// check.
+// The numbers are written out, so that a slip in units.stet can't change this check as well.
 spec fn as_read(entered: Scenario, units: Units, field: Field) -> Int {
   value = field.value_in(entered)
   if field.measure is not :temperature | :degrees { return value }

@@ -10,6 +10,10 @@ import ./setup { Setup }
 import ./units { Units }
 
 pub fn offered_settings(setup: Setup) -> List<Temperature> {
+  // No click reads the same as the wake-up temperature, since that's been rounded to a tenth.
+  spec comfort = setup.scenario().comfort
+  claim every setting in result { setting == comfort or setting <= comfort - setup.units.tenth }
+
   night_settings(setup.scenario(), setup.units.click)
 }
 

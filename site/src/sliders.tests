@@ -10,6 +10,17 @@ test "no two settings on offer read alike, whichever scale the wake-up temperatu
   }
 }
 
+fn offered_in_fahrenheit(comfort: Int, deepest_setback: Int) -> List<Temperature> {
+  offered_settings(Setup { entered: Scenario { comfort, deepest_setback }, units: :us })
+}
+
+test "a click that reads the same as the wake-up temperature isn't offered as well" {
+  // 1701 ticks are 18.9 °C or 66.02 °F, which reads as the click at 1700. 1705 are 66.1 °F.
+  expect offered_in_fahrenheit(1701, 110) == [1700, 1650, 1600]
+  expect offered_in_fahrenheit(1701, 50) == [1700, 1650]
+  expect offered_in_fahrenheit(1705, 50) == [1705, 1700]
+}
+
 test "a pinned start goes to the nearest quarter hour, and stays between bedtime and wake-up" {
   (pinned, shown) = each(
     (at(3, minute: 45), at(3, minute: 45)),

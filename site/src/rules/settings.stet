@@ -1,8 +1,5 @@
 // The night settings that are on offer.
-import ./scenario { Scenario, Temperature, ticks_per_fahrenheit }
-
-// A click that's any nearer to the wake-up temperature could be shown as the same number.
-const least_setback = ticks_per_fahrenheit / 10
+import ./scenario { Scenario, Temperature }
 
 // How far apart a thermostat's clicks are, in ticks.
 pub type Click = Int where it > 0
@@ -11,8 +8,7 @@ pub type Click = Int where it > 0
 // the deepest setback.
 pub spec fn is_on_offer(scenario: Scenario, click: Click, setting: Int) -> Bool {
   setting == scenario.comfort
-    or (setting % click == 0
-      and least_setback <= scenario.comfort - setting <= scenario.deepest_setback)
+    or (setting % click == 0 and 0 < scenario.comfort - setting <= scenario.deepest_setback)
 }
 
 pub fn night_settings(scenario: Scenario, click: Click) -> List<Temperature> {
@@ -24,9 +20,9 @@ pub fn night_settings(scenario: Scenario, click: Click) -> List<Temperature> {
   claim result.first() == scenario.comfort and is_warmest_first(result)
 
   var settings: List<Temperature> = [scenario.comfort]
-  var setting = (scenario.comfort - least_setback) / click * click
+  var setting = (scenario.comfort - 1) / click * click
   while setting >= scenario.comfort - scenario.deepest_setback {
-    invariant setting % click == 0 and setting <= scenario.comfort - least_setback
+    invariant setting % click == 0 and setting < scenario.comfort
     invariant every listed in settings { listed > setting and is_on_offer(scenario, click, listed) }
 
     settings.push(setting)

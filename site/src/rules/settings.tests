@@ -6,10 +6,3 @@ test "the settings are the thermostat's own clicks, under a wake-up temperature 
   expect night_settings(Scenario { comfort: 1890, deepest_setback: 180 }, 50)
     == [1890, 1850, 1800, 1750]
 }
-
-test "a click that reads the same as the wake-up temperature isn't offered as well" {
-  // 18.9 °C is 66.02 °F.
-  expect night_settings(Scenario { comfort: 1701, deepest_setback: 110 }, 50) == [1701, 1650, 1600]
-  expect night_settings(Scenario { comfort: 1701, deepest_setback: 50 }, 50) == [1701]
-  expect night_settings(Scenario { comfort: 1705, deepest_setback: 50 }, 50) == [1705, 1700]
-}
