@@ -1,6 +1,8 @@
 // A run's numbers, a minute at a time, in the units that the charts show.
 import ./rules/comparison { Comparison, cost_of_a_cent, joules_per_kwh }
-import ./rules/night { Night, Plan, Run }
+import ./rules/night { Night }
+import ./rules/plan { Plan }
+import ./rules/run { Run }
 import ./rules/scenario { Scenario }
 import ./units { Units }
 

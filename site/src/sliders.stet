@@ -1,7 +1,8 @@
 // The plan that the sliders "Night setting" and "Start warming up" make.
 import ./rules/advice { Advice, no_candidate_is_passed_over }
-import ./rules/night { Night, Plan }
+import ./rules/night { Night }
 import ./rules/outcome { Outcome }
+import ./rules/plan { Plan }
 import ./rules/scenario { Temperature }
 import ./rules/settings { is_on_offer, night_settings }
 import ./rules/steady { is_setback }

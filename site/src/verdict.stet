@@ -1,7 +1,8 @@
 // Says in words how a plan turned out.
 import ./rules/comparison { Comparison }
-import ./rules/night { ends_as_it_began, full_cost, is_warm_at_wake_up, steady_plan }
+import ./rules/ledger { ledger_of }
 import ./rules/outcome { Outcome }
+import ./rules/plan { ends_as_it_began, full_cost, is_warm_at_wake_up, steady_plan }
 import ./series { kilowatt_hours }
 import ./units { Units, money, with_unit }
 
@@ -96,7 +97,7 @@ fn holding_steady(pair: Comparison, units: Units) -> Verdict {
 }
 
 fn explain(pair: Comparison, start_time: Str) -> Text {
-  ledger = pair.ledger()
+  ledger = ledger_of(pair)
   morning = ledger.morning_pump + ledger.morning_backup
   backup = if ledger.morning_backup > 0 {
     "The backup heater adds {money(ledger.morning_backup)} to the morning."

@@ -1,6 +1,8 @@
 import ./rules/helpers { celsius, paper_night }
-import ./rules/night { Night, Plan, Run }
+import ./rules/night { Night }
 import ./rules/outcome { outcome_of }
+import ./rules/plan { Plan }
+import ./rules/run { Run }
 import ./rules/scenario { Scenario }
 
 type Weather = Int where -12 <= it <= 12

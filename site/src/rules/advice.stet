@@ -1,6 +1,8 @@
 // Finds the cheapest night setting, and the cheapest start.
 import ./comparison { Comparison, can_be_compared, compare, is_bill_for }
-import ./night { Night, Plan, Run, ends_as_it_began, is_warm_at_wake_up, steady_plan }
+import ./night { Night }
+import ./plan { Plan, ends_as_it_began, is_warm_at_wake_up, steady_plan }
+import ./run { Run, steady_run }
 import ./scenario { Scenario, Temperature }
 import ./settings { Click, is_on_offer, night_settings }
 import ./spacing { Spacing }
@@ -116,8 +118,8 @@ fn row_from(night: Night, steady: Run, starts: Starts) -> Row {
   proof never_turning_down_is_steady(night.scenario, cheapest, night.scenario.end_minute())
   Row {
     spacing: starts.spacing,
-    latest: compare(steady, night.run(latest)) else panic("it ends as holding steady does"),
-    cheapest: compare(steady, night.run(cheapest)) else panic("it ends as holding steady does"),
+    latest: compare(steady, Run(night, latest)) else panic("it ends as holding steady does"),
+    cheapest: compare(steady, Run(night, cheapest)) else panic("it ends as holding steady does"),
   }
 }
 
@@ -197,7 +199,7 @@ pub fn advise(night: Night, click: Click, spacing: Spacing) -> Advice {
   claim terminates
   claim result.scenario == night.scenario and result.click == click and result.spacing == spacing
 
-  steady = night.steady_run()
+  steady = steady_run(night)
   warm = night.scenario.comfortable_warmth()
   if steady.room_at(night.wake_minute()).warmth < warm or steady.warmth_at_end != warm {
     return Advice { scenario: night.scenario, click, spacing, rows: [], cheapest: none }

@@ -47,7 +47,7 @@ test "a house that's cold at wake-up even when held steady gets no advice, thoug
     backup_output: 0,
   }
 
-  steady = Night(dip).steady_run()
+  steady = steady_run(Night(dip))
   expect steady.room_at(510).warmth < dip.comfortable_warmth()
   expect steady.warmth_at_end == dip.comfortable_warmth()
   advice = advise(Night(dip), 45, each(Spacing.all))
@@ -59,7 +59,7 @@ fn plain_costs(night: Night, setting: Int) -> List<(Int, Plan)> {
   (prices, warm) = (plain_prices(night.scenario), night.scenario.comfortable_warmth())
   var found = List<(Int, Plan)>()
   for start in 0..=night.wake_minute() {
-    run = night.run(Plan { setting, start })
+    run = Run(night, Plan { setting, start })
     if run.room_at(night.wake_minute()).warmth < warm or run.warmth_at_end != warm { continue }
     var cost = 0
     for index, minute in run.minutes { cost += minute.electricity() * prices[index] }

@@ -1,6 +1,6 @@
 // Sets a plan's bill beside the bill for holding steady. Every saving on the page comes from here.
-import ./night { Plan, Run, ends_as_it_began, full_cost, heat_in, leak_in, steady_plan }
-import ./night { backup_cost_in, heaters_share_the_cost, pump_cost_in }
+import ./plan { Plan, ends_as_it_began, full_cost, steady_plan }
+import ./run { Run, heat_in, leak_in }
 import ./scenario { Scenario }
 
 pub const joules_per_kwh = 3_600_000
@@ -78,52 +78,4 @@ pub fn Comparison.extra_cents(self) -> Int {
   claim if result > 0 { @trial.cost() > @steady.cost() }
 
   @trial_cents() - @steady_cents()
-}
-
-// The extra cost in three parts: before the warm-up starts, and then from each heater.
-pub data Ledger { overnight: Int, morning_pump: Int, morning_backup: Int }
-
-// The cents are less than one away from the cost. So they're never of the opposite sign, and are
-// zero if it is.
-spec fn is_within_a_cent(cents: Int, cost: Int) -> Bool {
-  (cents * 36_000_000 - cost).abs() < 36_000_000
-}
-
-pub fn Comparison.ledger(self) -> Ledger {
-  claim result.overnight + result.morning_pump + result.morning_backup == @extra_cents()
-
-  // Each part is what its own minutes and heaters add, and so is the morning as a whole.
-  spec from = @trial.plan.start
-  spec end = @trial.minutes.size
-  spec pump = pump_cost_in(@trial, from, end) - pump_cost_in(@steady, from, end)
-  spec backup = backup_cost_in(@trial, from, end) - backup_cost_in(@steady, from, end)
-  spec before = @trial.costs[from] - @steady.costs[from]
-  claim is_within_a_cent(result.overnight, before)
-  claim is_within_a_cent(result.morning_pump, pump)
-  claim is_within_a_cent(result.morning_backup, backup)
-  claim is_within_a_cent(result.morning_pump + result.morning_backup, pump + backup)
-
-  start = @trial.plan.start
-  extra_overnight = @trial.costs[start] - @steady.costs[start]
-  extra_morning = @trial.cost() - @steady.cost() - extra_overnight
-  extra_backup = @trial.backup_cost_from(start) - @steady.backup_cost_from(start)
-
-  // In both plans, what the backup doesn't account for is the pump's.
-  proof heaters_share_the_cost(@trial, start, end)
-  proof heaters_share_the_cost(@steady, start, end)
-  (overnight, morning) = divide(@extra_cents(), extra_overnight, extra_morning)
-  (morning_pump, morning_backup) = divide(morning, extra_morning - extra_backup, extra_backup)
-  Ledger { overnight, morning_pump, morning_backup }
-}
-
-// Divides a rounded amount between the two costs that make it up. Each takes half of the rounding
-// error, and is then rounded itself, which leaves both less than a cent out.
-fn divide(cents: Int, first: Int, second: Int) -> (Int, Int) {
-  proved require is_within_a_cent(cents, first + second)
-  claim result.0 + result.1 == cents
-  claim is_within_a_cent(result.0, first) and is_within_a_cent(result.1, second)
-
-  error = cents * cost_of_a_cent - (first + second)
-  share = (2 * first + error + cost_of_a_cent).floor_div(2 * cost_of_a_cent)
-  (share, cents - share)
 }

@@ -1,14 +1,10 @@
 import ./helpers {
-  DrawnChanges, at, celsius, paper_night, patient_night, plain_cents, plain_prices, weak_night,
-  with_changes, with_drawn_changes,
+  DrawnChanges, against_steady, at, celsius, paper_night, patient_night, plain_cents, plain_prices,
+  weak_night, with_changes, with_drawn_changes,
 }
-import ./night { Night, Plan }
-import ./scenario { Price, Scenario }
-
-fn against_steady(scenario: Scenario, plan: Plan) -> Comparison? {
-  night = Night(scenario)
-  compare(night.steady_run(), night.run(plan))
-}
+import ./ledger { Ledger, ledger_of }
+import ./plan { Plan }
+import ./scenario { Scenario }
 
 test "a rushed warm-up costs more than the night saved" {
   pair = against_steady(paper_night, Plan { setting: celsius(18), start: 462 }) else panic("level")
@@ -16,7 +12,7 @@ test "a rushed warm-up costs more than the night saved" {
   // Steady is 23 kWh. The plan is off for 151.7 minutes, holds at 1.8 kW for 310.3, rushes at 14 kW
   // for 47, and holds at 2 kW for the last 181, with a little over: 26.32 kWh.
   expect (pair.steady_cents(), pair.trial_cents(), pair.extra_cents()) == (575, 658, 83)
-  expect pair.ledger() == Ledger { overnight: -152, morning_pump: 39, morning_backup: 196 }
+  expect ledger_of(pair) == Ledger { overnight: -152, morning_pump: 39, morning_backup: 196 }
 }
 
 test "the same setback saves when the pump warms up alone" {
@@ -25,7 +21,7 @@ test "the same setback saves when the pump warms up alone" {
 
   // It holds at 1.8 kW for 220.3 minutes, warms at 4 kW for 137.2, and holds for 180.8: 21.78 kWh.
   expect pair.extra_cents() == 545 - 575
-  expect pair.ledger().morning_backup == 0
+  expect ledger_of(pair).morning_backup == 0
 }
 
 test "a plan that's late is compared once it has caught up, and not if it hasn't" {
@@ -35,57 +31,6 @@ test "a plan that's late is compared once it has caught up, and not if it hasn't
 
 test "nothing is compared if even holding steady ends the morning cold" {
   expect against_steady(weak_night, Plan { setting: celsius(20), start: 510 }) is none
-}
-
-test "a backup that runs alike in both plans isn't blamed for a cent of rounding" {
-  // The pump stops an hour and a half after wake-up, when both houses have long been warm.
-  price = each(200, 250, 300)
-  scenario = Scenario { ..patient_night, outdoor_later: -360, pump_cutoff: -180, price }
-  pair = against_steady(scenario, Plan { setting: 1755, start: 300 }) else panic("level")
-  expect pair.trial.backup_cost_from(300) == pair.steady.backup_cost_from(300) > 0
-  expect pair.ledger().morning_backup == 0
-}
-
-test "a pump that works a little harder isn't credited with a cent of rounding" {
-  // Toward dawn the pump is all but flat out in both plans.
-  scenario = Scenario { outdoor_at_wake_up: celsius(-12), outdoor_later: celsius(-12) }
-  pair = against_steady(scenario, Plan { setting: 1755, start: 452 }) else panic("level")
-  expect pair.trial.minutes[452..].sum(it => it.pump_electricity)
-    > pair.steady.minutes[452..].sum(it => it.pump_electricity)
-  expect pair.ledger().morning_pump == 0
-}
-
-test "each part of the difference is what its own minutes cost, but for rounding" (
-  price: Price,
-  changes: DrawnChanges,
-  depth: u8,
-  start: u8,
-) {
-  // The pump can't keep up toward dawn, so both plans use both heaters.
-  cold = Scenario { ..paper_night, outdoor_at_wake_up: -1800, cold_output: 8000, price }
-  scenario = with_drawn_changes(cold, changes)
-  prices = plain_prices(scenario)
-  plan = Plan { setting: 1800 - Int(depth), start: Int(start) * 2 }
-  pair = against_steady(scenario, plan) else panic("level")
-  var overnight = 0, pump = 0, backup = 0
-  for index, minute in pair.trial.minutes {
-    steady = pair.steady.minutes[index]
-    if index < plan.start {
-      overnight += (minute.electricity() - steady.electricity()) * prices[index]
-    } else {
-      pump += (minute.pump_electricity - steady.pump_electricity) * prices[index]
-      backup += (minute.backup_heat - steady.backup_heat) * prices[index]
-    }
-  }
-
-  ledger = pair.ledger()
-  for (cents, cost) in [
-    (ledger.overnight, overnight),
-    (ledger.morning_pump, pump),
-    (ledger.morning_backup, backup),
-  ] {
-    expect F64(cents).is_near(F64(cost) / 3_600_000.0 / 10.0, 1.0)
-  }
 }
 
 fn steady_bill(changes: [(Int, Int)]) -> Int {

@@ -1,3 +1,7 @@
+import ./comparison { Comparison, compare }
+import ./night { Night }
+import ./plan { Plan }
+import ./run { Run, steady_run }
 import ./scenario { PriceChange, Scenario }
 
 // A night that can be worked out on paper. It's 0 °C throughout, from 22:00 to wake-up at 06:30.
@@ -71,3 +75,8 @@ pub fn plain_prices(scenario: Scenario) -> List<Int> {
 
 // A cost to the nearest cent, which is 36,000,000 joules times tenths of a cent for each kWh.
 pub fn plain_cents(cost: Int) -> Int { (cost + 18_000_000) / 36_000_000 }
+
+pub fn against_steady(scenario: Scenario, plan: Plan) -> Comparison? {
+  night = Night(scenario)
+  compare(steady_run(night), Run(night, plan))
+}

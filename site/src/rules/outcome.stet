@@ -1,6 +1,8 @@
 // What there is to tell about one plan, whether or not it's a good one.
 import ./comparison { Comparison, can_be_compared, compare, is_baseline_for }
-import ./night { Night, Plan, Run, is_warm_at_wake_up, room_under }
+import ./night { Night }
+import ./plan { Plan, is_warm_at_wake_up, room_under }
+import ./run { Run, steady_run }
 import ./scenario { Scenario }
 import ./steady { never_turning_down_is_steady }
 
@@ -22,7 +24,7 @@ pub fn outcome_of(night: Night, plan: Plan) -> Outcome {
   claim terminates
   claim result.scenario == night.scenario and result.trial.plan == plan
 
-  (steady, trial) = (night.steady_run(), night.run(plan))
+  (steady, trial) = (steady_run(night), Run(night, plan))
   is_on_time = trial.room_at(night.wake_minute()).warmth >= night.scenario.comfortable_warmth()
   comparison = compare(steady, trial)
   Outcome { scenario: night.scenario, steady, trial, is_on_time, comparison }

@@ -1,5 +1,6 @@
 // Cuts a night into periods that each have one price.
-import ./night { Night, Run }
+import ./night { Night }
+import ./run { Run }
 import ./scenario { Price }
 
 // It begins with the minute `from`, and ends just before the minute `to`.

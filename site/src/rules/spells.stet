@@ -1,5 +1,5 @@
 // Cuts a night into stretches of minutes that are alike.
-import ./night { Run }
+import ./run { Run }
 import ./thermostat { Minute, Mode }
 
 // It begins with the minute `from`, and ends just before the minute `to`.

@@ -1,8 +1,9 @@
 // Tries one night setting with every start that can be set, from bedtime to wake-up.
-import ./night {
-  Night, Plan, Run, cost_under, full_cost, is_warm_at_wake_up, room_under, steady_plan,
+import ./night { Night }
+import ./plan {
+  Plan, cost_under, full_cost, is_warm_at_wake_up, most_cost_in_a_minute, room_under, steady_plan,
 }
-import ./night { most_cost_in_a_minute }
+import ./run { Run }
 import ./scenario { Scenario, Temperature }
 import ./spacing { Spacing }
 import ./warm_up { alike_until_start, is_latest_start }
@@ -50,7 +51,7 @@ pub fn try_every_start(
   claim result.spacing == spacing
 
   // All these plans are alike until they start warming up, so that part is only worked out once.
-  cooling = night.run(Plan { setting, start: night.wake_minute() })
+  cooling = Run(night, Plan { setting, start: night.wake_minute() })
   var costs = List<Int?>()
   for start in 0..night.wake_minute() + 1 {
     invariant costs.size == start

@@ -1,5 +1,7 @@
 // Finds the latest time to start warming up.
-import ./night { Night, Plan, cost_under, is_warm_at_wake_up, room_under }
+import ./night { Night }
+import ./plan { Plan, cost_under, is_warm_at_wake_up, room_under }
+import ./run { Run }
 import ./scenario { Scenario, Temperature }
 import ./spacing { Spacing }
 import ./thermostat { Room }
@@ -15,7 +17,7 @@ pub fn latest_start(night: Night, spacing: Spacing, setting: Temperature) -> Int
 
   // All these plans are alike until they start warming up, so that part is only worked out once.
   wake = night.wake_minute()
-  cooling = night.run(Plan { setting, start: wake })
+  cooling = Run(night, Plan { setting, start: wake })
   for start in reverse 0..wake + 1 {
     // Each start that has been tried was too late.
     invariant is_late_from(night.scenario, spacing, setting, start)

@@ -23,7 +23,7 @@ test "the latest start is found although earlier ones fail" {
   night = Night(Scenario { ..paper_night, mild_output: 5100, cold_output: 5100, backup_gap: 270 })
   start = latest_start(night, :minute, celsius(14)) else panic("there is a start")
   expect start > 300
-  early = night.run(Plan { setting: celsius(14), start: 100 })
+  early = Run(night, Plan { setting: celsius(14), start: 100 })
   expect early.room_at(510).warmth < night.scenario.comfortable_warmth()
 }
 
@@ -46,7 +46,7 @@ test "the latest quarter hour is found although those on both sides of the lates
   expect latest_start(night, :minute, celsius(14)) == 239
   expect latest_start(night, :quarter_hour, celsius(14)) == 90
   for start in 90..=510 by 15 {
-    warmth = night.run(Plan { setting: celsius(14), start }).room_at(510).warmth
+    warmth = Run(night, Plan { setting: celsius(14), start }).room_at(510).warmth
     expect (warmth == night.scenario.comfortable_warmth()) == (start == 90)
   }
 }

@@ -3,6 +3,7 @@ import fields { Fields }
 import extra/data_table
 import ../axis { axis_over }
 import ../rules/comparison { Comparison }
+import ../rules/ledger { ledger_of }
 import ../series { highest, kilowatt_hours, lowest }
 import ../state
 import ../units { money, price_text, signed_money, with_unit }
@@ -63,7 +64,7 @@ fn money_label(dollars: F64) -> Text {
 }
 
 view Parts(pair: Comparison) {
-  ledger = pair.ledger()
+  ledger = ledger_of(pair)
   start = state.clock(pair.trial.plan.start)
 
   <dl>

@@ -3,7 +3,7 @@ import fields { Fields }
 import extra/data_table
 import ../axis { Axis }
 import ../rules/advice { Row }
-import ../rules/night { Plan }
+import ../rules/plan { Plan }
 import ../rules/scenario { Temperature }
 import ../state
 import ../units { duration, money, signed_money }

@@ -7,20 +7,20 @@ fn degrees_at(night: Night, run: Run, minute: Int) -> F64 {
 
 test "holding steady takes 2 kW for eleven and a half hours" {
   night = Night(paper_night)
-  run = night.steady_run()
+  run = steady_run(night)
   expect run.electricity == 23 * 3_600_000
   expect run.minutes_in(:pump) == 690
 }
 
 test "an unheated house cools as Newton's law says" {
   night = Night(paper_night)
-  run = night.run(Plan { setting: celsius(10), start: 480 })
+  run = Run(night, Plan { setting: celsius(10), start: 480 })
   expect degrees_at(night, run, 480).is_near(20.0 * (-8.0 / 24.0).exp(), 0.005)
   expect run.minutes_in(:off) == 480
 }
 
 test "a setback coasts, holds, rushes back and holds again" {
-  run = Night(paper_night).run(Plan { setting: celsius(18), start: 400 })
+  run = Run(Night(paper_night), Plan { setting: celsius(18), start: 400 })
 
   // Cooling takes 1440 ln(20/18) = 151.7 minutes, and warming 1440 ln(62/60) = 47.2.
   modes = [0, 150, 151, 399, 400, 446, 447, 689].map(minute => run.minutes[minute].mode)
@@ -34,7 +34,7 @@ test "each minute's change of temperature follows from its watts" (
   start: u8,
 ) {
   night = Night(scenario)
-  run = night.run(Plan { setting: scenario.comfort - Int(depth) * 3, start: Int(start) * 2 })
+  run = Run(night, Plan { setting: scenario.comfort - Int(depth) * 3, start: Int(start) * 2 })
   for index, minute in run.minutes {
     indoor = degrees_at(night, run, index)
     outdoor = F64(night.conditions[index].outdoor) / 90.0
@@ -87,7 +87,7 @@ test "the backup joins and leaves at the same minutes as in a plain model" {
 
       for (degrees, start) in [(20, 510), (19, 300), (18, 400), (14, 100), (14, 510)] {
         plan = Plan { setting: celsius(degrees), start }
-        modes = Night(scenario).run(plan).minutes.map(minute => minute.mode)
+        modes = Run(Night(scenario), plan).minutes.map(minute => minute.mode)
         expect modes == plain_modes(scenario, plan)
       }
     }
