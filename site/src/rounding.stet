@@ -1,14 +1,10 @@
 // Rounds a night's temperatures as their boxes show them, so that no answer contradicts the form.
 import ./fields { Field }
 import ./rules/scenario { Scenario }
+import ./setup { Setup }
 import ./units { Units }
 
 pub fn as_shown(entered: Scenario, units: Units) -> Scenario {
-  claim never panics
-  claim terminates
-  claim every field: Field { field.value_in(result) == as_read(entered, units, field) }
-  claim agree_outside_the_fields(result, entered)
-
   Scenario {
     ..entered,
     outdoor_at_bedtime: units.to_nearest_tenth(entered.outdoor_at_bedtime),
@@ -23,10 +19,10 @@ pub fn as_shown(entered: Scenario, units: Units) -> Scenario {
 
 // A temperature's box shows it to the nearest tenth of a degree. The other figures are as entered.
 // The numbers are written out, so that a slip in units.stet can't change this check as well.
-spec fn as_read(entered: Scenario, units: Units, field: Field) -> Int {
-  value = field.value_in(entered)
+pub spec fn as_read(setup: Setup, field: Field) -> Int {
+  value = field.value_in(setup.entered)
   if field.measure is not :temperature | :degrees { return value }
-  if units == :metric {
+  if setup.units == :metric {
     // A degree is 90 ticks, so a tenth is 9. Up to 4 ticks over go down, and 5 or more go up.
     (value + 4).floor_div(9) * 9
   } else {
@@ -36,7 +32,7 @@ spec fn as_read(entered: Scenario, units: Units, field: Field) -> Int {
 }
 
 // The two are alike in every part of a Scenario that isn't a Field.
-spec fn agree_outside_the_fields(one: Scenario, other: Scenario) -> Bool {
+pub spec fn agree_outside_the_fields(one: Scenario, other: Scenario) -> Bool {
   one.recovery == other.recovery
     and one.bedtime == other.bedtime
     and one.wake_up == other.wake_up
@@ -44,16 +40,8 @@ spec fn agree_outside_the_fields(one: Scenario, other: Scenario) -> Bool {
 }
 
 // The scale in which a temperature was entered makes no difference to any answer.
-pub proof fn forms_that_read_alike_are_one_night(
-  one: Scenario,
-  one_units: Units,
-  other: Scenario,
-  other_units: Units,
-) {
-  require every field: Field {
-    as_read(one, one_units, field) == as_read(other, other_units, field)
-  }
-
-  require agree_outside_the_fields(one, other)
-  claim as_shown(one, one_units) == as_shown(other, other_units)
+pub proof fn forms_that_read_alike_are_one_night(one: Setup, other: Setup) {
+  require every field: Field { as_read(one, field) == as_read(other, field) }
+  require agree_outside_the_fields(one.entered, other.entered)
+  claim one.scenario() == other.scenario()
 }

@@ -1,5 +1,3 @@
-import ./setup { Setup }
-
 test "every temperature is used just as if what its box shows had been typed" {
   field = each(Field.all.filter(field => field.measure is :temperature | :degrees))
   units = each(Units.all)

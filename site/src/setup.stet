@@ -1,5 +1,6 @@
 // Everything that someone has chosen on the page. sliders.stet makes a plan of it.
-import ./rounding { as_shown }
+import ./fields { Field }
+import ./rounding { agree_outside_the_fields, as_read, as_shown }
 import ./rules/scenario { Scenario, Temperature, ticks_per_celsius }
 import ./rules/spacing { Spacing }
 import ./units { Units }
@@ -23,7 +24,8 @@ pub data Setup {
 pub fn Setup.scenario(self) -> Scenario {
   claim never panics
   claim terminates
-  claim result == as_shown(@entered, @units)
+  claim every field: Field { field.value_in(result) == as_read(self, field) }
+  claim agree_outside_the_fields(result, @entered)
 
   as_shown(@entered, @units)
 }
