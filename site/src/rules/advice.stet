@@ -125,10 +125,21 @@ fn row_from(night: Night, steady: Run, starts: Starts) -> Row {
 
 // A plan that the page may put forward, which is a row's cheapest. Nothing else can be recommended.
 pub type Offer { pub readonly row: Row }
-  // A plan that misses the wake-up temperature is never recommended.
-  claim works(@row.cheapest.trial.scenario, @row.cheapest.trial.plan)
   // It's either to leave the thermostat alone, or a setback with a lower bill than that.
   claim @row.cheapest.trial.plan == @row.cheapest.steady.plan or @row.saves_a_cent()
+
+// A plan that misses the wake-up temperature is never recommended. No check is needed where an
+// Offer is made, since there's no way to make the Row in it from such a plan.
+pub proof fn a_late_plan_is_never_recommended(offer: Offer) {
+  spec trial = offer.row.cheapest.trial
+  claim works(trial.scenario, trial.plan)
+
+  // Row claims this of its cheapest start, which is chosen from those that are warm at wake-up.
+  prove is_cheapest_start(trial.scenario, offer.row.spacing, trial.plan)
+
+  // Comparison claims this of both of its plans.
+  prove trial.warmth_at_end == trial.warmth_at_bedtime
+}
 
 pub fn Offer.scenario(self) -> read Scenario { @row.cheapest.trial.scenario }
 

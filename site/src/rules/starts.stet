@@ -146,6 +146,8 @@ spec fn Starts.has_a_warm_one(self) -> Bool {
   is_warm_at_wake_up(@cooling.scenario, Plan { setting: @cooling.plan.setting, start: 0 })
 }
 
+// A row needs every start's cost for its cheapest, so its latest is just read off them. Calling
+// `latest_start` in warm_up.stet, which says why the sliders need it, would search for it again.
 pub fn Starts.latest(self) -> Plan {
   proved require @has_a_warm_one()
   claim result.setting == @cooling.plan.setting

@@ -1,4 +1,9 @@
-// Finds the latest time to start warming up.
+// Finds the latest time to start warming up, for the plan on the sliders.
+//
+// The table gets its latest starts from `Starts.latest` in starts.stet instead. That search prices
+// each start by the steady night, so it only runs if the heaters can hold the house. This one needs
+// no bill, and so the sliders still have a latest start when the table is empty. Both are proved to
+// meet `is_latest_start`, so they never disagree.
 import ./night { Night }
 import ./plan { Plan, cost_under, is_warm_at_wake_up, room_under }
 import ./run { Run }
