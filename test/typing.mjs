@@ -19,7 +19,7 @@ async function type(tab, text) {
 }
 
 function focusChange(tab, number) {
-  return tab.run((id) => document.getElementById(id).focus(), `change-time-${number - 1}`);
+  return tab.run((index) => document.querySelectorAll(".change select")[index].focus(), number - 1);
 }
 
 // Each change as it's listed, with a star on the one whose time has the focus.

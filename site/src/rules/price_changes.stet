@@ -2,7 +2,7 @@
 import ./scenario { ChangeTime, PriceChange, PriceChanges, Scenario }
 import ./scenario { last_price_change, most_price_changes, schedule_step }
 
-pub fn is_taken(changes: [PriceChange], time: Int) -> Bool {
+fn is_taken(changes: [PriceChange], time: Int) -> Bool {
   changes.any(change => change.time == time)
 }
 

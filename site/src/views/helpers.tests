@@ -96,10 +96,16 @@ pub fn add_change(tab: BrowserTab, time: Str, price: Str) {
   enter(tab, "Price from {time}", price)
 }
 
+// The selector for a price change, counting from 1.
+pub fn change_row(nth: Int) -> Text { ":nth-child({nth} of .change)" }
+
 // Each change's label and price, as they're listed.
 pub fn listed_changes(tab: BrowserTab) -> List<Text> {
   labels = tab.texts(css(".change .field label"))
-  List.filled_by(labels.size, index => "{labels[index]}: {tab.value(css("#field-change-{index}"))}")
+  List.filled_by(labels.size, index => {
+    price = tab.value(css("{change_row(index + 1)} .input input"))
+    "{labels[index]}: {price}"
+  })
 }
 
 pub fn plot_latest_start(tab: BrowserTab, celsius: Int) { tab.click("{celsius}\u{a0}°C") }

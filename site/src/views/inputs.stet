@@ -2,12 +2,13 @@
 import icons { Drawing, Icon }
 import ../names { recovery_name }
 import ../rules/scenario { Recovery, cold_rating_point, mild_rating_point }
-import ../rules/scenario { first_bedtime, first_wake_up, last_bedtime, last_wake_up, schedule_step }
+import ../rules/scenario { first_bedtime, first_wake_up, last_bedtime, last_wake_up }
 import ../state
 import ../units { with_unit }
 import ./number_field { NumberField }
 import ./plan { PinnedVerdict }
 import ./price_changes { PriceChanges }
+import ./time_list { TimeList }
 
 pub view Inputs() {
   <aside id="inputs" aria-label="The house and the night">
@@ -94,20 +95,24 @@ view RecoveryChoice(recovery: Recovery, children: view()) {
 view Schedule() {
   <Group title="Schedule and price" icon={icons.alarm_clock}>
     <div class="times">
-      <TimeField
-        label="Bedtime"
-        first={first_bedtime}
-        last={last_bedtime}
-        time={state.scenario.bedtime}
-        on.choose={state.choose_bedtime(value)}
-      />
-      <TimeField
-        label="Wake-up time"
-        first={first_wake_up}
-        last={last_wake_up}
-        time={state.scenario.wake_up}
-        on.choose={state.choose_wake_up(value)}
-      />
+      <label>
+        "Bedtime"
+        <TimeList
+          first={first_bedtime}
+          last={last_bedtime}
+          time={state.scenario.bedtime}
+          on.choose={state.choose_bedtime(value)}
+        />
+      </label>
+      <label>
+        "Wake-up time"
+        <TimeList
+          first={first_wake_up}
+          last={last_wake_up}
+          time={state.scenario.wake_up}
+          on.choose={state.choose_wake_up(value)}
+        />
+      </label>
     </div>
     <label>
       <input
@@ -122,15 +127,4 @@ view Schedule() {
     <NumberField field={:price}/>
     <PriceChanges/>
   </Group>
-}
-
-view TimeField(label: Str, first: Int, last: Int, time: Int, on.choose: Int) {
-  <label>
-    {label}
-    <select value={time} on.change={on.choose(value)}>
-      for option in first..=last by schedule_step {
-        <option value={option}>{state.units.clock(option)}</option>
-      }
-    </select>
-  </label>
 }

@@ -6,5 +6,5 @@
 }
 
 .when { display: grid; grid-template-columns: 1fr 6.6rem auto; gap: 0.25rem; align-items: center; }
-.when select { min-height: 1.9rem; padding-block: 0; }
+.time { min-height: 1.9rem; padding-block: 0; }
 .add { display: grid; gap: 0.25rem; justify-items: start; }

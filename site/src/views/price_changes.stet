@@ -1,39 +1,42 @@
 // The part of the form in which the price changes through the night.
 import icons { Icon }
-import ../rules/price_changes { is_taken }
-import ../rules/scenario {
-  PriceChange, first_price_change, last_price_change, most_price_changes, schedule_step,
-}
+import ../rules/scenario { PriceChange, first_price_change, last_price_change, most_price_changes }
 import ../state
 import ./number_field { NumberEntry }
+import ./time_list { TimeList }
 
 live changes = state.scenario.price_changes
+live taken_times = @changes.map(change => Int(change.time))
+
+fn time_id(row: Int) -> HtmlName { "change-time-{row}" }
 
 pub view PriceChanges() {
-  // A change takes its row with it when it passes another. Its list of times remembers the keys
-  // that have been typed so far, so the rest of them have to reach that same list.
-  var row_keys = List.filled_by(most_price_changes, index => index)
+  // A row's number is its key and is in its ids. The nth change is shown in the nth of these rows.
+  //
+  // Only a move reorders them. A list of times remembers the keys that have been typed so far, so
+  // it has to go with its change past another. Nothing else happens in the middle of such an entry,
+  // and a row keeps nothing else once its time alters. So adding, removing, an example or Back can
+  // leave any change in any row.
+  var rows = List.filled_by(most_price_changes, row => row)
 
   fn add() {
-    before = copy @changes
+    before = copy @taken_times
     state.add_price_change()
-    if @changes.find_where(change => not before.has(change)) is some(index) {
-      Window.focus("change-time-{index}")
-    }
+    added = @taken_times.find_where(time => not before.has(time)) else panic("one was added")
+    Window.focus(time_id(@rows[added]))
   }
 
   fn move_change(index: Int, time: Int) {
     state.move_price_change(index, time)
-    moved_to = @changes.find_where(change => change.time == time) else panic("a change is there")
-    row_key = @row_keys.remove(index)
-    @row_keys.insert(moved_to, row_key)
+    row = @rows.remove(index)
+    @rows.insert(@taken_times.find(time) else panic("a change is there"), row)
 
     // The list still has the focus, but may have left the screen.
-    Window.focus("change-time-{moved_to}")
+    Window.focus(time_id(row))
   }
 
-  for index, change in @changes key @row_keys[index] {
-    <Change index={index} change={change} on.move={move_change(index, value)}/>
+  for index, change in @changes key @rows[index] {
+    <Change row={@rows[index]} index={index} change={change} on.move={move_change(index, value)}/>
   }
   <div class="add">
     <button
@@ -54,19 +57,21 @@ pub view PriceChanges() {
   </div>
 }
 
-view Change(index: Int, change: PriceChange, on.move: Int) {
+view Change(row: Int, index: Int, change: PriceChange, on.move: Int) {
   live time = state.units.clock(change.time)
 
   <div class="change">
     <div class="when">
-      <label for="change-time-{index}">"Change {index + 1} at"</label>
-      <select id="change-time-{index}" value={Int(change.time)} on.change={on.move(value)}>
-        for option in first_price_change..=last_price_change by schedule_step {
-          <option value={option} disabled={option != change.time and is_taken(@changes, option)}>
-            {state.units.clock(option)}
-          </option>
-        }
-      </select>
+      <label for={time_id(row)}>"Change {index + 1} at"</label>
+      <TimeList
+        id={time_id(row)}
+        class="time"
+        first={first_price_change}
+        last={last_price_change}
+        time={change.time}
+        taken={@taken_times}
+        on.choose={on.move(value)}
+      />
       <button
         class="ghost icon small"
         aria-label="Remove the change at {@time}"
@@ -78,9 +83,10 @@ view Change(index: Int, change: PriceChange, on.move: Int) {
         <Icon name={icons.x}/>
       </button>
     </div>
+    // The box starts over with each new time, so that a complaint is never left under another.
     <NumberEntry
       key={change.time}
-      name="change-{index}"
+      name="change-{row}"
       label="Price from {@time}"
       field={:price}
       stored={change.price}

@@ -1,7 +1,7 @@
 import test_tabs { BrowserTab, css, open_tab }
 import ./helpers {
-  add_change, advice_in, copy_link, enter, headline, listed_changes, open_example, open_link,
-  open_paper_night, steady_bill, text_of, turn_down_to,
+  add_change, advice_in, change_row, copy_link, enter, headline, listed_changes, open_example,
+  open_link, open_paper_night, steady_bill, text_of, turn_down_to,
 }
 
 with test_tabs
@@ -66,10 +66,10 @@ test "a change's price is refused as the first price is" {
 
 test "every quarter hour from 19:00 to 12:45 is offered, but for those of the other changes" {
   tab = open_with_outside_changes()
-  times = tab.texts(css("#change-time-1 option"))
+  times = tab.texts(css("{change_row(2)} option"))
   expect (times.size, times[0], times[1], times[71]) == (72, "19:00", "19:15", "12:45")
-  expect text_of(tab, "#change-time-0 option:disabled") == "09:30"
-  expect text_of(tab, "#change-time-1 option:disabled") == "21:00"
+  expect text_of(tab, "{change_row(1)} option:disabled") == "09:30"
+  expect text_of(tab, "{change_row(2)} option:disabled") == "21:00"
 }
 
 test "the arrow keys carry a change past another, and stay with it" {
