@@ -127,6 +127,18 @@ path.line { fill: none; stroke: var(--paint); stroke-width: 2.5; }
 path.dashed { fill: none; stroke: var(--paint); stroke-width: 1.5; stroke-dasharray: 5 4; }
 path.area { fill: var(--paint); }
 
+/* A square of that color, before the words that name it. */
+.swatch::before {
+  content: "";
+  width: 0.75rem;
+  height: 0.75rem;
+  border-radius: 3px;
+  background: var(--paint);
+}
+
+/* These marks are nothing but a background, which a browser drops on paper and in high contrast. */
+.keeps-color, .swatch::before { print-color-adjust: exact; forced-color-adjust: none; }
+
 @media (forced-colors: active) {
   path.dashed { stroke-width: 2.5; }
 

@@ -52,14 +52,7 @@
 .row-name { position: absolute; left: -3.6rem; top: 1lh; }
 
 .modes { position: relative; height: 0.9rem; overflow: hidden; border-radius: 0.3rem; }
-
-.modes div {
-  position: absolute;
-  height: 100%;
-  background: var(--paint);
-  print-color-adjust: exact;
-  forced-color-adjust: none;
-}
+.modes div { position: absolute; height: 100%; background: var(--paint); }
 
 /* The slider is unseen, and lies over the strip of modes and a thumb that's drawn in its place. */
 .scrubber { position: relative; }
@@ -83,8 +76,6 @@
   border: 2px solid var(--panel);
   border-radius: 0.3rem;
   background: var(--foreground);
-  print-color-adjust: exact;
-  forced-color-adjust: none;
 }
 
 .scrubber:has(:focus-visible) .thumb { outline: 2px solid var(--ring); }

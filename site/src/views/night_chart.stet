@@ -11,13 +11,11 @@ import ../units { duration, number, with_unit }
 import ./periods { PriceLegend, PriceLines, PriceStrip }
 import ./plot { Caption, Drawing, Key, Plot }
 import ./slider { WholeSlider }
+import ./time_axis { across }
 
-live end = state.scenario.end_minute()
 live wake = state.scenario.wake_minute()
 live trial = state.outcome.trial
 live backup = backup_spells(@trial)
-
-fn across(minute: Int) -> F64 { F64(minute) * 100.0 / F64(@end) }
 
 pub view NightChart() {
   <div class="chart">
@@ -48,7 +46,7 @@ view Temperature() {
   <Plot id="temperature" axis={@axis}>
     view tick(degrees) { "{number(degrees)}°" }
     <Drawing
-      width={@end}
+      width={time_axis.end}
       label="Indoor temperature, which is at its lowest at {number(lowest(@indoor).round_to(1))} degrees"
     >
       <Backdrop/>
@@ -81,15 +79,18 @@ view Power() {
   <Plot id="power" axis={@axis}>
     view tick(kilowatts) { {with_unit(number(kilowatts), "kW")} }
     <Drawing
-      width={@end}
+      width={time_axis.end}
       label="Electric power, which peaks at {with_unit(highest(@total).to_fixed(1), "kW")}"
     >
       <Backdrop/>
       // The pump is drawn over the total, so what's left showing is the backup.
       if not @backup.is_empty() {
-        <path class="area mode-backup" d={@axis.area(@axis.steps(@total), @end)}/>
+        <path class="area mode-backup" d={@axis.area(@axis.steps(@total), time_axis.end)}/>
       }
-      <path class="area mode-pump" d={@axis.area(@axis.steps(series.pump_power(@trial)), @end)}/>
+      <path
+        class="area mode-pump"
+        d={@axis.area(@axis.steps(series.pump_power(@trial)), time_axis.end)}
+      />
       <path class="dashed steady" d={@axis.steps(@steady)}/>
       <CursorLine/>
     </Drawing>
@@ -110,7 +111,7 @@ view BackupFlag(spell: Spell) {
 // What's behind each plot: the daylight after wake-up, a glow wherever the backup runs, and a line
 // wherever the price changes.
 view Backdrop() {
-  <rect class="morning" x={@wake} width={@end - @wake} height="100"/>
+  <rect class="morning" x={@wake} width={time_axis.end - @wake} height="100"/>
   for spell in @backup {
     <rect class="backup-on" x={spell.from} width={spell.to - spell.from} height="100"/>
   }
@@ -128,8 +129,8 @@ view Hours() {
 
   <div class="hours">
     <span class="row-name">"Outside"</span>
-    for hour in @bedtime.ceil_div(60)..=(@bedtime + @end) / 60 {
-      if @end > 14 * 60 and hour % 2 != 0 { continue }
+    for hour in @bedtime.ceil_div(60)..=(@bedtime + time_axis.end) / 60 {
+      if time_axis.end > 14 * 60 and hour % 2 != 0 { continue }
       minute = hour * 60 - @bedtime
       outdoor = @scale.shown(F64(outdoor_at(state.scenario, minute)))
       <div class="hour" class.minor={hour % 3 != 0} style.left="{across(minute)}%">
@@ -151,13 +152,13 @@ view Modes() {
   </Caption>
   <div class="scrubber">
     <ModeStrip/>
-    <div class="thumb" style.left="{across(cursor.minute)}%"></div>
+    <div class="thumb keeps-color" style.left="{across(cursor.minute)}%"></div>
     <WholeSlider
       class="slider"
       aria-label="Time of night"
       aria-valuetext={state.clock(cursor.minute)}
       min="0"
-      max={@end - 1}
+      max={time_axis.end - 1}
       position={cursor.minute}
       on.slide={cursor.move_to(value)}
     />
@@ -169,7 +170,7 @@ view ModeStrip() {
     for mode in Mode.all {
       for spell in spells_in(@trial, mode) {
         <div
-          class="mode-{mode.name}"
+          class="keeps-color mode-{mode.name}"
           style.left="{across(spell.from)}%"
           style.width="{across(spell.to - spell.from)}%"
         ></div>

@@ -14,8 +14,6 @@
   line-height: 1.2rem;
   text-align: center;
   background: var(--paint);
-  print-color-adjust: exact;
-  forced-color-adjust: none;
 }
 
 .prices div + div { border-inline-start: 1px solid var(--price); }

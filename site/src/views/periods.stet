@@ -3,10 +3,7 @@ import ../rules/periods { Period }
 import ../state
 import ../units { price_text }
 import ./plot { Caption, Key }
-
-live end = state.scenario.end_minute()
-
-fn across(minute: Int) -> F64 { F64(minute) * 100.0 / F64(@end) }
+import ./time_axis { across }
 
 pub fn times_of(period: Period) -> Text { "{state.clock(period.from)}–{state.clock(period.to)}" }
 
@@ -32,7 +29,7 @@ pub view PriceStrip() {
   <div class="prices" aria-hidden="true">
     for period in state.periods {
       <div
-        class="price-{shade(period)}"
+        class="keeps-color price-{shade(period)}"
         style.left="{across(period.from)}%"
         style.width="{across(period.to - period.from)}%"
       >

@@ -33,16 +33,6 @@ li {
   color: var(--muted-foreground);
 }
 
-li::before {
-  content: "";
-  width: 0.75rem;
-  height: 0.75rem;
-  border-radius: 3px;
-  background: var(--paint);
-  print-color-adjust: exact;
-  forced-color-adjust: none;
-}
-
 li.line::before, li.dashed::before {
   width: 1.1rem;
   height: 0;

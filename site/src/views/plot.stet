@@ -25,4 +25,4 @@ pub view Caption(title: Str, children: view()) {
 }
 
 // One entry in a legend. Its class gives the color, and `line` or `dashed` the shape.
-pub view Key(children: view(), ...li) {<li ...>children()</li>}
+pub view Key(children: view(), ...li) {<li class="swatch" ...>children()</li>}

@@ -34,16 +34,7 @@ section :global(th:last-child *) { flex-direction: row; justify-content: start; 
 .saving { color: var(--saving); }
 .loss { color: var(--backup); }
 .track { position: relative; height: 0.9rem; min-width: clamp(2.2rem, 100cqw - 52rem, 22rem); }
-
-.bar {
-  position: absolute;
-  height: 100%;
-  border-radius: 2px;
-  background: currentColor;
-  print-color-adjust: exact;
-  forced-color-adjust: none;
-}
-
+.bar { position: absolute; height: 100%; border-radius: 2px; background: currentColor; }
 .zero { position: absolute; inset-block: -0.6rem; border-left: 1px solid var(--muted-foreground); }
 
 @container (width < 48rem) {

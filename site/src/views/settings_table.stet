@@ -139,7 +139,11 @@ view Bar(cents: Int) {
   <div class="difference" class.saving={cents < 0} class.loss={cents > 0}>
     <div class="track">
       <div class="zero" style.left="{zero}%"></div>
-      <div class="bar" style.left="{min(zero, tip)}%" style.width="{(tip - zero).abs()}%"></div>
+      <div
+        class="bar keeps-color"
+        style.left="{min(zero, tip)}%"
+        style.width="{(tip - zero).abs()}%"
+      ></div>
     </div>
     <span>{signed_money(cents)}</span>
   </div>

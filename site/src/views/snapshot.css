@@ -23,16 +23,6 @@ h3 {
 
 h3 span { display: flex; gap: 0.35rem; align-items: center; font-size: 0.8rem; font-weight: 500; }
 
-h3 span::before {
-  content: "";
-  width: 0.75rem;
-  height: 0.75rem;
-  border-radius: 3px;
-  background: var(--paint);
-  print-color-adjust: exact;
-  forced-color-adjust: none;
-}
-
 dl { display: grid; gap: 0.3rem; margin: 0; font-size: 0.85rem; }
 dl div { display: flex; gap: 0.5rem; justify-content: space-between; white-space: nowrap; }
 dt { font: inherit; color: var(--muted-foreground); }

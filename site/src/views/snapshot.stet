@@ -23,7 +23,7 @@ pub view Snapshot() {
     <div class="figures">
       <h3>
         {state.clock(cursor.minute)} " "
-        <span class="mode-{minute.mode.name}">{mode_name(minute.mode)}</span>
+        <span class="swatch mode-{minute.mode.name}">{mode_name(minute.mode)}</span>
       </h3>
       <dl>
         <Figure label="Indoors">{state.units.temperature(indoor)}</Figure>
