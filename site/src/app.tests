@@ -1,7 +1,19 @@
 import test_tabs { css, open_tab, wait }
-import ./views/helpers { enter, open_example }
+import ./views/helpers { advice_in, enter, headline, open_example, plan_bill, steady_bill, text_of }
 
 with test_tabs
+
+test "the example in README.md runs as it's shown" {
+  tab = open_tab("/")
+  enter(tab, "Heat loss", "300")
+  expect headline(tab) == "Turning down to 16 °C costs $2.45 more"
+  expect text_of(tab, ".joins") == "Backup joins at 04:53"
+  expect (steady_bill(tab), plan_bill(tab)) == ("$4.62", "$7.07")
+  expect advice_in(tab) == "19 °C | 05:07 | $0.11"
+  tab.click("Show it")
+  expect (text_of(tab, ".joins"), plan_bill(tab)) == ("", "$4.51")
+  expect headline(tab) == "Turning down to 19 °C saves $0.11"
+}
 
 test "no run of clicks and typing breaks the page" {
   set_time_limit(120s)
