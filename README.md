@@ -191,6 +191,7 @@ The model and its claims are in site/src/rules, in whole numbers. Read these in 
 - comparison, outcome and ledger set a plan beside holding steady.
 - settings, spacing, warm_up, starts, advice and idea search for the best plan. That tries up to 21
   settings with 901 starts, for each thermostat.
+- price_changes edits the prices, and periods, spells and balance work out what the charts mark.
 
 SPEC.md's three rules are the claims on `Comparison` in comparison.stet, the claim on `Minute` in
 thermostat.stet, and `a_late_plan_is_never_recommended` in advice.stet.

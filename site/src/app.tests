@@ -3,6 +3,7 @@ import ./views/helpers { advice_in, enter, headline, open_example, plan_bill, st
 
 with test_tabs
 
+// These figures were read from the page, and are here to keep README.md true.
 test "the example in README.md runs as it's shown" {
   tab = open_tab("/")
   enter(tab, "Heat loss", "300")

@@ -9,7 +9,7 @@ import ./rules/night { Night }
 import ./rules/outcome { outcome_of }
 import ./rules/periods { periods_of }
 import ./rules/price_changes { with_one_added, with_one_moved }
-import ./rules/scenario { Bedtime, ChangeTime, Price, Recovery, Scenario, Temperature, WakeUp }
+import ./rules/scenario { Bedtime, ChangeTime, Price, Recovery, Temperature, WakeUp }
 import ./rules/spacing { Spacing }
 import ./setup { Setup }
 import ./sliders { chosen_plan, offered_settings, with_setting }

@@ -1,5 +1,5 @@
 // Finds the cheapest night setting, and the cheapest start.
-import ./comparison { Comparison, can_be_compared, compare, is_bill_for }
+import ./comparison { Comparison, compare, is_bill_for }
 import ./night { Night }
 import ./plan { Plan, ends_as_it_began, is_warm_at_wake_up, steady_plan }
 import ./run { Run, steady_run }

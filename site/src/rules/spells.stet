@@ -1,6 +1,6 @@
 // Cuts a night into stretches of minutes that are alike.
 import ./run { Run }
-import ./thermostat { Minute, Mode }
+import ./thermostat { Mode }
 
 // It begins with the minute `from`, and ends just before the minute `to`.
 pub data Spell { key from: Int, to: Int }

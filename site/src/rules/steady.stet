@@ -1,9 +1,6 @@
 // Why holding steady is a fair plan to compare with. These are proofs, and none of it runs.
 import ./conditions { Conditions, conditions_at }
-import ./plan {
-  Plan, cost_under, electricity_under, ends_as_it_began, is_warm_at_wake_up, minute_under,
-  room_under, steady_plan,
-}
+import ./plan { Plan, cost_under, electricity_under, is_warm_at_wake_up, room_under, steady_plan }
 import ./scenario { Scenario, Temperature }
 import ./thermostat { Room, heat_for_a_minute }
 
